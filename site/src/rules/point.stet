@@ -1,0 +1,41 @@
+// Positions of the hand and of the fingers. They are whole numbers, so that claims about them are
+// exact.
+
+// The hand and every finger stay in a circle of this radius around the origin.
+pub const reach = 10_000
+
+// As on the screen, y points down.
+pub data Point { x: Int = 0, y: Int = 0 }
+
+pub fn Point.plus(self, other: Point) -> Point { Point { x: @x + other.x, y: @y + other.y } }
+pub fn Point.minus(self, other: Point) -> Point { Point { x: @x - other.x, y: @y - other.y } }
+pub fn Point.times(self, factor: F64) -> Point { nearest(F64(@x) * factor, F64(@y) * factor) }
+pub fn Point.length(self) -> F64 { F64(@x).hypot(F64(@y)) }
+pub fn Point.distance_to(self, other: Point) -> F64 { @minus(other).length() }
+
+// Whether the two are at least `distance` apart.
+pub fn Point.is_away_from(self, other: Point, distance: Int) -> Bool {
+  (across, down) = (@x - other.x, @y - other.y)
+  across * across + down * down >= distance * distance
+}
+
+// Turns clockwise about the origin.
+pub fn Point.turned(self, degrees: Int) -> Point {
+  angle = F64(degrees).to_radians()
+  (x, y) = (F64(@x), F64(@y))
+  nearest(x * angle.cos() - y * angle.sin(), x * angle.sin() + y * angle.cos())
+}
+
+// Keeps the direction from the origin, and shortens the distance to `limit` if it's more.
+pub fn Point.limited_to(self, limit: Int) -> Point {
+  if @length() <= F64(limit) { self } else { @times(F64(limit) / @length()) }
+}
+
+// Moves straight toward `target`, and stops there if it's nearer than `distance`.
+pub fn Point.moved_toward(self, target: Point, distance: Int) -> Point {
+  @plus(target.minus(self).limited_to(distance))
+}
+
+pub fn nearest(x: F64, y: F64) -> Point {
+  Point { x: x.round().to_int_clamped(), y: y.round().to_int_clamped() }
+}

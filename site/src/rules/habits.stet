@@ -1,0 +1,91 @@
+// What the boxes remember of how the player moves, and the routines that they make from it.
+import random { Rng }
+import ./pace { Pace, Speed, fastest, slowest }
+import ./point { Point }
+import ./track { Recording, Track }
+
+// Older movement is forgotten, so that the decoys pick up a player's new tricks.
+const recordings_kept = 4
+
+// A replay is tilted by up to this many degrees, so that no two are quite alike.
+const most_tilt = 20
+
+pub type Habits { pub readonly recordings: List<Recording> }
+  claim 1 <= @recordings.size <= recordings_kept
+
+pub fn Habits.new(take first: Recording) -> Habits { Habits { recordings: [first] } }
+
+pub fn Habits.learn(edit self, take recording: Recording) {
+  if @recordings.size == recordings_kept { _ = @recordings.remove(0) }
+  @recordings.push(recording)
+}
+
+// How far the hand goes in a tick, on average, while it's moving.
+pub fn Habits.usual_speed(self) -> Speed {
+  length = @recordings.sum(recording => recording.track.length())
+  steps = @recordings.sum(recording => recording.track.steps())
+  (length / F64(steps)).round().to_int_clamped(slowest, fastest)
+}
+
+// Makes `count` different routines, each `ticks` long. They're turned by about `turn` degrees,
+// either way, so that a finger that's turned doesn't stand out among them.
+pub fn Habits.routines(
+  self,
+  count: Size,
+  ticks: Size,
+  turn: Int,
+  edit rng: Rng,
+) -> List<Recording> {
+  claim result.size == count
+
+  speed = @usual_speed()
+  var routines = List<Recording>()
+  for i in 0..count {
+    source = @recordings[i % @recordings.size]
+    alteration = Alteration {
+      start: rng.below(2 * source.track.steps()),
+      is_flipped_across: rng.chance(0.5),
+      is_flipped_down: rng.chance(0.5),
+      degrees: turn + rng.between(-most_tilt, most_tilt),
+    }
+
+    routines.push(perform(source, alteration, speed, ticks))
+  }
+
+  rng.shuffle(edit routines)
+  routines
+}
+
+// A start in the second half of a recording's loop plays it backward.
+data Alteration { start: Int, is_flipped_across: Bool, is_flipped_down: Bool, degrees: Int }
+
+fn Alteration.of(self, source: Recording, tick: Int) -> Point {
+  point = source.at(@start + tick).turned(@degrees)
+  Point {
+    x: if @is_flipped_across { -point.x } else { point.x },
+    y: if @is_flipped_down { -point.y } else { point.y },
+  }
+}
+
+// Playing a recording faster would cut its corners and lose speed. So instead the finger chases a
+// mark along it, and takes each stride in full. It wishes to hurry where the hand hurried.
+fn perform(source: Recording, alteration: Alteration, speed: Speed, ticks: Size) -> Recording {
+  speed_up = F64(speed) * F64(source.track.steps()) / source.track.length()
+  var pace = Pace(speed), mark = 1
+  var routine = Track(alteration.of(source, 0))
+  for _ in 0..ticks {
+    recorded_step = alteration.of(source, mark).distance_to(alteration.of(source, mark - 1))
+    stride = pace.stride((recorded_step * speed_up).to_int_clamped(0, fastest))
+    finger = routine.end()
+
+    // A telling recording always has a point that's a stride away, so one lap is enough.
+    for _ in 0..2 * source.track.steps() {
+      if alteration.of(source, mark).is_away_from(finger, stride) { break }
+      mark += 1
+    }
+
+    _ = routine.add(finger.moved_toward(alteration.of(source, mark), stride))
+  }
+
+  Recording.of(routine) else panic("the recording was too cramped to perform")
+}

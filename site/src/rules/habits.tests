@@ -1,0 +1,86 @@
+import random
+import ./point { reach }
+import ./wiggles { Wiggle }
+
+fn shuttle(stride: Int, steps: Int) -> Recording {
+  var track = Track(Point {})
+  for i in 0..steps {
+    _ = track.add(Point { x: if i % 2 == 0 { stride } else { 0 } })
+  }
+
+  Recording.of(track) else panic("it has no steps")
+}
+
+test "the usual speed is the average over every tick of the last four recordings" {
+  var habits = Habits(shuttle(100, 300))
+  habits.learn(shuttle(500, 100))
+  expect habits.usual_speed() == 200
+
+  for _ in 0..3 { habits.learn(shuttle(900, 100)) }
+  expect habits.usual_speed() == 800
+}
+
+// Checks each second by itself too, since a decoy could meet the average by sprinting and resting.
+fn expect_matched(habits: Habits, seed: Int, turn: Int) {
+  var rng = random.new(seed)
+  usual = F64(habits.usual_speed())
+  for routine in habits.routines(2, 1_000, turn, edit rng) {
+    expect routine.track.steps() == 1_000
+    expect routine.track.length().is_near(1_000.0 * usual, 40.0 * usual)
+    expect routine.track.points.all(point => point.length() < F64(reach + 10))
+
+    for second in 0..10 {
+      steps = List.filled_by(100, i => 100 * second + i)
+      distance = steps.sum(tick => routine.at(tick + 1).distance_to(routine.at(tick)))
+      expect distance.is_near(100.0 * usual, 52.0 * usual)
+    }
+  }
+}
+
+test "routines go at the usual speed, whatever they're made from" (
+  first: Wiggle,
+  second: Wiggle,
+  seed: u8,
+  turn: i8,
+) {
+  set_time_limit(120s)
+  var habits = Habits(first.recorded())
+  habits.learn(second.recorded())
+  expect_matched(habits, seed, turn)
+}
+
+test "a crawl and a frenzy are both brought to the usual speed" {
+  var habits = Habits(Wiggle { style: :one_excursion, breadth: 4_500, period: 300 }.recorded())
+  expect_matched(habits, 1, 0)
+  for _ in 0..3 {
+    habits.learn(Wiggle { style: :circles, breadth: 10_000, period: 25 }.recorded())
+  }
+
+  expect_matched(habits, 1, 0)
+}
+
+test "a routine keeps the shape of what was recorded" {
+  var rng = random.new(1)
+  circles = Habits(Wiggle { style: :circles }.recorded())
+  for routine in circles.routines(5, 1_000, 0, edit rng) {
+    expect routine.track.points.all(point => point.length().is_near(6_000.0, 100.0))
+  }
+
+  // Shakes from side to side, turned by 90 degrees and tilted by up to 20, go up and down.
+  shakes = Habits(Wiggle { style: :shakes }.recorded())
+  for routine in shakes.routines(5, 1_000, 90, edit rng) {
+    expect routine.track.points.all(point => point.x.abs() <= 2_060)
+    expect routine.track.points.any(point => point.y > 5_000)
+  }
+}
+
+test "routines differ from their recording and from each other" {
+  var rng = random.new(each(0..20))
+  recording = Wiggle { style: :scribbles }.recorded()
+  all = Habits(recording).routines(5, 400, 0, edit rng) + [recording]
+  for i, one in all {
+    for other in all[..i] {
+      expect any tick in 0..400 { one.at(tick).is_away_from(other.at(tick), 2_000) }
+    }
+  }
+}

@@ -1,0 +1,108 @@
+// One round: five fingers, of which one obeys.
+import random { Rng }
+import ./habits { Habits }
+import ./point { Point }
+import ./track { Recording, Track, least_step, telling_distance, telling_ticks }
+import ./twist { Follower, Twist }
+
+pub const box_count = 5
+pub type BoxId = Int where 0 <= it < box_count
+
+// The fingers wave for ten seconds.
+pub const round_ticks = 1_000
+
+pub type Outcome = right | wrong | unscored
+
+pub type Round {
+  pub readonly twist: Twist,
+  pub readonly obedient: BoxId,
+  // What each box would do if left alone. These are fixed before the round's first tick.
+  routines: List<Recording>,
+  // Where the hand has been at each tick, and where the obedient finger has.
+  pub readonly hand: List<Point>,
+  obeyed: List<Point>,
+  follower: Follower,
+}
+  claim @routines.size == box_count
+  claim 1 <= @hand.size <= round_ticks + 1 and @obeyed.size == @hand.size
+  // The only movement that counts is from this round, and has had time to get through the delay.
+  claim @follower.heard.steps() <= max(0, @hand.size - 1 - @twist.delay_ticks)
+  claim @follower.heard.points[0] == @hand[0]
+  claim every point in @follower.heard.points { @hand.has(point) }
+
+// The hand starts each round in the middle.
+pub fn Round.new(twist: Twist, habits: Habits, edit rng: Rng) -> Round {
+  claim result.twist == twist and result.hand == [Point {}]
+
+  routines = habits.routines(box_count, round_ticks, twist.interference, edit rng)
+  obedient = rng.below(box_count)
+  Round {
+    twist,
+    obedient,
+    hand: [Point {}],
+    obeyed: [routines[obedient].at(0)],
+    routines,
+    follower: Follower(twist, turns_clockwise: rng.chance(0.5)),
+  }
+}
+
+pub fn Round.ticks(self) -> Int { @hand.size - 1 }
+pub fn Round.is_over(self) -> Bool { @ticks() == round_ticks }
+
+pub fn Round.tick(edit self, hand: Point) {
+  claim @obedient == old @obedient and @routines == old @routines and @twist == old @twist
+  claim @hand == if old @is_over() { old @hand } else { old @hand + [hand] }
+
+  if @is_over() { return }
+  now = @ticks() + 1
+  @hand.push(hand)
+  delayed = @hand[max(0, now - @twist.delay_ticks)]
+  @obeyed.push(@follower.follow(delayed, own: @routines[@obedient].at(now)))
+}
+
+pub fn Round.finger_at(self, box: BoxId, tick: Int) -> Point {
+  require 0 <= tick <= @ticks()
+
+  if box == @obedient { @obeyed[tick] } else { @routines[box].at(tick) }
+}
+
+pub fn Round.finger(self, box: BoxId) -> Point { @finger_at(box, @ticks()) }
+
+// The movement that the obedient finger has acted on.
+pub fn Round.evidence(self) -> read Track { @follower.heard }
+
+pub fn Round.judge(self, pick: BoxId) -> Outcome {
+  claim (result == :unscored) == not @evidence().is_telling()
+  claim (result == :right) == (@evidence().is_telling() and pick == @obedient)
+
+  if not @evidence().is_telling() { return :unscored }
+  if pick == @obedient { :right } else { :wrong }
+}
+
+// Two rounds with the same deal show the same decoys, however differently the hand has moved.
+pub proof fn decoys_ignore_the_hand(one: Round, other: Round, box: BoxId) {
+  require one.routines == other.routines and one.obedient == other.obedient
+  require one.ticks() == other.ticks() and box != one.obedient
+  claim one.finger(box) == other.finger(box)
+}
+
+// A decoy moves in every tick, even if the hand doesn't.
+pub proof fn decoys_keep_moving(round: Round, box: BoxId, tick: Size) {
+  require box != round.obedient and tick < round.ticks()
+  claim round.finger_at(box, tick + 1).is_away_from(round.finger_at(box, tick), least_step)
+}
+
+// Nobody is marked right or wrong for a hand that stayed in one small patch.
+pub proof fn a_jiggle_is_never_scored(round: Round, pick: BoxId) {
+  require every one in round.hand {
+    every other in round.hand { not one.is_away_from(other, telling_distance) }
+  }
+
+  claim round.judge(pick) == :unscored
+}
+
+// Nobody is marked right or wrong before the finger has had time to show them anything.
+pub proof fn a_hasty_pick_is_never_scored(round: Round, pick: BoxId) {
+  require round.ticks() < round.twist.delay_ticks + telling_ticks
+  claim round.judge(pick) == :unscored
+}

@@ -1,0 +1,94 @@
+// How hard each round is, and what the answers say about the player's limits.
+import ./track { tick_ms }
+import ./twist { Twist }
+
+// The rounds climb these three in turn. The columns say what each rung adds.
+pub table Ladder | title: Str     | added_ticks: Int | added_interference: Int {
+  delay          | "Delay"        | 20               | 0
+  interference   | "Interference" | 0                | 8
+  both           | "Both at once" | 14               | 6
+}
+
+pub const top_rung = 10
+pub type Rung = Int where 1 <= it <= top_rung
+
+// The highest rung that a player can manage, which is 0 if they can't manage the first.
+pub type Limit = Int where 0 <= it <= top_rung
+
+// Below this rung, holding still gives the obedient box away.
+const first_bluffing_rung = 3
+
+pub fn Ladder.delay_ms_at(self, rung: Limit) -> Int { rung * @added_ticks * tick_ms }
+pub fn Ladder.interference_at(self, rung: Limit) -> Int { rung * @added_interference }
+
+pub data Level { ladder: Ladder, rung: Rung }
+
+pub fn Level.twist(self) -> Twist {
+  claim result.delay_ticks * tick_ms == @ladder.delay_ms_at(@rung)
+  claim result.interference == @ladder.interference_at(@rung)
+
+  Twist {
+    delay_ticks: @rung * @ladder.added_ticks,
+    interference: @ladder.interference_at(@rung),
+    bluffs: @rung >= first_bluffing_rung,
+  }
+}
+
+// A round that was scored.
+pub data Trial { level: Level, is_right: Bool }
+
+pub fn trials_on(ladder: Ladder, trials: [Trial]) -> List<Trial> {
+  trials.filter(trial => trial.level.ladder == ladder)
+}
+
+// Takes one ladder's trials. A miss drops a rung, and a hit climbs two, or one just after a miss.
+pub fn next_rung(trials: [Trial]) -> Rung {
+  claim if trials.last() is some(last) {
+    if last.is_right {
+      result > last.level.rung or result == top_rung
+    } else {
+      result < last.level.rung or result == 1
+    }
+  }
+
+  last = trials.last() else return 1
+  follows_a_miss = trials.size >= 2 and not trials[trials.size - 2].is_right
+  change = if not last.is_right { -1 } else if follows_a_miss { 1 } else { 2 }
+  (last.level.rung + change).clamp(1, top_rung)
+}
+
+// How many answers would be as expected of someone who's right up to `limit`, and wrong beyond it.
+fn answers_explained(trials: [Trial], limit: Int) -> Int {
+  trials.count(trial => trial.is_right == (trial.level.rung <= limit))
+}
+
+// Takes one ladder's trials, and finds the limit that explains the most answers. A tie goes to the
+// lower limit, since a right answer may be a lucky guess.
+pub fn limit_of(trials: [Trial]) -> Limit {
+  claim every other in 0..=top_rung {
+    answers_explained(trials, other) <= answers_explained(trials, result)
+  }
+
+  claim every lower in 0..result {
+    answers_explained(trials, lower) < answers_explained(trials, result)
+  }
+
+  var best: Limit = 0
+  for limit in 1..=top_rung {
+    if answers_explained(trials, limit) > answers_explained(trials, best) { best = limit }
+  }
+
+  best
+}
+
+// Nobody is credited with a rung on which they never found the box.
+pub proof fn a_limit_is_earned(trials: [Trial]) {
+  spec limit = limit_of(trials)
+  claim limit == 0 or any trial in trials { trial.is_right and trial.level.rung == limit }
+}
+
+// Somebody who never missed is credited with the hardest rung that they tried.
+pub proof fn a_perfect_climb_is_credited(trials: [Trial]) {
+  require every trial in trials { trial.is_right }
+  claim every trial in trials { trial.level.rung <= limit_of(trials) }
+}

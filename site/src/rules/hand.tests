@@ -1,0 +1,35 @@
+fn settled(take hand: Hand) -> Point {
+  for _ in 0..50 { hand.tick(Point {}) }
+  hand.at
+}
+
+test "the hand goes as far as the pointer did" {
+  var hand = Hand()
+  hand.nudge(40.0, -10.0)
+  hand.nudge(10.0, 0.0)
+  expect settled(hand).distance_to(Point { x: 3_500, y: -700 }) < 2.0
+}
+
+test "after the pointer overshoots the rim, the hand comes back as soon as it does" {
+  var hand = Hand()
+  hand.nudge(900.0, 0.0)
+  hand.nudge(-100.0, 0.0)
+  expect settled(hand).distance_to(Point { x: 3_000 }) < 2.0
+}
+
+test "two arrow keys are no faster than one" {
+  var hand = Hand()
+  for _ in 0..10 { hand.tick(Point { x: 1, y: -1 }) }
+  expect settled(hand).length().is_near(4_500.0, 10.0)
+}
+
+test "the hand stays within reach, and is never faster than a decoy can be" (moves: [(i16, i16)]) {
+  var hand = Hand()
+  for (across, down) in moves {
+    before = hand.at
+    hand.nudge(F64(across), F64(down))
+    hand.tick(Point {})
+    expect hand.at.length() < F64(reach + 2)
+    expect hand.at.distance_to(before) < F64(fastest + 1)
+  }
+}

@@ -1,0 +1,82 @@
+// A whole game, from its first round to its last.
+import random { Rng }
+import ./habits { Habits }
+import ./ladder { Ladder, Level, Trial, next_rung, trials_on }
+import ./point { Point }
+import ./round { BoxId, Outcome, Round }
+import ./track { Recording }
+
+// That's six for each ladder.
+pub const scored_rounds = 18
+
+// There's no pick if the time ran out on too little movement.
+pub data Verdict { outcome: Outcome, pick: BoxId? }
+
+pub type Session {
+  pub readonly trials: List<Trial>,
+  pub readonly level: Level,
+  pub readonly round: Round,
+  // This is none until the round has been decided.
+  pub readonly verdict: Verdict?,
+  habits: Habits,
+  rng: Rng,
+}
+  // A round is played at the level that it's scored at.
+  claim @round.twist == @level.twist()
+  claim @trials.size < scored_rounds or (@trials.size == scored_rounds and @verdict is not none)
+
+fn level_after(trials: [Trial]) -> Level {
+  ladder = Ladder.all[trials.size % Ladder.all.size]
+  Level { ladder, rung: next_rung(trials_on(ladder, trials)) }
+}
+
+pub fn Session.new(take warm_up: Recording, seed: Int) -> Session {
+  var rng = random.new(seed)
+  habits = Habits(warm_up)
+  level = level_after([])
+  round = Round(level.twist(), habits, edit rng)
+  Session { trials: [], level, round, verdict: none, habits, rng }
+}
+
+pub fn Session.is_finished(self) -> Bool { @trials.size == scored_rounds }
+
+pub fn Session.tick(edit self, hand: Point) {
+  claim @trials == old @trials and @habits == old @habits
+
+  if @verdict is not none { return }
+  @round.tick(hand)
+
+  // There's no point in asking for a pick that can't be scored.
+  if @round.is_over() and not @round.evidence().is_telling() {
+    @verdict = Verdict { outcome: :unscored, pick: none }
+  }
+}
+
+// Only a round's first pick counts, and only if there was enough movement.
+pub fn Session.pick(edit self, box: BoxId) {
+  spec counts = old @verdict is none and old @round.evidence().is_telling()
+  spec trial = Trial { level: old @level, is_right: box == old @round.obedient }
+  claim @trials == if counts { old @trials + [trial] } else { old @trials }
+  claim counts or @habits == old @habits
+
+  if @verdict is not none { return }
+  outcome = @round.judge(box)
+  @verdict = Verdict { outcome, pick: box }
+  if outcome == :unscored { return }
+
+  @habits.learn(Recording.of(@round.evidence()) else panic("a telling track has many points"))
+  @trials.push(Trial { level: @level, is_right: outcome == :right })
+}
+
+// After an unscored round, this deals the same level afresh.
+pub fn Session.deal_next(edit self) {
+  claim @trials == old @trials
+
+  // A round can't be dodged by asking for another.
+  claim if old @verdict is none { identical(self, old self) }
+
+  if @verdict is none or @is_finished() { return }
+  @level = level_after(@trials)
+  @round = Round(@level.twist(), @habits, edit @rng)
+  @verdict = none
+}

@@ -1,0 +1,80 @@
+import ./ladder { limit_of }
+import ./round { box_count, round_ticks }
+import ./wiggles { Wiggle }
+
+const circles = Wiggle { style: :circles }
+
+fn begin(seed: Int = 1) -> Session { Session(circles.recorded(), seed) }
+
+fn wiggle(edit session: Session, ticks: Int = 400, how: Wiggle = circles) {
+  for tick in 0..ticks { session.tick(how.at(tick)) }
+}
+
+fn limits(session: Session) -> List<Int> {
+  Ladder.all.map(ladder => Int(limit_of(trials_on(ladder, session.trials))))
+}
+
+test "each ladder is climbed by its own answers" {
+  var session = begin()
+  while not session.is_finished() {
+    wiggle(edit session)
+    can_tell = match session.level.ladder {
+      :delay => true
+      :interference => session.level.rung <= 4
+      :both => false
+    }
+
+    session.pick((session.round.obedient + (if can_tell { 0 } else { 1 })) % box_count)
+    session.deal_next()
+  }
+
+  rungs = session.trials.map(trial => Int(trial.level.rung))
+  expect rungs == [1, 1, 1, 3, 3, 1, 5, 5, 1, 7, 4, 1, 9, 5, 1, 10, 4, 1]
+  expect limits(session) == [10, 4, 0]
+}
+
+test "a round with no movement ends by itself, and its level is dealt again" {
+  var session = begin()
+  for _ in 0..round_ticks { session.tick(Point {}) }
+  expect session.verdict == Verdict { outcome: :unscored, pick: none }
+
+  session.deal_next()
+  expect session.trials.is_empty() and session.level == Level { ladder: :delay, rung: 1 }
+  expect session.verdict is none and session.round.ticks() == 0
+}
+
+test "a round with movement waits for a pick when its time is up" {
+  var session = begin()
+  wiggle(edit session, ticks: round_ticks + 50)
+  expect session.verdict is none
+  session.pick(session.round.obedient)
+  expect session.verdict?.outcome == :right
+}
+
+test "the boxes learn from a round only once it has been scored" {
+  var session = begin()
+  frenzy = Wiggle { style: :circles, period: 30 }
+  usual = session.habits.usual_speed()
+  wiggle(edit session, how: frenzy)
+  expect session.habits.usual_speed() == usual
+  session.pick(0)
+  expect session.habits.usual_speed() > usual * 3 / 2
+}
+
+test "someone who only guesses is given low limits" {
+  set_time_limit(120s)
+  var total = 0
+  for seed in 0..20 {
+    var session = begin(seed)
+    while not session.is_finished() {
+      wiggle(edit session)
+      session.pick(2)
+      session.deal_next()
+    }
+
+    total += limits(session).sum()
+  }
+
+  // That's under one rung in ten, over sixty ladders.
+  expect total < 60
+}

@@ -1,0 +1,31 @@
+main {
+  display: grid;
+  grid-template: 1fr auto / minmax(0, 1fr);
+  min-height: 100dvh;
+  color: var(--cream);
+}
+
+.wall {
+  display: grid;
+  grid-template: auto 1fr / minmax(0, 1fr);
+  overflow: clip;
+  background:
+    repeating-linear-gradient(90deg, rgb(255 255 255 / 0.022) 0 28px, transparent 28px 56px),
+    radial-gradient(ellipse 62% 85% at 50% 62%, var(--wall-lit), var(--wall));
+}
+
+header {
+  display: flex;
+  align-items: center;
+  justify-content: space-between;
+  gap: 1rem;
+  padding: 1rem clamp(1rem, 3vw, 2.5rem) 0;
+}
+
+h1 {
+  margin: 0;
+  font-size: clamp(1.3rem, 3vw, 2.2rem);
+  white-space: nowrap;
+}
+
+h1 em { color: var(--gold) }

@@ -1,0 +1,40 @@
+// The player's hand, as the pointer, a touch or the arrow keys move it.
+import ./rules/hand { Hand }
+import ./rules/point { Point }
+
+pub var hand = Hand()
+
+// Where the pointer was last seen, while it's over the page or touching it.
+data Sighting { id: Int, x: F64, y: F64 }
+
+var last_seen: Sighting? = none
+var held_keys = Set<Text>()
+
+pub fn move_pointer(event: PointerEvent) {
+  if @last_seen is some(last) and last.id == event.id {
+    @hand.nudge(event.client_x - last.x, event.client_y - last.y)
+  }
+
+  @last_seen = Sighting { id: event.id, x: event.client_x, y: event.client_y }
+}
+
+pub fn lose_pointer() { @last_seen = none }
+
+pub fn hold_key(key: Str) { @held_keys.add(key) }
+pub fn release_key(key: Str) { @held_keys.swap_remove(key) }
+
+// A key that's let go in another window is never reported.
+task release_keys_on_blur {
+  loop {
+    await Window.wait_for(["blur"])
+    @held_keys = Set<Text>()
+  }
+}
+
+fn axis(backward: Str, forward: Str) -> Int {
+  (if @held_keys.has(forward) { 1 } else { 0 }) - (if @held_keys.has(backward) { 1 } else { 0 })
+}
+
+pub fn tick() {
+  @hand.tick(Point { x: axis("ArrowLeft", "ArrowRight"), y: axis("ArrowUp", "ArrowDown") })
+}

@@ -1,4 +1,5 @@
 // Did You Do That? A game about finding the one machine that's obeying your hand.
+import ./bench { Bench }
 import ./controls
 import ./shelf { Shelf }
 
@@ -22,5 +23,6 @@ view Page() {
       <header><h1>"Did " <em>"You"</em> " Do That?"</h1></header>
       <Shelf/>
     </div>
+    <Bench/>
   </main>
 }

@@ -1,6 +1,6 @@
-import test_tabs { css, open_tab, wait }
+import test_tabs { css, open_tab, role, wait }
 import ./pose { Spot }
-import ./watching { fingertip, fingertips }
+import ./watching { fingertip, fingertips, heading, wiggle }
 
 with test_tabs
 
@@ -33,4 +33,30 @@ test "it also follows an arrow key, until that's let go" {
   tab.key_up("right")
   wait(1s)
   expect 98.0 < fingertip(tab, 3).x < 112.0
+}
+
+test "the warm-up waits for three seconds of movement" {
+  tab = open_tab("/")
+  tab.click("Start")
+  wait(10s)
+  expect heading(tab) == "Show them how you move"
+  expect tab.attribute(role(:progressbar), "aria-valuenow") == "0"
+
+  wiggle(tab, 2)
+  expect 62 <= ((tab.attribute(role(:progressbar), "aria-valuenow") else "").to_int() else 0) <= 68
+  wiggle(tab, 2)
+  expect heading(tab) == "They’ve got your moves"
+}
+
+test "a jiggle on the spot is asked to be bigger" {
+  tab = open_tab("/")
+  tab.click("Start")
+  for i in 0..100 {
+    key = if i % 2 == 0 { "left" } else { "right" }
+    tab.key_down(key)
+    wait(50ms)
+    tab.key_up(key)
+  }
+
+  expect tab.is_visible("Bigger moves!") and heading(tab) == "Show them how you move"
 }

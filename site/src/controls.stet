@@ -2,7 +2,12 @@
 import ./rules/hand { Hand }
 import ./rules/point { Point }
 
+const trail_ticks = 45
+
 pub var hand = Hand()
+
+// Where the hand has been lately, oldest first.
+pub var trail: List<Point> = []
 
 // Where the pointer was last seen, while it's over the page or touching it.
 data Sighting { id: Int, x: F64, y: F64 }
@@ -37,4 +42,11 @@ fn axis(backward: Str, forward: Str) -> Int {
 
 pub fn tick() {
   @hand.tick(Point { x: axis("ArrowLeft", "ArrowRight"), y: axis("ArrowUp", "ArrowDown") })
+  @trail.push(@hand.at)
+  if @trail.size > trail_ticks { _ = @trail.remove(0) }
+}
+
+pub fn center_hand() {
+  @hand = Hand()
+  @trail = []
 }

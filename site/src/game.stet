@@ -1,11 +1,30 @@
 // The state of the page, and the clock that drives it.
 import ./controls
-import ./rules/track { tick_ms }
+import ./rules/point { Point }
+import ./rules/track { Recording, Track, tick_ms }
 
 // A hidden tab gets no frames, so a longer gap than this is taken as a pause.
 const longest_frame_ms = 125.0
 
+// The boxes start with three seconds of the player's movement to copy.
+pub const warm_up_ticks = 300
+
+pub type Stage = welcome | warming_up(Track) | ready(Recording)
+
+pub var stage = Stage.welcome
+
+// How long the page has been showing what it shows now.
 pub var ticks = 0
+
+fn enter(take next: Stage) {
+  @stage = next
+  @ticks = 0
+}
+
+pub fn warm_up() {
+  controls.center_hand()
+  enter(:warming_up(Track(Point {})))
+}
 
 task run_clock {
   var last_frame = await Window.next_frame(), unspent_ms = 0.0
@@ -23,4 +42,10 @@ task run_clock {
 fn tick() {
   controls.tick()
   @ticks += 1
+  if edit @stage is :warming_up(track) {
+    _ = track.add(controls.hand.at)
+    if track.progress(warm_up_ticks) == :enough and Recording.of(track) is some(recording) {
+      enter(:ready(recording))
+    }
+  }
 }

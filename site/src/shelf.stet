@@ -3,14 +3,19 @@ import ./controls
 import ./doodle { doodle }
 import ./game
 import ./machine { Machine }
-import ./pose { Pose, waving }
+import ./pose { Pose, shut, waving }
 import ./rules/round { BoxId, box_count }
 
-// This one follows the pointer on the first screen.
+// Before the rounds begin, this is the one that follows the hand.
 const greeter = 3
 
 fn pose_of(box: BoxId) -> Pose {
-  waving(if box == greeter { controls.hand.at } else { doodle(box, game.ticks) })
+  hand = controls.hand.at
+  match game.stage {
+    :welcome => waving(if box == greeter { hand } else { doodle(box, game.ticks) })
+    :warming_up(_) => if box == greeter { waving(hand) } else { shut(hand, :watchful) }
+    :ready(_) => shut(hand, :sly)
+  }
 }
 
 pub view Shelf() {

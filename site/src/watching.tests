@@ -1,5 +1,5 @@
 // Reads the page as a player would, for page tests.
-import test_tabs { BrowserTab, css }
+import test_tabs { BrowserTab, css, wait }
 import ./pose { Spot }
 
 // Where a box's fingertip is in its drawing. The glove's transform begins "translate(X Y)".
@@ -16,3 +16,16 @@ pub fn spot_from(text: Str) -> Spot {
 }
 
 pub fn fingertips(tab: BrowserTab) -> List<Spot> { List.filled_by(5, box => fingertip(tab, box)) }
+
+// Swings the hand about with the arrow keys.
+pub fn wiggle(tab: BrowserTab, seconds: Int) {
+  for _ in 0..seconds {
+    for key in ["left", "right", "up", "down"] {
+      tab.key_down(key)
+      wait(250ms)
+      tab.key_up(key)
+    }
+  }
+}
+
+pub fn heading(tab: BrowserTab) -> Text { tab.texts(css(".message h2")).join(" ") }

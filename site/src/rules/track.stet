@@ -11,6 +11,8 @@ pub const least_step = 30
 pub const telling_ticks = 120
 pub const telling_distance = 4_000
 
+pub type Progress = gathering(percent: Int) | too_cramped | enough
+
 pub type Track { pub readonly points: List<Point> }
   claim @points.size >= 1
   // There's no pause in it.
@@ -37,6 +39,15 @@ pub fn Track.roams(self) -> Bool {
 }
 
 pub fn Track.is_telling(self) -> Bool { @steps() >= telling_ticks and @roams() }
+
+// How near it is to having `needed` steps and roaming, for a meter.
+pub fn Track.progress(self, needed: Int) -> Progress {
+  require needed >= 1
+  claim (result == :enough) == (@steps() >= needed and @roams())
+
+  if @steps() < needed { return :gathering(100 * @steps() / needed) }
+  if @roams() { :enough } else { :too_cramped }
+}
 
 pub fn Track.length(self) -> F64 {
   var total = 0.0

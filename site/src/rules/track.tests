@@ -26,3 +26,7 @@ test "a recording plays there and back" {
 }
 
 expect Recording.of(track_along([5, 10])) is none
+
+expect shuttle(30, 4_000).progress(120) == :gathering(25)
+expect shuttle(120, 3_999).progress(120) == :too_cramped
+expect shuttle(120, 4_000).progress(120) == :enough

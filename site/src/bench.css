@@ -1,0 +1,37 @@
+/* Its height is the same at every stage, so that the shelf stays where it is. */
+.bench {
+  --instrument-size: 10.5rem;
+
+  display: grid;
+  grid-template-columns: minmax(0, 1fr) minmax(0, 1.5fr) minmax(0, 1fr);
+  align-items: center;
+  gap: 0 clamp(1rem, 3vw, 2.5rem);
+  width: min(100%, 78rem);
+  min-height: 16rem;
+  margin-inline: auto;
+  padding: 0.75rem clamp(1rem, 3vw, 2.5rem);
+}
+
+.message {
+  grid-area: 1 / 2;
+  display: grid;
+  justify-items: center;
+  gap: 0.7rem;
+  text-align: center;
+}
+
+h2 { margin: 0; font-size: clamp(1.25rem, 2.4vw, 1.9rem); line-height: 1.15 }
+p { max-width: 30rem; margin: 0; color: var(--dim); font-size: 1.02rem; line-height: 1.45; text-wrap: pretty }
+button { min-width: 11rem; min-height: 2.8rem; font-size: 1.05rem; font-weight: 700 }
+
+@media (max-width: 640px) and (orientation: portrait) {
+  .bench {
+    --instrument-size: 6rem;
+
+    grid-template: minmax(10.25rem, auto) 8rem / minmax(0, 1fr) minmax(0, 1.4fr);
+    padding-block: 0.5rem;
+  }
+
+  .message { grid-area: 1 / 1 / 2 / 3; gap: 0.45rem }
+  p { font-size: 0.88rem; line-height: 1.35 }
+}

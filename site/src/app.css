@@ -2,7 +2,14 @@ main {
   display: grid;
   grid-template: 1fr auto / minmax(0, 1fr);
   min-height: 100dvh;
+  background: var(--bench);
   color: var(--cream);
+  outline: none;
+  user-select: none;
+  -webkit-user-select: none;
+
+  /* A drag moves the hand, so it mustn't scroll the page. */
+  touch-action: pinch-zoom;
 }
 
 .wall {

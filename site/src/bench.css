@@ -2,27 +2,36 @@
 .bench {
   --instrument-size: 10.5rem;
 
+  position: relative;
   display: grid;
   grid-template-columns: minmax(0, 1fr) minmax(0, 1.5fr) minmax(0, 1fr);
   align-items: center;
   gap: 0 clamp(1rem, 3vw, 2.5rem);
-  width: min(100%, 78rem);
   min-height: 16rem;
-  margin-inline: auto;
-  padding: 0.75rem clamp(1rem, 3vw, 2.5rem);
+  padding: 0.75rem max(1rem, 3vw, 50vw - 38rem);
 }
 
 .message {
   grid-area: 1 / 2;
   display: grid;
   justify-items: center;
-  gap: 0.7rem;
+  gap: 0.85rem;
   text-align: center;
 }
 
-h2 { margin: 0; font-size: clamp(1.25rem, 2.4vw, 1.9rem); line-height: 1.15 }
+h2 { margin: 0; font-family: var(--font-heading); font-size: clamp(1.35rem, 2.5vw, 2rem); line-height: 1.15 }
 p { max-width: 30rem; margin: 0; color: var(--dim); font-size: 1.02rem; line-height: 1.45; text-wrap: pretty }
 button { min-width: 11rem; min-height: 2.8rem; font-size: 1.05rem; font-weight: 700 }
+
+.hit { color: var(--hit) }
+.miss { color: var(--miss) }
+
+.fuse {
+  position: absolute;
+  inset: 0 0 auto;
+  height: 5px;
+  background: var(--gold);
+}
 
 @media (max-width: 640px) and (orientation: portrait) {
   .bench {

@@ -1,6 +1,13 @@
 // What's under the shelf: the instruments, and what to do next.
+import ./dials { Dials }
 import ./game
+import ./machine { character }
 import ./pad { Pad }
+import ./rules/round { round_ticks }
+import ./rules/session { Session }
+import ./rules/track { telling_ticks, tick_ms }
+import ./rules/twist { Twist }
+import ./wording
 
 pub view Bench() {
   <div class="bench">
@@ -9,13 +16,35 @@ pub view Bench() {
         :welcome => <Welcome/>
         :warming_up(_) => <WarmUp/>
         :ready(_) => <Ready/>
+        :playing(session) => <RoundMessage session={session}/>
       }
     </div>
     match game.stage {
-      :warming_up(track) => <Pad progress={track.progress(game.warm_up_ticks)}/>
-      else => <Pad/>
+      :warming_up(track) => {
+        <Pad progress={track.progress(game.warm_up_ticks)}/>
+        <Dials twist={Twist {}}/>
+      }
+      :playing(session) => {
+        <Pad progress={session.round.evidence().progress(telling_ticks)}/>
+        <Dials twist={session.round.twist}/>
+        if session.verdict is none { <Fuse ticks_left={round_ticks - session.round.ticks()}/> }
+      }
+      else => {
+        <Pad/>
+        <Dials twist={Twist {}}/>
+      }
     }
   </div>
+}
+
+// The time that's left in the round.
+view Fuse(ticks_left: Int) {
+  <div
+    class="fuse"
+    role="timer"
+    aria-label="{(ticks_left * tick_ms).ceil_div(1_000).with_noun("second", "seconds")} left"
+    style.scale="{(F64(ticks_left) / F64(round_ticks)).round_to(3)} 1"
+  ></div>
 }
 
 view Welcome() {
@@ -38,4 +67,41 @@ view Ready() {
   <p>
     "From now on, four boxes replay things that you did earlier. Just one follows what you’re doing now, and it may be any of them."
   </p>
+  <button class="primary" autofocus on.click={game.begin()}>"Begin round 1"</button>
+}
+
+view RoundMessage(session: Session) {
+  live name = character(session.round.obedient).title
+
+  match session.verdict?.outcome {
+    none if session.round.is_over() => {
+      <h2>"Time’s up. Which one was you?"</h2>
+      <p>"Pick a box, or press its number. A hunch will do."</p>
+    }
+    none => {
+      <h2>"Which one is you?"</h2>
+      <p>{wording.hint(session.round.twist)}</p>
+    }
+    some(:right) => {
+      <h2 class="hit">"Yes, you did that"</h2>
+      <p>"{@name} was following you, {wording.manner(session.round.twist)}."</p>
+      <NextButton label="Next round"/>
+    }
+    some(:wrong) => {
+      <h2 class="miss">"No, that was an old you"</h2>
+      <p>
+        "You picked a replay. {@name} was following you, {wording.manner(session.round.twist)}."
+      </p>
+      <NextButton label="Next round"/>
+    }
+    some(:unscored) => {
+      <h2>"Too little to go on"</h2>
+      <p>"That round isn’t scored. Wiggle until the ring turns green, and then pick."</p>
+      <NextButton label="Try it again"/>
+    }
+  }
+}
+
+view NextButton(label: Str) {
+  <button class="primary" autofocus on.click={game.deal_next()}>{label}</button>
 }

@@ -1,6 +1,8 @@
 // The state of the page, and the clock that drives it.
 import ./controls
 import ./rules/point { Point }
+import ./rules/round { BoxId }
+import ./rules/session { Session }
 import ./rules/track { Recording, Track, tick_ms }
 
 // A hidden tab gets no frames, so a longer gap than this is taken as a pause.
@@ -9,11 +11,11 @@ const longest_frame_ms = 125.0
 // The boxes start with three seconds of the player's movement to copy.
 pub const warm_up_ticks = 300
 
-pub type Stage = welcome | warming_up(Track) | ready(Recording)
+pub type Stage = welcome | warming_up(Track) | ready(Recording) | playing(Session)
 
 pub var stage = Stage.welcome
 
-// How long the page has been showing what it shows now.
+// The time since the stage began, or since the last pick, for animations.
 pub var ticks = 0
 
 fn enter(take next: Stage) {
@@ -24,6 +26,26 @@ fn enter(take next: Stage) {
 pub fn warm_up() {
   controls.center_hand()
   enter(:warming_up(Track(Point {})))
+}
+
+pub fn begin() {
+  :ready(recording) = @stage else return
+  controls.center_hand()
+  enter(:playing(Session(recording, seed: Random.below(1 << 48))))
+}
+
+pub fn pick(box: BoxId) {
+  if edit @stage is :playing(session) and session.verdict is none {
+    session.pick(box)
+    @ticks = 0
+  }
+}
+
+pub fn deal_next() {
+  if edit @stage is :playing(session) and session.verdict is not none {
+    session.deal_next()
+    controls.center_hand()
+  }
 }
 
 task run_clock {
@@ -42,6 +64,7 @@ task run_clock {
 fn tick() {
   controls.tick()
   @ticks += 1
+  if edit @stage is :playing(session) { session.tick(controls.hand.at) }
   if edit @stage is :warming_up(track) {
     _ = track.add(controls.hand.at)
     if track.progress(warm_up_ticks) == :enough and Recording.of(track) is some(recording) {

@@ -40,7 +40,7 @@ pub view Machine(box: BoxId, pose: Pose) {
     <path class="brass" d="M 163 197 a 15 11 0 0 1 30 0 z"/>
     <Case box={box}/>
     <Face mood={pose.mood} gaze={pose.gaze()}/>
-    if pose.mood == :asleep {
+    if pose.mood == :asleep and not pose.is_arm_out {
       <text class="snore" x="96" y="168">"z" <tspan dx="3" dy="-14">"Z"</tspan></text>
     }
   </svg>

@@ -25,12 +25,49 @@
   box-shadow: 0 calc(var(--plank) * 0.6) 0 #122c31;
 }
 
+.pick {
+  position: absolute;
+  inset: 0 0 var(--plank);
+  width: 100%;
+  height: auto;
+  border-radius: 16px 16px 0 0;
+  background: none;
+  cursor: pointer;
+}
+
+.key, .tag {
+  position: absolute;
+  z-index: 1;
+  left: 50%;
+  translate: -50% 50%;
+  border: 2px solid var(--ink);
+  border-radius: 1rem;
+  color: var(--ink);
+  font-weight: 700;
+  line-height: 1.6;
+  white-space: nowrap;
+}
+
+.key { bottom: calc(var(--plank) / -1.2); width: 1.8em; background: var(--cream); text-align: center }
+.tag { bottom: calc(var(--plank) / 6); padding-inline: 0.8em; animation: pop 0.25s ease-out }
+.yours { background: var(--hit) }
+.mistaken { background: var(--miss) }
+
+@media (hover: hover) {
+  .pick:hover .key { background: var(--gold); scale: 1.2 }
+}
+
+@keyframes pop {
+  from { opacity: 0; scale: 0.5 }
+}
+
 @media (max-width: 640px) and (orientation: portrait) {
   .shelf {
     --place-width: max(26vw, min(32.5vw, (100dvh - 23rem) * 0.36));
     --plank: 10px;
 
     padding-bottom: 1rem;
+    font-size: 0.75rem;
   }
 
   .place { width: var(--place-width) }

@@ -2,12 +2,16 @@
 import ./controls
 import ./doodle { doodle }
 import ./game
-import ./machine { Machine }
-import ./pose { Pose, shut, waving }
+import ./machine { Machine, character }
+import ./pose { Pose, shut, switching_off, waving }
 import ./rules/round { BoxId, box_count }
+import ./rules/session { Session }
 
 // Before the rounds begin, this is the one that follows the hand.
 const greeter = 3
+
+// The decoys switch off one after another.
+const stagger_ticks = 9
 
 fn pose_of(box: BoxId) -> Pose {
   hand = controls.hand.at
@@ -15,13 +19,58 @@ fn pose_of(box: BoxId) -> Pose {
     :welcome => waving(if box == greeter { hand } else { doodle(box, game.ticks) })
     :warming_up(_) => if box == greeter { waving(hand) } else { shut(hand, :watchful) }
     :ready(_) => shut(hand, :sly)
+    :playing(session) => pose_in(session, box)
   }
+}
+
+// Until there's a verdict, nothing here may depend on which box is the obedient one.
+fn pose_in(session: Session, box: BoxId) -> Pose {
+  finger = session.round.finger(box)
+  verdict = session.verdict else {
+    return if session.round.is_over() { shut(finger, :watchful) } else { waving(finger) }
+  }
+
+  if verdict.outcome == :unscored { return shut(finger, :puzzled) }
+  if box == session.round.obedient { return waving(controls.hand.at, mood: :caught) }
+  switching_off(finger, game.ticks - stagger_ticks * box)
 }
 
 pub view Shelf() {
   <div class="shelf" role="group" aria-label="The shelf">
     for box in 0..box_count {
-      <div class="place"><Machine box={box} pose={pose_of(box)}/></div>
+      <div class="place">
+        <Machine box={box} pose={pose_of(box)}/>
+        if game.stage is :playing(session) {
+          match session.verdict {
+            none => <PickButton box={box}/>
+            some(verdict) if verdict.outcome != :unscored => {
+              <Tag is_obedient={box == session.round.obedient} is_picked={verdict.pick == box}/>
+            }
+            else => {}
+          }
+        }
+      </div>
     }
   </div>
+}
+
+view PickButton(box: BoxId) {
+  <button
+    class="plain pick"
+    aria-label="Pick {character(box).title}"
+    aria-keyshortcuts="{box + 1}"
+    on.click={game.pick(box)}
+  >
+    <span class="key">"{box + 1}"</span>
+  </button>
+}
+
+view Tag(is_obedient: Bool, is_picked: Bool) {
+  if is_obedient {
+    <span class="tag yours">
+      if is_picked { "✓ You!" } else { "This was you" }
+    </span>
+  } else if is_picked {
+    <span class="tag mistaken">"✗ A replay"</span>
+  }
 }

@@ -1,10 +1,16 @@
 // Reads the page as a player would, for page tests.
-import test_tabs { BrowserTab, css, wait }
+import random
+import test_tabs { BrowserTab, css, open_tab, wait }
 import ./pose { Spot }
 
-// Where a box's fingertip is in its drawing. The glove's transform begins "translate(X Y)".
+// Where a box's fingertip is in its drawing.
 pub fn fingertip(tab: BrowserTab, box: Int) -> Spot {
-  transform = tab.attribute(css(".place:nth-child({box + 1}) .glove"), "transform") else ""
+  position_of(tab, ".place:nth-child({box + 1}) .glove")
+}
+
+// The element's transform has to begin "translate(X Y)".
+pub fn position_of(tab: BrowserTab, selector: Str) -> Spot {
+  transform = tab.attribute(css(selector), "transform") else ""
   (inside, _) = (transform.strip_prefix("translate(") else "").cut(')')
   spot_from(inside)
 }
@@ -29,3 +35,51 @@ pub fn wiggle(tab: BrowserTab, seconds: Int) {
 }
 
 pub fn heading(tab: BrowserTab) -> Text { tab.texts(css(".message h2")).join(" ") }
+
+pub const names: List<Text> = ["Mabel", "Otto", "Pip", "Wanda", "Gus"]
+
+// Opens the page, and plays it as far as the start of the first round. It uses only keys, which
+// lets a test stay in the simulated browser, where it's much quicker.
+pub fn begin_game() -> BrowserTab {
+  tab = open_tab("/")
+  tab.set_frame_rate(10)
+  tab.press_in("Start", "enter")
+  warm_up(tab)
+  tab
+}
+
+pub fn warm_up(tab: BrowserTab) {
+  wiggle(tab, 4)
+  tab.press_in("Begin round 1", "enter")
+}
+
+// Wiggles at random, and ranks the boxes by how well their fingers match the hand's movement of
+// `delay_ms` earlier. It goes only by what's drawn.
+pub fn suspects(tab: BrowserTab, delay_ms: Int, seed: Int = 0) -> List<Int> {
+  var rng = random.new(seed), hands = List<Spot>(), fingers = List<List<Spot>>()
+  lag = (delay_ms + 100) / 200
+  for _ in 0..lag + 24 {
+    key = ["left", "right", "up", "down"][rng.below(4)]
+    tab.key_down(key)
+    wait(200ms)
+    tab.key_up(key)
+    hands.push(position_of(tab, ".puck"))
+    fingers.push(fingertips(tab))
+  }
+
+  boxes = List.filled_by(5, box => box)
+  boxes.sorted_by(box => -likeness(hands[..24], fingers[lag..].map(tips => tips[box])))
+}
+
+// The correlation between two paths' steps, whatever the angle between them.
+fn likeness(one: [Spot], other: [Spot]) -> F64 {
+  var along = 0.0, across = 0.0, energy = 0.0
+  for i in 1..one.size {
+    (a, b) = (one[i] - one[i - 1], other[i] - other[i - 1])
+    along += a.x * b.x + a.y * b.y
+    across += a.x * b.y - a.y * b.x
+    energy += b.x * b.x + b.y * b.y
+  }
+
+  along.hypot(across) / energy.sqrt()
+}

@@ -21,6 +21,8 @@ const first_bluffing_rung = 3
 pub fn Ladder.delay_ms_at(self, rung: Limit) -> Int { rung * @added_ticks * tick_ms }
 pub fn Ladder.interference_at(self, rung: Limit) -> Int { rung * @added_interference }
 
+pub const longest_delay_ms = Ladder.delay.delay_ms_at(top_rung)
+
 pub data Level { ladder: Ladder, rung: Rung }
 
 pub fn Level.twist(self) -> Twist {

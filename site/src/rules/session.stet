@@ -40,6 +40,12 @@ pub fn Session.new(take warm_up: Recording, seed: Int) -> Session {
 
 pub fn Session.is_finished(self) -> Bool { @trials.size == scored_rounds }
 
+// This counts from 1, and an unscored round has the same number as the one that replaces it.
+pub fn Session.round_number(self) -> Int {
+  is_counted = @verdict is some(verdict) and verdict.outcome != :unscored
+  if is_counted { @trials.size } else { @trials.size + 1 }
+}
+
 pub fn Session.tick(edit self, hand: Point) {
   claim @trials == old @trials and @habits == old @habits
 

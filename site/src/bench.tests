@@ -1,0 +1,94 @@
+import test_tabs { css, role, wait }
+import ./watching { begin_game, fingertips, heading, names, suspects, wiggle }
+
+with test_tabs
+
+test "the box that's seen to follow the hand is the right one, and the rest switch off" {
+  tab = begin_game()
+  expect tab.texts(css(".dial")) == ["0.2 s Delay", "0% Interference"]
+  box = suspects(tab, 200)[0]
+  tab.click("Pick {names[box]}")
+  expect heading(tab) == "Yes, you did that"
+  expect tab.is_visible("{names[box]} was following you, 0.2 s late.")
+  expect tab.texts(css(".tag")) == ["✓ You!"]
+  expect tab.is_visible("Round 1 of 18") and tab.is_visible(role(:img, "1 right and 0 wrong"))
+
+  wait(2s)
+  expect tab.texts(css(".machine:not(.off) .name")) == [names[box]]
+
+  tab.press("enter")
+  expect tab.is_visible("Round 2 of 18") and tab.count(css(".machine.off")) == 0
+  expect tab.texts(css(".dial")) == ["0 s Delay", "8% Interference"]
+}
+
+test "picking a replay is wrong, and shows which box it should have been" {
+  tab = begin_game()
+  ranked = suspects(tab, 200)
+  tab.press("{ranked[4] + 1}")
+  expect heading(tab) == "No, that was an old you"
+  expect tab.texts(css(".place:has(.yours) .name")) == [names[ranked[0]]]
+  expect tab.texts(css(".place:has(.mistaken) .name")) == [names[ranked[4]]]
+
+  // It's too late to take that back.
+  tab.press("{ranked[0] + 1}")
+  expect heading(tab) == "No, that was an old you"
+  expect tab.is_visible(role(:img, "0 right and 1 wrong"))
+}
+
+test "when the hand stops, four fingers keep moving" {
+  tab = begin_game()
+  box = suspects(tab, 200)[0]
+  wait(1s)
+  for _ in 0..10 {
+    before = fingertips(tab)
+    wait(300ms)
+    after = fingertips(tab)
+    expect List.filled_by(5, i => i).filter(i => before[i] == after[i]) == [box]
+  }
+}
+
+test "a pick with too little movement is unscored, and gives nothing away" {
+  tab = begin_game()
+  wiggle(tab, 1)
+  expect tab.is_visible("Keep wiggling…")
+  tab.press_in("Pick Pip", "enter")
+  expect heading(tab) == "Too little to go on" and tab.count(css(".tag")) == 0
+  expect tab.count(css(".machine.puzzled")) == 5
+
+  tab.press_in("Try it again", "enter")
+  expect tab.is_visible("Round 1 of 18") and tab.is_visible(role(:img, "0 right and 0 wrong"))
+  wiggle(tab, 2)
+  expect tab.is_visible("That’s enough to go on")
+}
+
+test "after ten seconds, a round with no movement is unscored, and one with some asks for a pick" {
+  tab = begin_game()
+  wait(9500ms)
+  expect heading(tab) == "Which one is you?" and tab.is_visible(role(:timer, "1 second left"))
+  wait(700ms)
+  expect heading(tab) == "Too little to go on"
+
+  tab.press_in("Try it again", "enter")
+  box = suspects(tab, 200)[0]
+  wait(20s)
+  expect heading(tab) == "Time’s up. Which one was you?" and tab.count(css(".machine.open")) == 0
+  tab.press_in("Pick {names[box]}", "enter")
+  expect heading(tab) == "Yes, you did that"
+}
+
+test "the round's clock stops while the tab is hidden" {
+  tab = begin_game()
+  wait(2500ms)
+  tab.hide()
+  wait(1m)
+  tab.show()
+  wait(100ms)
+  expect tab.is_visible(role(:timer, "8 seconds left"))
+}
+
+test "keys that aren't a box's number pick nothing" {
+  tab = begin_game()
+  wiggle(tab, 2)
+  for key in ["0", "6", "a", "enter", "ctrl+1"] { tab.press(key) }
+  expect heading(tab) == "Which one is you?"
+}

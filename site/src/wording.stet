@@ -1,0 +1,23 @@
+// Puts delays and interference into words.
+import ./rules/track { tick_ms }
+import ./rules/twist { Twist }
+
+pub fn seconds(ms: Int) -> Text { "{(F64(ms) / 1_000.0).round_to(2)} s" }
+
+pub fn hint(twist: Twist) -> Str {
+  if twist.bluffs {
+    "Holding still won’t help now: yours will bluff. Try a move that they haven’t seen."
+  } else {
+    "Wiggle, watch, then pick a box. If you stop, yours slows down and the replays carry on."
+  }
+}
+
+// How the obedient finger behaved, to end a sentence with.
+pub fn manner(twist: Twist) -> Text {
+  late = "{seconds(twist.delay_ticks * tick_ms)} late"
+  meddled = "turned by {twist.interference}° and with {twist.interference}% its own ideas"
+  if twist.interference == 0 { return late }
+  if twist.delay_ticks == 0 { meddled } else { "{late}, {meddled}" }
+}
+
+expect seconds(140) == "0.14 s" and seconds(2_000) == "2 s" and seconds(0) == "0 s"

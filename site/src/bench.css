@@ -37,7 +37,7 @@ button { min-width: 11rem; min-height: 2.8rem; font-size: 1.05rem; font-weight: 
   .bench {
     --instrument-size: 6rem;
 
-    grid-template: minmax(10.25rem, auto) 8rem / minmax(0, 1fr) minmax(0, 1.4fr);
+    grid-template: minmax(10.25rem, auto) 8rem / minmax(0, 1fr) minmax(0, 1fr);
     padding-block: 0.5rem;
   }
 

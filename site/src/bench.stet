@@ -7,6 +7,7 @@ import ./rules/round { round_ticks }
 import ./rules/session { Session }
 import ./rules/track { telling_ticks, tick_ms }
 import ./rules/twist { Twist }
+import ./traces { Traces }
 import ./wording
 
 pub view Bench() {
@@ -25,7 +26,11 @@ pub view Bench() {
         <Dials twist={Twist {}}/>
       }
       :playing(session) => {
-        <Pad progress={session.round.evidence().progress(telling_ticks)}/>
+        if session.scored_pick() is some(pick) {
+          <Traces round={session.round} pick={pick}/>
+        } else {
+          <Pad progress={session.round.evidence().progress(telling_ticks)}/>
+        }
         <Dials twist={session.round.twist}/>
         if session.verdict is none { <Fuse ticks_left={round_ticks - session.round.ticks()}/> }
       }

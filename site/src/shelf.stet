@@ -41,12 +41,9 @@ pub view Shelf() {
       <div class="place">
         <Machine box={box} pose={pose_of(box)}/>
         if game.stage is :playing(session) {
-          match session.verdict {
-            none => <PickButton box={box}/>
-            some(verdict) if verdict.outcome != :unscored => {
-              <Tag is_obedient={box == session.round.obedient} is_picked={verdict.pick == box}/>
-            }
-            else => {}
+          if session.verdict is none { <PickButton box={box}/> }
+          if session.scored_pick() is some(pick) {
+            <Tag is_obedient={box == session.round.obedient} is_picked={box == pick}/>
           }
         }
       </div>

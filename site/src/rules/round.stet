@@ -68,6 +68,10 @@ pub fn Round.finger_at(self, box: BoxId, tick: Int) -> Point {
 
 pub fn Round.finger(self, box: BoxId) -> Point { @finger_at(box, @ticks()) }
 
+pub fn Round.path_of(self, box: BoxId) -> List<Point> {
+  List.filled_by(@hand.size, tick => @finger_at(box, tick))
+}
+
 // The movement that the obedient finger has acted on.
 pub fn Round.evidence(self) -> read Track { @follower.heard }
 

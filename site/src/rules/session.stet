@@ -40,10 +40,15 @@ pub fn Session.new(take warm_up: Recording, seed: Int) -> Session {
 
 pub fn Session.is_finished(self) -> Bool { @trials.size == scored_rounds }
 
+// The box that was picked, if this round has been scored.
+pub fn Session.scored_pick(self) -> BoxId? {
+  verdict = try @verdict
+  if verdict.outcome == :unscored { none } else { verdict.pick }
+}
+
 // This counts from 1, and an unscored round has the same number as the one that replaces it.
 pub fn Session.round_number(self) -> Int {
-  is_counted = @verdict is some(verdict) and verdict.outcome != :unscored
-  if is_counted { @trials.size } else { @trials.size + 1 }
+  if @scored_pick() is none { @trials.size + 1 } else { @trials.size }
 }
 
 pub fn Session.tick(edit self, hand: Point) {

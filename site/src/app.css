@@ -5,6 +5,9 @@ main {
   background: var(--bench);
   color: var(--cream);
   outline: none;
+}
+
+.at-shelf {
   user-select: none;
   -webkit-user-select: none;
 

@@ -2,12 +2,16 @@
 import ./bench { Bench }
 import ./controls
 import ./game
+import ./results { Results }
 import ./rules/round { BoxId }
 import ./shelf { Shelf }
 import ./tally { Tally }
 
+// The results are an ordinary page, which the arrow keys and a finger can scroll.
+live is_at_shelf = game.stage is not :results(_)
+
 fn press_key(event: KeyEvent) {
-  if event.ctrl or event.alt or event.meta { return }
+  if not @is_at_shelf or event.ctrl or event.alt or event.meta { return }
   if event.key.starts_with("Arrow") {
     event.prevent_default()
     controls.hold_key(event.key)
@@ -21,6 +25,7 @@ fn press_key(event: KeyEvent) {
 view Page() {
   <main
     class="dark"
+    class.at-shelf={@is_at_shelf}
     on.pointermove={controls.move_pointer(event)}
     on.pointerleave={controls.lose_pointer()}
     on.keydown={press_key(event)}
@@ -31,8 +36,8 @@ view Page() {
         <h1>"Did " <em>"You"</em> " Do That?"</h1>
         if game.stage is :playing(session) { <Tally session={session}/> }
       </header>
-      <Shelf/>
+      if game.stage is :results(trials) { <Results trials={trials}/> } else { <Shelf/> }
     </div>
-    <Bench/>
+    if @is_at_shelf { <Bench/> }
   </main>
 }

@@ -18,6 +18,7 @@ pub view Bench() {
         :warming_up(_) => <WarmUp/>
         :ready(_) => <Ready/>
         :playing(session) => <RoundMessage session={session}/>
+        :results(_) => {}
       }
     </div>
     match game.stage {
@@ -90,23 +91,27 @@ view RoundMessage(session: Session) {
     some(:right) => {
       <h2 class="hit">"Yes, you did that"</h2>
       <p>"{@name} was following you, {wording.manner(session.round.twist)}."</p>
-      <NextButton label="Next round"/>
+      <NextButton is_last={session.is_finished()}/>
     }
     some(:wrong) => {
       <h2 class="miss">"No, that was an old you"</h2>
       <p>
         "You picked a replay. {@name} was following you, {wording.manner(session.round.twist)}."
       </p>
-      <NextButton label="Next round"/>
+      <NextButton is_last={session.is_finished()}/>
     }
     some(:unscored) => {
       <h2>"Too little to go on"</h2>
       <p>"That round isn’t scored. Wiggle until the ring turns green, and then pick."</p>
-      <NextButton label="Try it again"/>
+      <button class="primary" autofocus on.click={game.deal_next()}>"Try it again"</button>
     }
   }
 }
 
-view NextButton(label: Str) {
-  <button class="primary" autofocus on.click={game.deal_next()}>{label}</button>
+view NextButton(is_last: Bool) {
+  if is_last {
+    <button class="primary" autofocus on.click={game.show_results()}>"See your chart"</button>
+  } else {
+    <button class="primary" autofocus on.click={game.deal_next()}>"Next round"</button>
+  }
 }

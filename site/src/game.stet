@@ -1,5 +1,6 @@
 // The state of the page, and the clock that drives it.
 import ./controls
+import ./rules/ladder { Trial }
 import ./rules/point { Point }
 import ./rules/round { BoxId }
 import ./rules/session { Session }
@@ -11,7 +12,12 @@ const longest_frame_ms = 125.0
 // The boxes start with three seconds of the player's movement to copy.
 pub const warm_up_ticks = 300
 
-pub type Stage = welcome | warming_up(Track) | ready(Recording) | playing(Session)
+pub type Stage =
+  | welcome
+  | warming_up(Track)
+  | ready(Recording)
+  | playing(Session)
+  | results(List<Trial>)
 
 pub var stage = Stage.welcome
 
@@ -48,7 +54,13 @@ pub fn deal_next() {
   }
 }
 
+pub fn show_results() {
+  if @stage is :playing(session) and session.is_finished() { enter(:results(session.trials)) }
+}
+
 task run_clock {
+  run while @stage is not :results(_)
+
   var last_frame = await Window.next_frame(), unspent_ms = 0.0
   loop {
     now = await Window.next_frame()

@@ -19,6 +19,7 @@ fn pose_of(box: BoxId) -> Pose {
     :welcome => waving(if box == greeter { hand } else { doodle(box, game.ticks) })
     :warming_up(_) => if box == greeter { waving(hand) } else { shut(hand, :watchful) }
     :ready(_) => shut(hand, :sly)
+    :results(_) => shut(hand, :asleep)
     :playing(session) => pose_in(session, box)
   }
 }

@@ -1,4 +1,6 @@
 // Puts delays and interference into words.
+import ./rules/findings { Finding }
+import ./rules/ladder { Ladder, Limit, Trial }
 import ./rules/track { tick_ms }
 import ./rules/twist { Twist }
 
@@ -20,4 +22,25 @@ pub fn manner(twist: Twist) -> Text {
   if twist.delay_ticks == 0 { meddled } else { "{late}, {meddled}" }
 }
 
+pub fn amount(ladder: Ladder, rung: Limit) -> Text {
+  delay = seconds(ladder.delay_ms_at(rung))
+  interference = "{ladder.interference_at(rung)}%"
+  match ladder {
+    :delay => delay
+    :interference => interference
+    :both => "{delay} with {interference}"
+  }
+}
+
+pub fn finding(found: Finding) -> Text {
+  if found.limit == 0 { return "under {amount(found.ladder, 1)}" }
+  limit = amount(found.ladder, found.limit)
+  if found.is_open { "at least {limit}" } else { limit }
+}
+
+pub fn score(trials: [Trial]) -> Text {
+  "You found your box in {trials.count(trial => trial.is_right)} of {trials.size} rounds."
+}
+
+expect finding(Finding { ladder: :both, limit: 0, is_open: false }) == "under 0.14 s with 6%"
 expect seconds(140) == "0.14 s" and seconds(2_000) == "2 s" and seconds(0) == "0 s"

@@ -1,0 +1,44 @@
+.results {
+  display: grid;
+  grid-template-columns: minmax(0, 1fr) minmax(0, 1.55fr);
+  align-content: center;
+  align-items: center;
+  gap: 1.75rem clamp(1.5rem, 4vw, 4rem);
+  width: min(100%, 76rem);
+  margin-inline: auto;
+  padding: 1rem clamp(1rem, 3vw, 2.5rem) 2rem;
+}
+
+.summary { display: grid; gap: 1rem; outline: none }
+
+.sleepers {
+  display: grid;
+  grid-template-columns: repeat(5, 1fr);
+  max-width: 28rem;
+  margin-top: -2.5rem;
+  border-bottom: 6px solid #a86a3a;
+  pointer-events: none;
+}
+
+h2 { margin: 0; color: var(--gold); font: 700 clamp(2rem, 3.6vw, 2.9rem) / 1.05 var(--font-heading) }
+p { margin: 0; font-size: 1.05rem }
+small { color: #c3d2d0 }
+
+dl { display: grid; gap: 0; margin: 0 }
+
+dl > div {
+  display: flex;
+  align-items: baseline;
+  justify-content: space-between;
+  gap: 1rem;
+  padding-block: 0.6rem;
+  border-bottom: 1px solid rgb(255 255 255 / 0.18);
+}
+
+dt { color: #c3d2d0; white-space: nowrap }
+dd { margin: 0; font-size: 1.3rem; font-weight: 700; text-align: end }
+button { min-height: 2.8rem; padding-inline: 1.4rem; font-size: 1.05rem; font-weight: 700 }
+
+@media (max-width: 800px) {
+  .results { grid-template-columns: minmax(0, 1fr) }
+}

@@ -1,0 +1,42 @@
+import test_tabs { BrowserTab, css }
+import ./watching { begin_game, heading, play, warm_up }
+
+with test_tabs
+
+// The ladders take turns, so every third answer is for the same one. These climb as follows.
+//   Delay:        1y 3y 5y 7y 9y 10y
+//   Interference: 1y 3y 5n 4n 3y 4n
+//   Both:         1n 1y 2y 4y 6n 5n
+const answers = "yyn" + "yyy" + "yny" + "yny" + "yyn" + "ynn"
+
+test "a whole game ends in a chart of its answers" {
+  set_time_limit(120s)
+  tab = begin_game()
+  play(tab, answers)
+
+  expect tab.texts(css("h2")) == ["Prime suspect"]
+  expect tab.has_text(css(".summary"), "You found your box in 12 of 18 rounds.")
+  expect tab.texts(css("dl > div"))
+    == ["Delay at least 2 s", "Interference 24%", "Both at once 0.56 s with 24%"]
+
+  // The chart's corner is at (80, 350). A second is 200 across, and a percent is 4 up.
+  expect tab.attribute(css("polygon.region"), "points")
+    == "80.0 350.0 480.0 350.0 192.0 254.0 80.0 254.0"
+  expect tab.attribute(css(".delay-label", text: "1.2 s"), "x") == "320"
+  expect tab.attribute(css(".interference-label", text: "60%"), "y") == "115"
+  expect tab.count(css(".mark")) == 15
+  expect mark_at(tab, "440.0 350.0") == ("1.8 s: found 1 of 1", "check")
+  expect mark_at(tab, "80.0 254.0") == ("24%: found 2 of 2", "check")
+  expect mark_at(tab, "80.0 222.0") == ("32%: found 0 of 2", "cross")
+  expect mark_at(tab, "108.0 326.0") == ("0.14 s with 6%: found 1 of 2", "hit")
+
+  tab.press_in("Play again", "enter")
+  warm_up(tab)
+  expect tab.is_visible("Round 1 of 18") and heading(tab) == "Which one is you?"
+}
+
+// A mark's name, and the class of the shape that's drawn on its circle.
+fn mark_at(tab: BrowserTab, position: Str) -> (Text, Text) {
+  mark = `.mark[transform="translate(` + position + `)"]`
+  (tab.name_of(css(mark)), tab.attribute(css("{mark} path"), "class") else "")
+}

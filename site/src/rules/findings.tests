@@ -1,0 +1,28 @@
+fn trial(ladder: Ladder, rung: Int, is_right: Bool) -> Trial {
+  Trial { level: Level { ladder, rung }, is_right }
+}
+
+test "each ladder's finding comes from its own trials" {
+  trials = [
+    trial(:delay, 3, true), trial(:both, 5, true), trial(:both, 7, false),
+    trial(:interference, 1, false),
+  ]
+  expect finding_on(:delay, trials) == Finding { ladder: :delay, limit: 3, is_open: true }
+  expect finding_on(:both, trials) == Finding { ladder: :both, limit: 5, is_open: false }
+  expect finding_on(:interference, trials)
+    == Finding { ladder: :interference, limit: 0, is_open: false }
+  expect total_rungs(trials) == 8
+}
+
+test "a slip on an easy rung leaves the limit open, but a miss at the limit doesn't" {
+  hits = [trial(:delay, 4, true), trial(:delay, 4, true), trial(:delay, 4, true)].list()
+  expect finding_on(:delay, hits + [trial(:delay, 1, false)]).is_open
+  expect not finding_on(:delay, hits + [trial(:delay, 4, false)]).is_open
+}
+
+test "every answer is in exactly one mark" (trials: [Trial]) {
+  marks = marks_of(trials)
+  expect marks.sum(mark => mark.hits) == trials.count(one => one.is_right)
+  expect marks.sum(mark => mark.hits + mark.misses) == trials.size
+  for one in trials { expect marks.count(mark => mark.level == one.level) == 1 }
+}

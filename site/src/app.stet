@@ -36,7 +36,11 @@ view Page() {
         <h1>"Did " <em>"You"</em> " Do That?"</h1>
         if game.stage is :playing(session) { <Tally session={session}/> }
       </header>
-      if game.stage is :results(trials) { <Results trials={trials}/> } else { <Shelf/> }
+      if game.stage is :results(report) {
+        <Results trials={report.trials} earlier={report.earlier}/>
+      } else {
+        <Shelf/>
+      }
     </div>
     if @is_at_shelf { <Bench/> }
   </main>

@@ -21,7 +21,8 @@
 
 h2 { margin: 0; font-family: var(--font-heading); font-size: clamp(1.35rem, 2.5vw, 2rem); line-height: 1.15 }
 p { max-width: 30rem; margin: 0; color: var(--dim); font-size: 1.02rem; line-height: 1.45; text-wrap: pretty }
-button { min-width: 11rem; min-height: 2.8rem; font-size: 1.05rem; font-weight: 700 }
+.row { justify-content: center }
+button { min-width: 9.5rem; min-height: 2.8rem; font-size: 1.05rem; font-weight: 700 }
 
 .hit { color: var(--hit) }
 .miss { color: var(--miss) }

@@ -1,6 +1,7 @@
 // What's under the shelf: the instruments, and what to do next.
 import ./dials { Dials }
 import ./game
+import ./history
 import ./machine { character }
 import ./pad { Pad }
 import ./rules/round { round_ticks }
@@ -58,7 +59,12 @@ view Welcome() {
   <p>
     "Wiggle your pointer and find it. Then see how long you can keep finding it, as it gets later, more crooked and full of its own ideas."
   </p>
-  <button class="primary" autofocus on.click={game.warm_up()}>"Start"</button>
+  <div class="row">
+    <button class="primary" autofocus on.click={game.warm_up()}>"Start"</button>
+    if history.latest is not none {
+      <button on.click={game.show_results()}>"Your last chart"</button>
+    }
+  </div>
 }
 
 view WarmUp() {

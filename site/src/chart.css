@@ -17,6 +17,8 @@
 .region { fill: rgb(244 183 63 / 0.5) }
 .frontier { fill: none; stroke: #b9740c; stroke-width: 3; stroke-linejoin: round }
 
+.earlier { fill: none; stroke: #4a6fa5; stroke-width: 2.5; stroke-dasharray: 6 3 }
+
 .place-name { font: italic 700 24px var(--font-heading) }
 .stranger { fill: #857a66; text-anchor: end }
 .self { fill: #7c4a00 }

@@ -44,12 +44,13 @@ fn label_spot(trials: [Trial]) -> Spot? {
   (corner + limit_spot(:both, trials) + limit_spot(side, trials)) / 3.0
 }
 
-pub view Chart(trials: [Trial]) {
+pub view Chart(trials: [Trial], earlier: List<Trial>?) {
   <figure class="chart">
     <svg viewBox="0 0 510 414" role="img" aria-label="Your answers, by delay and interference">
       <Axes/>
       <text class="place-name stranger" x={corner.x + width - 10.0} y="58">"Someone else"</text>
       <polygon class="region" points="{corner.written()} {outline(trials)}"/>
+      if earlier is some(game) { <polyline class="earlier" points={outline(game)}/> }
       <polyline class="frontier" points={outline(trials)}/>
       if label_spot(trials) is some(spot) {
         <text class="place-name self" x={spot.x} y={spot.y + 8.0}>"You"</text>
@@ -63,6 +64,9 @@ pub view Chart(trials: [Trial]) {
       <Key label="Still feels like you">
         <rect class="region" x="-11" y="-11" width="22" height="22"/>
       </Key>
+      if earlier is not none {
+        <Key label="The game before"><path class="earlier" d="M -12 0 h 24"/></Key>
+      }
     </figcaption>
   </figure>
 }

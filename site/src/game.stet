@@ -1,6 +1,6 @@
 // The state of the page, and the clock that drives it.
 import ./controls
-import ./rules/ladder { Trial }
+import ./history { Answers, Report }
 import ./rules/point { Point }
 import ./rules/round { BoxId }
 import ./rules/session { Session }
@@ -12,17 +12,15 @@ const longest_frame_ms = 125.0
 // The boxes start with three seconds of the player's movement to copy.
 pub const warm_up_ticks = 300
 
-pub type Stage =
-  | welcome
-  | warming_up(Track)
-  | ready(Recording)
-  | playing(Session)
-  | results(List<Trial>)
+pub type Stage = welcome | warming_up(Track) | ready(Recording) | playing(Session) | results(Report)
 
 pub var stage = Stage.welcome
 
 // The time since the stage began, or since the last pick, for animations.
 pub var ticks = 0
+
+// The last game that was finished in this tab. The browser may have refused to save it.
+var report: Report? = none
 
 fn enter(take next: Stage) {
   @stage = next
@@ -44,6 +42,9 @@ pub fn pick(box: BoxId) {
   if edit @stage is :playing(session) and session.verdict is none {
     session.pick(box)
     @ticks = 0
+
+    // It's saved now, so that a reload before the chart doesn't lose the game.
+    if Answers.of(session.trials) is some(trials) { @report = history.add(trials) }
   }
 }
 
@@ -55,7 +56,7 @@ pub fn deal_next() {
 }
 
 pub fn show_results() {
-  if @stage is :playing(session) and session.is_finished() { enter(:results(session.trials)) }
+  if (@report else history.latest) is some(shown) { enter(:results(shown)) }
 }
 
 task run_clock {

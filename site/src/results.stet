@@ -9,7 +9,17 @@ import ./rules/point { Point }
 import ./rules/round { box_count }
 import ./wording
 
-pub view Results(trials: [Trial]) {
+pub view Results(trials: [Trial], earlier: List<Trial>?) {
+  var notice = ""
+
+  action copy_result(text: Text) {
+    restart if running
+
+    @notice = if await Clipboard.write(text) { "Copied." } else { "This browser wouldn’t copy it." }
+    await sleep(4s)
+    @notice = ""
+  }
+
   <div class="results">
     <section class="summary" tabindex="-1" autofocus aria-label="Your result">
       <div class="sleepers">
@@ -26,11 +36,13 @@ pub view Results(trials: [Trial]) {
       </dl>
       <div class="row">
         <button class="primary" on.click={game.warm_up()}>"Play again"</button>
+        <button on.click={copy_result(wording.brag(trials))}>"Copy result"</button>
+        <span role="status">{@notice}</span>
       </div>
       <small>
         "Each limit rests on six rounds, and one guess in five is lucky, so take it lightly."
       </small>
     </section>
-    <Chart trials={trials}/>
+    <Chart trials={trials} earlier={earlier}/>
   </div>
 }

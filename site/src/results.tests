@@ -1,5 +1,5 @@
 import test_tabs { BrowserTab, css }
-import ./watching { begin_game, heading, play, warm_up }
+import ./watching { begin_game, open_with_history, play, saved_game, warm_up }
 
 with test_tabs
 
@@ -10,7 +10,7 @@ with test_tabs
 const answers = "yyn" + "yyy" + "yny" + "yny" + "yyn" + "ynn"
 
 test "a whole game ends in a chart of its answers" {
-  set_time_limit(120s)
+  set_time_limit(240s)
   tab = begin_game()
   play(tab, answers)
 
@@ -30,9 +30,49 @@ test "a whole game ends in a chart of its answers" {
   expect mark_at(tab, "80.0 222.0") == ("32%: found 0 of 2", "cross")
   expect mark_at(tab, "108.0 326.0") == ("0.14 s with 6%: found 1 of 2", "hit")
 
+  expect tab.count(css("polyline.earlier")) == 0
+
+  // The chart outlasts a reload, and the next game is drawn over it.
+  tab.reload()
+  tab.press_in("Your last chart", "enter")
+  expect tab.texts(css("h2")) == ["Prime suspect"]
   tab.press_in("Play again", "enter")
   warm_up(tab)
-  expect tab.is_visible("Round 1 of 18") and heading(tab) == "Which one is you?"
+  expect tab.is_visible("Round 1 of 18")
+  play(tab, "n".repeat(18))
+  expect tab.texts(css("h2")) == ["Innocent bystander"]
+  expect tab.texts(css("dd")) == ["under 0.2 s", "under 8%", "under 0.14 s with 6%"]
+  expect tab.attribute(css("polyline.earlier"), "points") == "480.0 350.0 192.0 254.0 80.0 254.0"
+}
+
+test "a game that the browser won't save still gets its own chart" {
+  set_time_limit(120s)
+  tab = open_with_history(saved_game(answers))
+  tab.set_frame_rate(10)
+  tab.set_storage_full(true)
+  tab.press_in("Start", "enter")
+  warm_up(tab)
+  play(tab, "n".repeat(18))
+  expect tab.texts(css("h2")) == ["Innocent bystander"]
+}
+
+test "the result can be copied" {
+  tab = open_with_history(saved_game(answers))
+  tab.press_in("Your last chart", "enter")
+  tab.press_in("Copy result", "enter")
+  expect tab.is_visible("Copied.")
+  expect tab.copied() == """
+    Did You Do That? Prime suspect
+    🟩🟩🟩🟩🟩🟩 Delay: at least 2 s
+    🟩🟩⬛⬛🟩⬛ Interference: 24%
+    ⬛🟩🟩🟩⬛⬛ Both at once: 0.56 s with 24%
+    """
+}
+
+test "there's no last chart if nothing usable was saved" {
+  saved = each(`{}`, "nonsense", saved_game("yyy"), saved_game(answers).replace(":10", ":11"))
+  tab = open_with_history(saved)
+  expect tab.is_visible("Start") and not tab.is_visible("Your last chart")
 }
 
 // A mark's name, and the class of the shape that's drawn on its circle.

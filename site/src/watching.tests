@@ -1,7 +1,9 @@
 // Reads the page as a player would, for page tests.
+import json
 import random
-import test_tabs { BrowserTab, css, open_tab, wait }
+import test_tabs { BrowserTab, css, open_blank_tab, open_tab, wait }
 import ./pose { Spot }
+import ./rules/ladder { Ladder, Level, Trial, next_rung, trials_on }
 
 // Where a box's fingertip is in its drawing.
 pub fn fingertip(tab: BrowserTab, box: Int) -> Spot {
@@ -93,4 +95,23 @@ pub fn play(tab: BrowserTab, answers: Str) {
     expect (heading(tab) == "Yes, you did that") == (answer == 'y')
     tab.press("enter")
   }
+}
+
+// What the page would have saved after a game with these answers.
+pub fn saved_game(answers: Str) -> Text {
+  var trials = List<Trial>()
+  for i, answer in answers.bytes {
+    ladder = Ladder.all[i % 3]
+    level = Level { ladder, rung: next_rung(trials_on(ladder, trials)) }
+    trials.push(Trial { level, is_right: answer == 'y' })
+  }
+
+  `{"latest":{"trials":` + json.encode(trials) + `}}`
+}
+
+pub fn open_with_history(saved: Str) -> BrowserTab {
+  tab = open_blank_tab()
+  tab.store(:local, "did-you-do-that", saved)
+  tab.visit("/")
+  tab
 }

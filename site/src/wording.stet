@@ -1,6 +1,6 @@
 // Puts delays and interference into words.
-import ./rules/findings { Finding }
-import ./rules/ladder { Ladder, Limit, Trial }
+import ./rules/findings { Finding, finding_on, rank, total_rungs }
+import ./rules/ladder { Ladder, Limit, Trial, trials_on }
 import ./rules/track { tick_ms }
 import ./rules/twist { Twist }
 
@@ -40,6 +40,17 @@ pub fn finding(found: Finding) -> Text {
 
 pub fn score(trials: [Trial]) -> Text {
   "You found your box in {trials.count(trial => trial.is_right)} of {trials.size} rounds."
+}
+
+// The result, as text to send to a friend.
+pub fn brag(trials: [Trial]) -> Text {
+  var text = "Did You Do That? {rank(total_rungs(trials))}"
+  for ladder in Ladder.all {
+    squares = trials_on(ladder, trials).map(trial => if trial.is_right { "🟩" } else { "⬛" })
+    text.add("\n{squares.join("")} {ladder.title}: {finding(finding_on(ladder, trials))}")
+  }
+
+  text
 }
 
 expect finding(Finding { ladder: :both, limit: 0, is_open: false }) == "under 0.14 s with 6%"

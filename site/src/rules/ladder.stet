@@ -1,4 +1,5 @@
 // How hard each round is, and what the answers say about the player's limits.
+import json { Json }
 import ./track { tick_ms }
 import ./twist { Twist }
 
@@ -8,6 +9,8 @@ pub table Ladder | title: Str     | added_ticks: Int | added_interference: Int {
   interference   | "Interference" | 0                | 8
   both           | "Both at once" | 14               | 6
 }
+
+pub Ladder is Json
 
 pub const top_rung = 10
 pub type Rung = Int where 1 <= it <= top_rung
@@ -24,6 +27,7 @@ pub fn Ladder.interference_at(self, rung: Limit) -> Int { rung * @added_interfer
 pub const longest_delay_ms = Ladder.delay.delay_ms_at(top_rung)
 
 pub data Level { ladder: Ladder, rung: Rung }
+pub Level is Json
 
 pub fn Level.twist(self) -> Twist {
   claim result.delay_ticks * tick_ms == @ladder.delay_ms_at(@rung)
@@ -38,6 +42,7 @@ pub fn Level.twist(self) -> Twist {
 
 // A round that was scored.
 pub data Trial { level: Level, is_right: Bool }
+pub Trial is Json
 
 pub fn trials_on(ladder: Ladder, trials: [Trial]) -> List<Trial> {
   trials.filter(trial => trial.level.ladder == ladder)

@@ -35,6 +35,17 @@ test "it also follows an arrow key, until that's let go" {
   expect 98.0 < fingertip(tab, 3).x < 112.0
 }
 
+test "a wrong pick there switches that box off, and the right one starts the warm-up" {
+  tab = open_tab("/")
+  expect tab.is_visible("Pick Otto")
+  tab.press("2")
+  wait(1s)
+  expect tab.texts(css(".machine.off .name")) == ["Otto"] and not tab.is_visible("Pick Otto")
+
+  tab.press_in("Pick Wanda", "enter")
+  expect heading(tab) == "Show them how you move" and tab.count(css(".machine.off")) == 0
+}
+
 test "the warm-up waits for three seconds of movement" {
   tab = open_tab("/")
   tab.click("Start")

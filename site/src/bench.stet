@@ -57,7 +57,7 @@ view Fuse(ticks_left: Int) {
 view Welcome() {
   <h2>"One of these boxes is obeying you"</h2>
   <p>
-    "Wiggle your pointer and find it. Then see how long you can keep finding it, as it gets later, more crooked and full of its own ideas."
+    "Wiggle your pointer, and pick it out. Then see how long you can keep finding it, as it lags, veers and gets ideas of its own."
   </p>
   <div class="row">
     <button class="primary" autofocus on.click={game.warm_up()}>"Start"</button>
@@ -70,7 +70,7 @@ view Welcome() {
 view WarmUp() {
   <h2>"Show them how you move"</h2>
   <p>
-    "Wiggle anywhere until the ring is full. Use a mouse, a thumb or the arrow keys. Wanda will follow you, and the rest are taking notes."
+    "{character(game.greeter).title} is following you, and the rest are taking notes. Wiggle anywhere until the ring is full, with a mouse, a thumb or the arrow keys."
   </p>
 }
 

@@ -12,12 +12,18 @@ const longest_frame_ms = 125.0
 // The boxes start with three seconds of the player's movement to copy.
 pub const warm_up_ticks = 300
 
+// Before the rounds begin, this is the box that follows the hand.
+pub const greeter = 3
+
 pub type Stage = welcome | warming_up(Track) | ready(Recording) | playing(Session) | results(Report)
 
 pub var stage = Stage.welcome
 
 // The time since the stage began, or since the last pick, for animations.
 pub var ticks = 0
+
+// The boxes that were wrongly picked on the first screen, and the tick at which each one was.
+pub var dismissed = Map<Int, Int>()
 
 // The last game that was finished in this tab. The browser may have refused to save it.
 var report: Report? = none
@@ -38,8 +44,21 @@ pub fn begin() {
   enter(:playing(Session(recording, seed: Random.below(1 << 48))))
 }
 
+pub fn can_pick(box: BoxId) -> Bool {
+  match @stage {
+    :welcome => not @dismissed.has(box)
+    :playing(session) => session.verdict is none
+    else => false
+  }
+}
+
 pub fn pick(box: BoxId) {
-  if edit @stage is :playing(session) and session.verdict is none {
+  if not can_pick(box) { return }
+  if @stage is :welcome {
+    if box == greeter { warm_up() } else { @dismissed[box] = @ticks }
+  }
+
+  if edit @stage is :playing(session) {
     session.pick(box)
     @ticks = 0
 

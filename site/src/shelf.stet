@@ -1,14 +1,11 @@
 // The row of boxes.
 import ./controls
 import ./doodle { doodle }
-import ./game
+import ./game { greeter }
 import ./machine { Machine, character }
 import ./pose { Pose, shut, switching_off, waving }
 import ./rules/round { BoxId, box_count }
 import ./rules/session { Session }
-
-// Before the rounds begin, this is the one that follows the hand.
-const greeter = 3
 
 // The decoys switch off one after another.
 const stagger_ticks = 9
@@ -16,8 +13,10 @@ const stagger_ticks = 9
 fn pose_of(box: BoxId) -> Pose {
   hand = controls.hand.at
   match game.stage {
-    :welcome => waving(if box == greeter { hand } else { doodle(box, game.ticks) })
-    :warming_up(_) => if box == greeter { waving(hand) } else { shut(hand, :watchful) }
+    :welcome if box == greeter => waving(hand)
+    :welcome if game.dismissed.get(box) is some(tick) => switching_off(doodle(box, tick), game.ticks - tick)
+    :welcome => waving(doodle(box, game.ticks))
+    :warming_up(_) => if box == greeter { waving(hand, mood: :caught) } else { shut(hand, :watchful) }
     :ready(_) => shut(hand, :sly)
     :results(_) => shut(hand, :asleep)
     :playing(session) => pose_in(session, box)
@@ -41,11 +40,9 @@ pub view Shelf() {
     for box in 0..box_count {
       <div class="place">
         <Machine box={box} pose={pose_of(box)}/>
-        if game.stage is :playing(session) {
-          if session.verdict is none { <PickButton box={box}/> }
-          if session.scored_pick() is some(pick) {
-            <Tag is_obedient={box == session.round.obedient} is_picked={box == pick}/>
-          }
+        if game.can_pick(box) { <PickButton box={box}/> }
+        if game.stage is :playing(session) and session.scored_pick() is some(pick) {
+          <Tag is_obedient={box == session.round.obedient} is_picked={box == pick}/>
         }
       </div>
     }

@@ -1,11 +1,16 @@
 // Did You Do That? A game about finding the one machine that's obeying your hand.
+import icons { Icon }
 import ./bench { Bench }
 import ./controls
 import ./game
 import ./results { Results }
 import ./rules/round { BoxId }
 import ./shelf { Shelf }
+import ./sound
+import ./speaker { BrowserSpeaker, Speaker }
 import ./tally { Tally }
+
+with Speaker = BrowserSpeaker {}
 
 // The results are an ordinary page, which the arrow keys and a finger can scroll.
 live is_at_shelf = game.stage is not :results(_)
@@ -35,6 +40,16 @@ view Page() {
       <header>
         <h1>"Did " <em>"You"</em> " Do That?"</h1>
         if game.stage is :playing(session) { <Tally session={session}/> }
+        if @is_at_shelf {
+          <button
+            class="ghost icon"
+            aria-label="Mute"
+            aria-pressed={sound.is_muted}
+            on.click={sound.toggle()}
+          >
+            <Icon name={if sound.is_muted { icons.volume_x } else { icons.volume_2 }}/>
+          </button>
+        }
       </header>
       if game.stage is :results(report) {
         <Results trials={report.trials} earlier={report.earlier}/>

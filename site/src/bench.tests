@@ -1,7 +1,8 @@
 import test_tabs { css, role, wait }
-import ./watching { begin_game, fingertips, heading, names, suspects, wiggle }
+import ./speaker { Speaker }
+import ./watching { SilentSpeaker, begin_game, fingertips, heading, names, suspects, wiggle }
 
-with test_tabs
+with test_tabs, Speaker = SilentSpeaker {}
 
 test "the box that's seen to follow the hand is the right one, and the rest switch off" {
   tab = begin_game()

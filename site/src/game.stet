@@ -1,10 +1,12 @@
 // The state of the page, and the clock that drives it.
 import ./controls
 import ./history { Answers, Report }
+import ./pose { stagger_ticks, switch_off_ticks }
 import ./rules/point { Point }
-import ./rules/round { BoxId }
+import ./rules/round { BoxId, box_count }
 import ./rules/session { Session }
 import ./rules/track { Recording, Track, tick_ms }
+import ./sound
 
 // A hidden tab gets no frames, so a longer gap than this is taken as a pause.
 const longest_frame_ms = 125.0
@@ -54,16 +56,34 @@ pub fn can_pick(box: BoxId) -> Bool {
 
 pub fn pick(box: BoxId) {
   if not can_pick(box) { return }
-  if @stage is :welcome {
-    if box == greeter { warm_up() } else { @dismissed[box] = @ticks }
-  }
+  if @stage is :welcome { pick_greeter(box) }
 
   if edit @stage is :playing(session) {
     session.pick(box)
     @ticks = 0
+    if session.scored_pick() is not none { sound_verdict(box, session.round.obedient) }
 
     // It's saved now, so that a reload before the chart doesn't lose the game.
     if Answers.of(session.trials) is some(trials) { @report = history.add(trials) }
+  }
+}
+
+fn pick_greeter(box: BoxId) {
+  if box == greeter {
+    sound.chime()
+    warm_up()
+  } else {
+    sound.clack(after_ms: switch_off_ticks * tick_ms)
+    @dismissed[box] = @ticks
+  }
+}
+
+fn sound_verdict(picked: BoxId, obedient: BoxId) {
+  if picked == obedient { sound.chime() } else { sound.groan() }
+  for box in 0..box_count {
+    if box != obedient {
+      sound.clack(after_ms: (switch_off_ticks + stagger_ticks * box) * tick_ms)
+    }
   }
 }
 

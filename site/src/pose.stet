@@ -19,7 +19,10 @@ const glove_length = 59.0
 
 const before_switch = Spot { x: 152.0, y: 163.0 }
 const past_switch = Spot { x: 185.0, y: 169.0 }
-const switch_off_ticks = 38
+
+// How long a finger takes to reach its switch, and how long after its neighbor each one sets off.
+pub const switch_off_ticks = 38
+pub const stagger_ticks = 9
 
 pub type Mood = sly | watchful | puzzled | caught | asleep
 

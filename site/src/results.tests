@@ -1,7 +1,8 @@
 import test_tabs { BrowserTab, css }
-import ./watching { begin_game, open_with_history, play, saved_game, warm_up }
+import ./speaker { Speaker }
+import ./watching { SilentSpeaker, begin_game, open_with_history, play, saved_game, warm_up }
 
-with test_tabs
+with test_tabs, Speaker = SilentSpeaker {}
 
 // The ladders take turns, so every third answer is for the same one. These climb as follows.
 //   Delay:        1y 3y 5y 7y 9y 10y

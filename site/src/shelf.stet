@@ -3,20 +3,22 @@ import ./controls
 import ./doodle { doodle }
 import ./game { greeter }
 import ./machine { Machine, character }
-import ./pose { Pose, shut, switching_off, waving }
+import ./pose { Pose, shut, stagger_ticks, switching_off, waving }
 import ./rules/round { BoxId, box_count }
 import ./rules/session { Session }
-
-// The decoys switch off one after another.
-const stagger_ticks = 9
 
 fn pose_of(box: BoxId) -> Pose {
   hand = controls.hand.at
   match game.stage {
     :welcome if box == greeter => waving(hand)
-    :welcome if game.dismissed.get(box) is some(tick) => switching_off(doodle(box, tick), game.ticks - tick)
+    :welcome if game.dismissed.get(box) is some(tick) =>
+      switching_off(doodle(box, tick), game.ticks - tick)
     :welcome => waving(doodle(box, game.ticks))
-    :warming_up(_) => if box == greeter { waving(hand, mood: :caught) } else { shut(hand, :watchful) }
+    :warming_up(_) => if box == greeter {
+      waving(hand, mood: :caught)
+    } else {
+      shut(hand, :watchful)
+    }
     :ready(_) => shut(hand, :sly)
     :results(_) => shut(hand, :asleep)
     :playing(session) => pose_in(session, box)

@@ -1,5 +1,6 @@
 import test_tabs { BrowserTab, css, wait }
-import ./watching { begin_game, names, suspects }
+import ./speaker { Speaker }
+import ./watching { SilentSpeaker, begin_game, names, suspects }
 
 fn heights(tab: BrowserTab, row: Int) -> List<F64> {
   line = tab.attribute(css(".trace:nth-child({row}) polyline"), "points") else ""
@@ -9,7 +10,8 @@ fn heights(tab: BrowserTab, row: Int) -> List<F64> {
 expect line_for([Point {}, Point {}, Point { x: 5_000, y: -10_000 }], :upright)
   == "0.0,0.0 300.0,-18.0"
 
-test "the obedient box's line is the hand's, 0.2 s later, and a replay's isn't" with test_tabs {
+test "the obedient box's line is the hand's, 0.2 s later, and a replay's isn't"
+    with test_tabs, Speaker = SilentSpeaker {} {
   tab = begin_game()
   ranked = suspects(tab, 200)
   tab.press("{ranked[3] + 1}")
@@ -22,7 +24,8 @@ test "the obedient box's line is the hand's, 0.2 s later, and a replay's isn't" 
   expect replay[50..] != hand[40..hand.size - 10]
 }
 
-test "the lines show the direction in which the hand moved" with test_tabs {
+test "the lines show the direction in which the hand moved"
+    with test_tabs, Speaker = SilentSpeaker {} {
   (keys, label) = each((["up", "down"], "Up and down"), (["left", "right"], "Side to side"))
   tab = begin_game()
   for i in 0..6 {

@@ -4,6 +4,7 @@ import random
 import test_tabs { BrowserTab, css, open_blank_tab, open_tab, wait }
 import ./pose { Spot }
 import ./rules/ladder { Ladder, Level, Trial, next_rung, trials_on }
+import ./speaker { Speaker }
 
 // Where a box's fingertip is in its drawing.
 pub fn fingertip(tab: BrowserTab, box: Int) -> Spot {
@@ -114,4 +115,11 @@ pub fn open_with_history(saved: Str) -> BrowserTab {
   tab.store(:local, "did-you-do-that", saved)
   tab.visit("/")
   tab
+}
+
+// With the real speaker, a test would have to run in Chromium.
+pub data SilentSpeaker {}
+
+pub SilentSpeaker is Speaker {
+  fn play(self, _pitch: F64, _after_ms: Int, _ms: Int) {}
 }

@@ -1,0 +1,26 @@
+import test_tabs { open_tab }
+import ./watching { SilentSpeaker, begin_game, suspects }
+
+with test_tabs, Speaker = SilentSpeaker {}
+
+test "a round is silent until its pick, and then four switches clack" {
+  tab = begin_game()
+  box = suspects(tab, 200)[0]
+  expect Speaker.play.calls.is_empty()
+
+  tab.press("{box + 1}")
+  expect Speaker.play.calls.count(call => call.args.pitch == 1_900.0) == 4
+  expect Speaker.play.calls[0].args.pitch == 523.0
+}
+
+test "muting silences it, even after a reload" {
+  tab = open_tab("/")
+  tab.press_in("Mute", "enter")
+  tab.reload()
+  tab.press("1")
+  expect Speaker.play.calls.is_empty()
+
+  tab.press_in("Mute", "enter")
+  tab.press("2")
+  expect Speaker.play.calls.size == 2
+}

@@ -22,3 +22,6 @@ body {
   background: var(--bench);
   color: var(--cream);
 }
+
+button:not(.primary, .plain, .ghost) { background: rgb(255 255 255 / 0.12) }
+button:not(.primary, .plain, .ghost):hover { background: rgb(255 255 255 / 0.2) }

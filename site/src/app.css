@@ -20,6 +20,7 @@ main {
   grid-template: auto 1fr / minmax(0, 1fr);
   overflow: clip;
   background:
+    var(--lamp, none) top center / auto 100% no-repeat,
     repeating-linear-gradient(90deg, rgb(255 255 255 / 0.022) 0 28px, transparent 28px 56px),
     radial-gradient(ellipse 62% 85% at 50% 62%, var(--wall-lit), var(--wall));
 }
@@ -39,3 +40,12 @@ h1 {
 }
 
 h1 em { color: var(--gold) }
+
+@media (max-width: 640px), (max-height: 560px) {
+  header { gap: 0.4rem; padding: 0.4rem 0.4rem 0 1rem }
+  h1 { font-size: clamp(1rem, 5vw, 1.3rem) }
+}
+
+@media (orientation: landscape) and (min-width: 900px) and (min-height: 700px) {
+  .at-shelf { --lamp: url(/lamp.svg) }
+}

@@ -71,3 +71,21 @@ test "a jiggle on the spot is asked to be bigger" {
 
   expect tab.is_visible("Bigger moves!") and heading(tab) == "Show them how you move"
 }
+
+// A drag can't scroll the page while the shelf is showing, so everything has to fit.
+test "the shelf and the bench fit the window" {
+  set_time_limit(120s)
+  tab = open_tab("/")
+  for (width, height) in [
+    (320, 560), (375, 660), (390, 740), (667, 340), (844, 390), (768, 1024), (1366, 620),
+  ] {
+    tab.resize(width, height)
+    expect tab.bounding_box(css("main")).height == F64(height)
+    expect not tab.overflows_horizontally(css("html"))
+  }
+}
+
+test "random use never breaks the page" {
+  set_time_limit(120s)
+  open_tab("/").run_random_steps(40)
+}

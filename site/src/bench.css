@@ -20,9 +20,9 @@
 }
 
 h2 { margin: 0; font-family: var(--font-heading); font-size: clamp(1.35rem, 2.5vw, 2rem); line-height: 1.15 }
-p { max-width: 30rem; margin: 0; color: var(--dim); font-size: 1.02rem; line-height: 1.45; text-wrap: pretty }
+p { max-width: 30rem; margin: 0; color: var(--dim); font-size: 1.02rem; line-height: 1.45; text-wrap: balance }
 .row { justify-content: center }
-button { min-width: 9.5rem; min-height: 2.8rem; font-size: 1.05rem; font-weight: 700 }
+button { min-width: 8rem; min-height: 2.8rem; font-size: 1.05rem; font-weight: 700 }
 
 .hit { color: var(--hit) }
 .miss { color: var(--miss) }
@@ -42,6 +42,22 @@ button { min-width: 9.5rem; min-height: 2.8rem; font-size: 1.05rem; font-weight:
     padding-block: 0.5rem;
   }
 
-  .message { grid-area: 1 / 1 / 2 / 3; gap: 0.45rem }
+  .message { grid-area: 1 / 1 / 2 / 3; gap: 0.55rem }
   p { font-size: 0.88rem; line-height: 1.35 }
+}
+
+@media (orientation: landscape) and (max-height: 560px) {
+  .bench {
+    --instrument-size: 6rem;
+
+    grid-template-columns: minmax(0, 1fr) minmax(0, 2.4fr) minmax(0, 1fr);
+    gap: 0.75rem;
+    min-height: 9.25rem;
+    padding-block: 0.4rem;
+  }
+
+  .message { gap: 0.4rem }
+  h2 { font-size: 1.2rem }
+  p { font-size: 0.82rem; line-height: 1.3 }
+  button { min-height: 2.3rem }
 }

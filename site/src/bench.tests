@@ -6,11 +6,11 @@ with test_tabs, Speaker = SilentSpeaker {}
 
 test "the box that's seen to follow the hand is the right one, and the rest switch off" {
   tab = begin_game()
-  expect tab.texts(css(".dial")) == ["0.2 s Delay", "0% Interference"]
+  expect tab.texts(css(".dial")) == ["0.2s Delay", "0% Interference"]
   box = suspects(tab, 200)[0]
   tab.click("Pick {names[box]}")
   expect heading(tab) == "Yes, you did that"
-  expect tab.is_visible("{names[box]} was following you, 0.2 s late.")
+  expect tab.is_visible("{names[box]} was following you, 0.2s late.")
   expect tab.texts(css(".tag")) == ["✓ You!"]
   expect tab.is_visible("Round 1 of 18") and tab.is_visible(role(:img, "1 right and 0 wrong"))
 
@@ -19,7 +19,7 @@ test "the box that's seen to follow the hand is the right one, and the rest swit
 
   tab.press("enter")
   expect tab.is_visible("Round 2 of 18") and tab.count(css(".machine.off")) == 0
-  expect tab.texts(css(".dial")) == ["0 s Delay", "8% Interference"]
+  expect tab.texts(css(".dial")) == ["0s Delay", "8% Interference"]
 }
 
 test "picking a replay is wrong, and shows which box it should have been" {

@@ -28,7 +28,8 @@
 .check, .cross { fill: none; stroke-width: 2.4; stroke-linecap: round; stroke-linejoin: round }
 .check { stroke: white }
 .cross { stroke: #c8402d }
-.count { font-size: 0.9em; font-weight: 700 }
+.count-badge { stroke: var(--cream) }
+.count { fill: white; font-size: 9.5px; font-weight: 700 }
 
 figcaption {
   display: flex;

@@ -101,13 +101,8 @@ view Answers(mark: Mark) {
     <title>"{wording.amount(@level.ladder, @level.rung)}: found {mark.hits} of {@count}"</title>
     <Symbol hits={mark.hits} misses={mark.misses}/>
     if @count > 1 {
-      // It goes on the side that's clear of the ladder's other marks.
-      (x, y) = match @level.ladder {
-        :delay => (0, -15)
-        :interference => (23, 4)
-        :both => (-17, -11)
-      }
-      <text class="count" x={x} y={y}>"×{@count}"</text>
+      <circle class="count-badge" cx="9" cy="-9" r="6.5"/>
+      <text class="count" x="9" y="-5.6">{@count}</text>
     }
   </g>
 }

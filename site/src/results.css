@@ -35,7 +35,7 @@ dl > div {
   border-bottom: 1px solid rgb(255 255 255 / 0.18);
 }
 
-dt { color: #c3d2d0; white-space: nowrap }
+dt { color: #c3d2d0; font-size: 1rem; white-space: nowrap }
 dd { margin: 0; font-size: 1.3rem; font-weight: 700; text-align: end }
 button { min-height: 2.8rem; padding-inline: 1.4rem; font-size: 1.05rem; font-weight: 700 }
 

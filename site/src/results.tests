@@ -18,18 +18,19 @@ test "a whole game ends in a chart of its answers" {
   expect tab.texts(css("h2")) == ["Prime suspect"]
   expect tab.has_text(css(".summary"), "You found your box in 12 of 18 rounds.")
   expect tab.texts(css("dl > div"))
-    == ["Delay at least 2 s", "Interference 24%", "Both at once 0.56 s with 24%"]
+    == ["Delay at least 2s", "Interference 24%", "Both at once 0.56s with 24%"]
 
   // The chart's corner is at (80, 350). A second is 200 across, and a percent is 4 up.
   expect tab.attribute(css("polygon.region"), "points")
     == "80.0 350.0 480.0 350.0 192.0 254.0 80.0 254.0"
-  expect tab.attribute(css(".delay-label", text: "1.2 s"), "x") == "320"
+  expect tab.attribute(css(".delay-label", text: "1.2s"), "x") == "320"
   expect tab.attribute(css(".interference-label", text: "60%"), "y") == "115"
   expect tab.count(css(".mark")) == 15
-  expect mark_at(tab, "440.0 350.0") == ("1.8 s: found 1 of 1", "check")
+  expect tab.texts(css(".count")) == ["2", "2", "2"]
+  expect mark_at(tab, "440.0 350.0") == ("1.8s: found 1 of 1", "check")
   expect mark_at(tab, "80.0 254.0") == ("24%: found 2 of 2", "check")
   expect mark_at(tab, "80.0 222.0") == ("32%: found 0 of 2", "cross")
-  expect mark_at(tab, "108.0 326.0") == ("0.14 s with 6%: found 1 of 2", "hit")
+  expect mark_at(tab, "108.0 326.0") == ("0.14s with 6%: found 1 of 2", "hit")
 
   expect tab.count(css("polyline.earlier")) == 0
 
@@ -42,7 +43,7 @@ test "a whole game ends in a chart of its answers" {
   expect tab.is_visible("Round 1 of 18")
   play(tab, "n".repeat(18))
   expect tab.texts(css("h2")) == ["Innocent bystander"]
-  expect tab.texts(css("dd")) == ["under 0.2 s", "under 8%", "under 0.14 s with 6%"]
+  expect tab.texts(css("dd")) == ["under 0.2s", "under 8%", "under 0.14s with 6%"]
   expect tab.attribute(css("polyline.earlier"), "points") == "480.0 350.0 192.0 254.0 80.0 254.0"
 }
 
@@ -64,9 +65,9 @@ test "the result can be copied" {
   expect tab.is_visible("Copied.")
   expect tab.copied() == """
     Did You Do That? Prime suspect
-    🟩🟩🟩🟩🟩🟩 Delay: at least 2 s
+    🟩🟩🟩🟩🟩🟩 Delay: at least 2s
     🟩🟩⬛⬛🟩⬛ Interference: 24%
-    ⬛🟩🟩🟩⬛⬛ Both at once: 0.56 s with 24%
+    ⬛🟩🟩🟩⬛⬛ Both at once: 0.56s with 24%
     """
 }
 

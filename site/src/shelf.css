@@ -1,5 +1,5 @@
 .shelf {
-  --place-width: min(19.4vw, (100dvh - 23rem) * 0.72, 21rem);
+  --place-width: min(19.4vw, max(8rem, (100dvh - 23rem) * 0.72), 21rem);
   --plank: 18px;
 
   display: flex;
@@ -11,7 +11,7 @@
 
 .place {
   position: relative;
-  width: max(var(--place-width), 6.5rem);
+  width: var(--place-width);
   padding-bottom: var(--plank);
 }
 
@@ -61,14 +61,15 @@
   from { opacity: 0; scale: 0.5 }
 }
 
-@media (max-width: 640px) and (orientation: portrait) {
-  .shelf {
-    --place-width: max(26vw, min(32.5vw, (100dvh - 23rem) * 0.36));
-    --plank: 10px;
+@media (max-width: 640px), (max-height: 560px) {
+  .shelf { --plank: 10px; padding-bottom: 1rem; font-size: 0.75rem }
+}
 
-    padding-bottom: 1rem;
-    font-size: 0.75rem;
-  }
+/* A tall window has three boxes above two. */
+@media (max-aspect-ratio: 4 / 5) and (min-height: 660px) {
+  .shelf { --place-width: max(26vw, min(32.5vw, (100dvh - 23.5rem) * 0.35)) }
+}
 
-  .place { width: var(--place-width) }
+@media (orientation: landscape) and (max-height: 560px) {
+  .shelf { --place-width: clamp(4rem, (100dvh - 14rem) * 0.72, 19.4vw) }
 }

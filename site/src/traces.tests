@@ -10,7 +10,7 @@ fn heights(tab: BrowserTab, row: Int) -> List<F64> {
 expect line_for([Point {}, Point {}, Point { x: 5_000, y: -10_000 }], :upright)
   == "0.0,0.0 300.0,-18.0"
 
-test "the obedient box's line is the hand's, 0.2 s later, and a replay's isn't"
+test "the obedient box's line is the hand's, 0.2s later, and a replay's isn't"
     with test_tabs, Speaker = SilentSpeaker {} {
   tab = begin_game()
   ranked = suspects(tab, 200)

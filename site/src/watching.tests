@@ -90,7 +90,7 @@ fn likeness(one: [Spot], other: [Spot]) -> F64 {
 // Plays the rounds that are left, and finds the box in those that have a "y" in `answers`.
 pub fn play(tab: BrowserTab, answers: Str) {
   for i, answer in answers.bytes {
-    delay = (tab.texts(css(".dial b"))[0].strip_suffix(" s") else "").to_float() else 0.0
+    delay = (tab.texts(css(".dial b"))[0].strip_suffix("s") else "").to_float() else 0.0
     ranked = suspects(tab, (delay * 1_000.0).to_int_clamped(), seed: i)
     tab.press("{ranked[if answer == 'y' { 0 } else { 4 }] + 1}")
     expect (heading(tab) == "Yes, you did that") == (answer == 'y')

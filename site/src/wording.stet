@@ -4,7 +4,7 @@ import ./rules/ladder { Ladder, Limit, Trial, trials_on }
 import ./rules/track { tick_ms }
 import ./rules/twist { Twist }
 
-pub fn seconds(ms: Int) -> Text { "{(F64(ms) / 1_000.0).round_to(2)} s" }
+pub fn seconds(ms: Int) -> Text { "{(F64(ms) / 1_000.0).round_to(2)}s" }
 
 pub fn hint(twist: Twist) -> Str {
   if twist.bluffs {
@@ -53,5 +53,5 @@ pub fn brag(trials: [Trial]) -> Text {
   text
 }
 
-expect finding(Finding { ladder: :both, limit: 0, is_open: false }) == "under 0.14 s with 6%"
-expect seconds(140) == "0.14 s" and seconds(2_000) == "2 s" and seconds(0) == "0 s"
+expect finding(Finding { ladder: :both, limit: 0, is_open: false }) == "under 0.14s with 6%"
+expect seconds(140) == "0.14s" and seconds(2_000) == "2s" and seconds(0) == "0s"

@@ -1,0 +1,58 @@
+import test_tabs { BrowserTab, css, open_blank_tab, open_tab, wait }
+import ./watching { fingertip, heading }
+
+with test_tabs
+
+fn open_on_a_phone() -> BrowserTab {
+  tab = open_blank_tab()
+  tab.add_touch_screen()
+  tab.resize(390, 740)
+  tab.visit("/")
+  tab
+}
+
+// At rest, Wanda's fingertip is at (140, 98), and a pixel moves it by 0.448.
+test "a touch moves the hand by its travel, and not by where it lands" {
+  tab = open_on_a_phone()
+  tab.finger_down(css("main"), 40.0, 680.0)
+  tab.finger_move(css("main"), 120.0, 680.0)
+  tab.finger_up()
+  wait(500ms)
+  after_one = fingertip(tab, 3)
+  expect 168.0 < after_one.x <= 176.0 and after_one.y == 98.0
+
+  tab.finger_down(css("main"), 350.0, 700.0)
+  tab.finger_move(css("main"), 350.0, 620.0)
+  tab.cancel_touch()
+  wait(500ms)
+  expect fingertip(tab, 3).x == after_one.x and 62.0 <= fingertip(tab, 3).y < 70.0
+}
+
+test "a drag across a box doesn't pick it, but a tap does" {
+  tab = open_on_a_phone()
+  tab.finger_down("Pick Wanda", 20.0, 60.0)
+  tab.finger_move("Pick Wanda", 90.0, 60.0)
+  tab.finger_up()
+  expect heading(tab) == "One of these boxes is obeying you"
+  tab.tap("Pick Wanda")
+  expect heading(tab) == "Show them how you move"
+}
+
+test "a mouse can do the warm-up, and a round" {
+  set_time_limit(120s)
+  tab = open_tab("/")
+  tab.set_frame_rate(10)
+  tab.click("Start")
+  shake_mouse(tab)
+  tab.click("Begin round 1")
+  shake_mouse(tab)
+  tab.double_click("Pick Gus")
+  expect tab.count(css(".lamps .hit, .lamps .miss")) == 1
+}
+
+fn shake_mouse(tab: BrowserTab) {
+  for i in 0..20 {
+    tab.point_at(css("main"), if i % 2 == 0 { 500.0 } else { 700.0 }, 600.0)
+    wait(200ms)
+  }
+}

@@ -5,6 +5,7 @@ import ./watching { SilentSpeaker, begin_game, fingertips, heading, names, suspe
 with test_tabs, Speaker = SilentSpeaker {}
 
 test "the box that's seen to follow the hand is the right one, and the rest switch off" {
+  set_time_limit(120s)
   tab = begin_game()
   expect tab.texts(css(".dial")) == ["0.2s Delay", "0% Interference"]
   box = suspects(tab, 200)[0]

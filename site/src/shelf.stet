@@ -3,7 +3,7 @@ import ./controls
 import ./doodle { doodle }
 import ./game { greeter }
 import ./machine { Machine, character }
-import ./pose { Pose, shut, stagger_ticks, switching_off, waving }
+import ./pose { Pose, Spot, shut, stagger_ticks, switching_off, waving }
 import ./rules/round { BoxId, box_count }
 import ./rules/session { Session }
 
@@ -51,12 +51,24 @@ pub view Shelf() {
   </div>
 }
 
+// A press that strays farther than this many pixels is a wiggle with the button held, and not a pick.
+const click_slack = 16.0
+
 view PickButton(box: BoxId) {
+  var pressed_at: Spot? = none
+
+  fn click(event: PointerEvent) {
+    is_by_key = event.click_count == 0
+    here = Spot { x: event.x, y: event.y }
+    if is_by_key or (here - (@pressed_at else here)).length() <= click_slack { game.pick(box) }
+  }
+
   <button
     class="plain pick"
     aria-label="Pick {character(box).title}"
     aria-keyshortcuts="{box + 1}"
-    on.click={game.pick(box)}
+    on.pointerdown={@pressed_at = Spot { x: event.x, y: event.y }}
+    on.click={click(event)}
   >
     <span class="key">"{box + 1}"</span>
   </button>

@@ -11,21 +11,7 @@
   padding: 0.75rem max(1rem, 3vw, 50vw - 38rem);
 }
 
-.message {
-  grid-area: 1 / 2;
-  display: grid;
-  justify-items: center;
-  gap: 0.85rem;
-  text-align: center;
-}
-
-h2 { margin: 0; font-family: var(--font-heading); font-size: clamp(1.35rem, 2.5vw, 2rem); line-height: 1.15 }
-p { max-width: 30rem; margin: 0; color: var(--dim); font-size: 1.02rem; line-height: 1.45; text-wrap: balance }
-.row { justify-content: center }
-button { min-width: 8rem; min-height: 2.8rem; font-size: 1.05rem; font-weight: 700 }
-
-.hit { color: var(--hit) }
-.miss { color: var(--miss) }
+.middle { grid-area: 1 / 2 }
 
 .fuse {
   position: absolute;
@@ -42,8 +28,7 @@ button { min-width: 8rem; min-height: 2.8rem; font-size: 1.05rem; font-weight: 7
     padding-block: 0.5rem;
   }
 
-  .message { grid-area: 1 / 1 / 2 / 3; gap: 0.55rem }
-  p { font-size: 0.88rem; line-height: 1.35 }
+  .middle { grid-area: 1 / 1 / 2 / 3 }
 }
 
 @media (orientation: landscape) and (max-height: 560px) {
@@ -55,9 +40,4 @@ button { min-width: 8rem; min-height: 2.8rem; font-size: 1.05rem; font-weight: 7
     min-height: 9.25rem;
     padding-block: 0.4rem;
   }
-
-  .message { gap: 0.4rem }
-  h2 { font-size: 1.2rem }
-  p { font-size: 0.82rem; line-height: 1.3 }
-  button { min-height: 2.3rem }
 }

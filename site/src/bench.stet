@@ -1,46 +1,28 @@
-// What's under the shelf: the instruments, and what to do next.
+// What's under the shelf: a message, between the instruments.
 import ./dials { Dials }
 import ./game
-import ./history
-import ./machine { character }
+import ./message { Message }
 import ./pad { Pad }
 import ./rules/round { round_ticks }
-import ./rules/session { Session }
 import ./rules/track { telling_ticks, tick_ms }
 import ./rules/twist { Twist }
 import ./traces { Traces }
-import ./wording
 
 pub view Bench() {
   <div class="bench">
-    <div class="message" aria-live="polite">
-      match game.stage {
-        :welcome => <Welcome/>
-        :warming_up(_) => <WarmUp/>
-        :ready(_) => <Ready/>
-        :playing(session) => <RoundMessage session={session}/>
-        :results(_) => {}
-      }
-    </div>
+    <div class="middle"><Message/></div>
     match game.stage {
-      :warming_up(track) => {
-        <Pad progress={track.progress(game.warm_up_ticks)}/>
-        <Dials twist={Twist {}}/>
+      :warming_up(track) => <Pad progress={track.progress(game.warm_up_ticks)}/>
+      :playing(session) if session.verdict is none => {
+        <Pad progress={session.round.evidence().progress(telling_ticks)}/>
+        <Fuse ticks_left={round_ticks - session.round.ticks()}/>
       }
-      :playing(session) => {
-        if session.scored_pick() is some(pick) {
-          <Traces round={session.round} pick={pick}/>
-        } else {
-          <Pad progress={session.round.evidence().progress(telling_ticks)}/>
-        }
-        <Dials twist={session.round.twist}/>
-        if session.verdict is none { <Fuse ticks_left={round_ticks - session.round.ticks()}/> }
+      :playing(session) if session.scored_pick() is some(pick) => {
+        <Traces round={session.round} pick={pick}/>
       }
-      else => {
-        <Pad/>
-        <Dials twist={Twist {}}/>
-      }
+      else => <Pad/>
     }
+    <Dials twist={if game.stage is :playing(session) { session.round.twist } else { Twist {} }}/>
   </div>
 }
 
@@ -52,72 +34,4 @@ view Fuse(ticks_left: Int) {
     aria-label="{(ticks_left * tick_ms).ceil_div(1_000).with_noun("second", "seconds")} left"
     style.scale="{(F64(ticks_left) / F64(round_ticks)).round_to(3)} 1"
   ></div>
-}
-
-view Welcome() {
-  <h2>"One of these boxes is obeying you"</h2>
-  <p>
-    "Wiggle your pointer, and pick it out. Then see how long you can keep finding it, as it lags, veers and gets ideas of its own."
-  </p>
-  <div class="row">
-    <button class="primary" autofocus on.click={game.warm_up()}>"Start"</button>
-    if history.latest is not none {
-      <button on.click={game.show_results()}>"Your last chart"</button>
-    }
-  </div>
-}
-
-view WarmUp() {
-  <h2>"Show them how you move"</h2>
-  <p>
-    "{character(game.greeter).title} is following you, and the rest are taking notes. Wiggle anywhere until the ring is full, with a mouse, a thumb or the arrow keys."
-  </p>
-}
-
-view Ready() {
-  <h2>"They’ve got your moves"</h2>
-  <p>
-    "From now on, four boxes replay things that you did earlier. Just one follows what you’re doing now, and it may be any of them."
-  </p>
-  <button class="primary" autofocus on.click={game.begin()}>"Begin round 1"</button>
-}
-
-view RoundMessage(session: Session) {
-  live name = character(session.round.obedient).title
-
-  match session.verdict?.outcome {
-    none if session.round.is_over() => {
-      <h2>"Time’s up. Which one was you?"</h2>
-      <p>"Pick a box, or press its number. A hunch will do."</p>
-    }
-    none => {
-      <h2>"Which one is you?"</h2>
-      <p>{wording.hint(session.round.twist)}</p>
-    }
-    some(:right) => {
-      <h2 class="hit">"Yes, you did that"</h2>
-      <p>"{@name} was following you, {wording.manner(session.round.twist)}."</p>
-      <NextButton is_last={session.is_finished()}/>
-    }
-    some(:wrong) => {
-      <h2 class="miss">"No, that was an old you"</h2>
-      <p>
-        "You picked a replay. {@name} was following you, {wording.manner(session.round.twist)}."
-      </p>
-      <NextButton is_last={session.is_finished()}/>
-    }
-    some(:unscored) => {
-      <h2>"Too little to go on"</h2>
-      <p>"That round isn’t scored. Wiggle until the ring turns green, and then pick."</p>
-      <button class="primary" autofocus on.click={game.deal_next()}>"Try it again"</button>
-    }
-  }
-}
-
-view NextButton(is_last: Bool) {
-  if is_last {
-    <button class="primary" autofocus on.click={game.show_results()}>"See your chart"</button>
-  } else {
-    <button class="primary" autofocus on.click={game.deal_next()}>"Next round"</button>
-  }
 }

@@ -1,6 +1,6 @@
-import test_tabs { css, role, wait }
+import test_tabs { BrowserTab, css, role, wait }
 import ./speaker { Speaker }
-import ./watching { SilentSpeaker, begin_game, fingertips, heading, names, suspects, wiggle }
+import ./watching { SilentSpeaker, begin_game, fingertips, heading, names, play, suspects, wiggle }
 
 with test_tabs, Speaker = SilentSpeaker {}
 
@@ -55,7 +55,7 @@ test "a pick with too little movement is unscored, and gives nothing away" {
   expect tab.is_visible("Keep wiggling…")
   tab.press_in("Pick Pip", "enter")
   expect heading(tab) == "Too little to go on" and tab.count(css(".tag")) == 0
-  expect tab.count(css(".machine.puzzled")) == 5
+  expect tab.count(css(".machine.puzzled")) == 5 and not tab.is_visible("Keep wiggling…")
 
   tab.press_in("Try it again", "enter")
   expect tab.is_visible("Round 1 of 18") and tab.is_visible(role(:img, "0 right and 0 wrong"))
@@ -93,4 +93,28 @@ test "keys that aren't a box's number pick nothing" {
   wiggle(tab, 2)
   for key in ["0", "6", "a", "enter", "ctrl+1"] { tab.press(key) }
   expect heading(tab) == "Which one is you?"
+}
+
+test "the dials and the hint follow the ladders" {
+  tab = begin_game()
+  expect tab.has_text(css(".message"), "If you stop")
+  play(tab, "ynyyy")
+  expect tab.texts(css(".dial")) == ["0.42s Delay", "18% Interference"]
+  expect tab.has_text(css(".message"), "yours will bluff")
+  expect tab.count(css(".lamps .hit")) == 4 and tab.count(css(".lamps .miss:nth-child(2)")) == 1
+}
+
+// The scales run from -70 degrees to 70, for 2 seconds and for 80%.
+test "the needles point at their readings" {
+  set_time_limit(120s)
+  tab = begin_game()
+  expect needle(tab, 1).contains("-56deg") and needle(tab, 2).contains("-70deg")
+  wiggle(tab, 2)
+  tab.press("1")
+  tab.press("enter")
+  expect needle(tab, 1).contains("-70deg") and needle(tab, 2).contains("-56deg")
+}
+
+fn needle(tab: BrowserTab, dial: Int) -> Text {
+  tab.attribute(css(".dial:nth-child({dial}) .needle"), "style") else ""
 }

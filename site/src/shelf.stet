@@ -51,7 +51,8 @@ pub view Shelf() {
   </div>
 }
 
-// A press that strays farther than this many pixels is a wiggle with the button held, and not a pick.
+// A press that strays farther than this many pixels is a wiggle with the button held, and not a
+// pick.
 const click_slack = 16.0
 
 view PickButton(box: BoxId) {

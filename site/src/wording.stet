@@ -54,4 +54,9 @@ pub fn brag(trials: [Trial]) -> Text {
 }
 
 expect finding(Finding { ladder: :both, limit: 0, is_open: false }) == "under 0.14s with 6%"
+expect manner(Twist { interference: 8 }) == "turned by 8° and with 8% its own ideas"
+
+expect manner(Twist { delay_ticks: 42, interference: 18 })
+  == "0.42s late, turned by 18° and with 18% its own ideas"
+
 expect seconds(140) == "0.14s" and seconds(2_000) == "2s" and seconds(0) == "0s"

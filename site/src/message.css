@@ -1,0 +1,29 @@
+.message { display: grid; justify-items: center; gap: 0.85rem; text-align: center }
+
+h2 { margin: 0; font: 700 clamp(1.35rem, 2.5vw, 2rem) / 1.15 var(--font-heading) }
+.hit { color: var(--hit) }
+.miss { color: var(--miss) }
+
+p {
+  max-width: 30rem;
+  margin: 0;
+  color: var(--dim);
+  font-size: 1.02rem;
+  line-height: 1.45;
+  text-wrap: balance;
+}
+
+.row { justify-content: center }
+button { min-width: 8rem; min-height: 2.8rem; font-size: 1.05rem; font-weight: 700 }
+
+@media (max-width: 640px) and (orientation: portrait) {
+  .message { gap: 0.55rem }
+  p { font-size: 0.88rem; line-height: 1.35 }
+}
+
+@media (orientation: landscape) and (max-height: 560px) {
+  .message { gap: 0.4rem }
+  h2 { font-size: 1.2rem }
+  p { font-size: 0.82rem; line-height: 1.3 }
+  button { min-height: 2.3rem }
+}

@@ -1,6 +1,9 @@
 import test_tabs { BrowserTab, css, role, wait }
+import ./pose { Spot }
 import ./speaker { Speaker }
-import ./watching { SilentSpeaker, begin_game, fingertips, heading, names, play, suspects, wiggle }
+import ./watching {
+  SilentSpeaker, begin_game, fingertips, heading, names, play, position_of, suspects, wiggle,
+}
 
 with test_tabs, Speaker = SilentSpeaker {}
 
@@ -117,4 +120,26 @@ test "the needles point at their readings" {
 
 fn needle(tab: BrowserTab, dial: Int) -> Text {
   tab.attribute(css(".dial:nth-child({dial}) .needle"), "style") else ""
+}
+
+test "nothing but its movement marks the obedient box out" {
+  tab = begin_game()
+  wiggle(tab, 2)
+  expect tab.count(css(".machine.sly.open:not(.off)")) == 5 and tab.count(css(".pick")) == 5
+  wait(10s)
+  expect tab.count(css(".machine.watchful:not(.open)")) == 5 and tab.count(css(".tag")) == 0
+}
+
+test "movement between rounds doesn't carry into the next one" {
+  tab = begin_game()
+  tab.press("1")
+  tab.key_down("up")
+  wait(1s)
+  tab.key_up("up")
+  expect position_of(tab, ".puck") == Spot { x: 0.0, y: -70.0 }
+
+  tab.press("enter")
+  wait(1s)
+  expect position_of(tab, ".puck") == Spot { x: 0.0, y: 0.0 }
+  expect tab.attribute(role(:progressbar), "aria-valuenow") == "0"
 }

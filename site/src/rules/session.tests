@@ -61,6 +61,19 @@ test "the boxes learn from a round only once it has been scored" {
   expect session.habits.usual_speed() > usual * 3 / 2
 }
 
+test "a trick from one round turns up among the next round's decoys" {
+  var session = begin()
+  wiggle(edit session, how: Wiggle { style: :circles, breadth: 9_000 })
+  session.pick(0)
+  session.deal_next()
+  wiggle(edit session, ticks: 100)
+
+  // The warm-up's circles had a radius of 6,000.
+  decoys = List.filled_by(box_count, box => box).filter(box => box != session.round.obedient)
+  expect decoys.any(box => session.round.finger(box).length() > 8_500.0)
+  expect decoys.any(box => session.round.finger(box).length() < 6_500.0)
+}
+
 test "someone who only guesses is given low limits" {
   set_time_limit(120s)
   var total = 0

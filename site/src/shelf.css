@@ -62,7 +62,7 @@
 }
 
 @media (max-width: 640px), (max-height: 560px) {
-  .shelf { --plank: 10px; padding-bottom: 1rem; font-size: 0.75rem }
+  .shelf { --plank: 10px; padding-bottom: 1rem; font-size: min(0.75rem, 2.9vw) }
 }
 
 /* A tall window has three boxes above two. */

@@ -3,9 +3,9 @@ import ./controls
 import ./doodle { doodle }
 import ./game { greeter }
 import ./machine { Machine, character }
-import ./pose { Pose, Spot, shut, stagger_ticks, switching_off, waving }
+import ./pose { Pose, Spot, shut, switching_off, waving }
 import ./rules/round { BoxId, box_count }
-import ./rules/session { Session }
+import ./staging { pose_in }
 
 fn pose_of(box: BoxId) -> Pose {
   hand = controls.hand.at
@@ -21,20 +21,8 @@ fn pose_of(box: BoxId) -> Pose {
     }
     :ready(_) => shut(hand, :sly)
     :results(_) => shut(hand, :asleep)
-    :playing(session) => pose_in(session, box)
+    :playing(session) => pose_in(session, box, hand, game.ticks)
   }
-}
-
-// Until there's a verdict, nothing here may depend on which box is the obedient one.
-fn pose_in(session: Session, box: BoxId) -> Pose {
-  finger = session.round.finger(box)
-  verdict = session.verdict else {
-    return if session.round.is_over() { shut(finger, :watchful) } else { waving(finger) }
-  }
-
-  if verdict.outcome == :unscored { return shut(finger, :puzzled) }
-  if box == session.round.obedient { return waving(controls.hand.at, mood: :caught) }
-  switching_off(finger, game.ticks - stagger_ticks * box)
 }
 
 pub view Shelf() {

@@ -50,3 +50,12 @@ test "if the same round is played with two different hands, only one box is draw
   responding = List.filled_by(5, box => box).filter(box => one[box] != other[box])
   expect responding.size == 1 and responding.map(box => names[box]) == obedient
 }
+
+test "another visit is dealt another game" {
+  tab = begin_seeded_game(1)
+  one = film(tab, ["left"])
+  tab.close()
+
+  other = film(begin_seeded_game(2), ["left"])
+  expect List.filled_by(5, box => box).count(box => one[box] != other[box]) >= 4
+}

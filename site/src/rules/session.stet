@@ -30,7 +30,17 @@ fn level_after(trials: [Trial]) -> Level {
   Level { ladder, rung: next_rung(trials_on(ladder, trials)) }
 }
 
+// For claims: the round that `rng` deals, and the random numbers that are left for later rounds.
+fn dealt(level: Level, habits: Habits, take rng: Rng) -> (Round, Rng) {
+  round = Round(level.twist(), habits, edit rng)
+  (round, rng)
+}
+
 pub fn Session.new(take warm_up: Recording, seed: Int) -> Session {
+  claim result.trials.is_empty() and result.verdict is none
+  claim result.habits.recordings == [warm_up]
+  claim (result.round, result.rng) == dealt(result.level, result.habits, random.new(seed))
+
   var rng = random.new(seed)
   habits = Habits(warm_up)
   level = level_after([])
@@ -52,7 +62,7 @@ pub fn Session.round_number(self) -> Int {
 }
 
 pub fn Session.tick(edit self, hand: Point) {
-  claim @trials == old @trials and @habits == old @habits
+  claim @trials == old @trials and @habits == old @habits and @rng == old @rng
 
   if @verdict is not none { return }
   @round.tick(hand)
@@ -69,6 +79,7 @@ pub fn Session.pick(edit self, box: BoxId) {
   spec trial = Trial { level: old @level, is_right: box == old @round.obedient }
   claim @trials == if counts { old @trials + [trial] } else { old @trials }
   claim counts or @habits == old @habits
+  claim @round == old @round and @rng == old @rng
 
   if @verdict is not none { return }
   outcome = @round.judge(box)
@@ -81,7 +92,12 @@ pub fn Session.pick(edit self, box: BoxId) {
 
 // After an unscored round, this deals the same level afresh.
 pub fn Session.deal_next(edit self) {
-  claim @trials == old @trials
+  claim @trials == old @trials and @habits == old @habits
+
+  // Each deal takes up the game's random numbers where the last one left off.
+  claim if old @verdict is not none and not @is_finished() {
+    @verdict is none and (@round, @rng) == dealt(@level, @habits, old @rng)
+  }
 
   // A round can't be dodged by asking for another.
   claim if old @verdict is none { identical(self, old self) }

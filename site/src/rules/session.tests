@@ -91,3 +91,27 @@ test "someone who only guesses is given low limits" {
   // That's under one rung in ten, over sixty ladders.
   expect total < 60
 }
+
+// The rounds of a game in which every pick comes too soon, so that only chance sets them apart.
+fn unscored_deals(seed: Int, count: Int) -> List<Round> {
+  var session = begin(seed), deals = List<Round>()
+  for _ in 0..count {
+    deals.push(session.round)
+    session.pick(0)
+    session.deal_next()
+  }
+
+  deals
+}
+
+test "no deal comes round again, in the same game or in another" {
+  deals = unscored_deals(1, 10) + unscored_deals(2, 10)
+  openings = deals.map(deal => List.filled_by(box_count, box => deal.finger(box)))
+  expect Set.of(openings).size == 20
+}
+
+test "the last round's box says nothing about the next round's" {
+  boxes = unscored_deals(1, 200).map(deal => Int(deal.obedient))
+  pairs = List.filled_by(199, i => (boxes[i], boxes[i + 1]))
+  expect Set.of(pairs).size == box_count * box_count
+}

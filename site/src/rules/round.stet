@@ -23,7 +23,7 @@ pub type Round {
   obeyed: List<Point>,
   follower: Follower,
 }
-  claim @routines.size == box_count
+  claim @routines.size == box_count and @follower.twist == @twist
   claim 1 <= @hand.size <= round_ticks + 1 and @obeyed.size == @hand.size
   // The only movement that counts is from this round, and has had time to get through the delay.
   claim @follower.heard.steps() <= max(0, @hand.size - 1 - @twist.delay_ticks)
@@ -33,6 +33,7 @@ pub type Round {
 // The hand starts each round in the middle.
 pub fn Round.new(twist: Twist, habits: Habits, edit rng: Rng) -> Round {
   claim result.twist == twist and result.hand == [Point {}]
+  claim every box in 0..box_count { result.finger(box) == result.routines[box].at(0) }
 
   routines = habits.routines(box_count, round_ticks, twist.interference, edit rng)
   obedient = rng.below(box_count)
@@ -53,11 +54,18 @@ pub fn Round.tick(edit self, hand: Point) {
   claim @obedient == old @obedient and @routines == old @routines and @twist == old @twist
   claim @hand == if old @is_over() { old @hand } else { old @hand + [hand] }
 
+  // The obedient finger is made of the hand, late by exactly the delay, and its own box's routine.
+  claim if not old @is_over() {
+    late_hand = @hand[max(0, @ticks() - @twist.delay_ticks)]
+    @obeyed == old @obeyed + [@follower.finger(late_hand, own: @routines[@obedient].at(@ticks()))]
+  }
+
   if @is_over() { return }
   now = @ticks() + 1
   @hand.push(hand)
   delayed = @hand[max(0, now - @twist.delay_ticks)]
-  @obeyed.push(@follower.follow(delayed, own: @routines[@obedient].at(now)))
+  @follower.hear(delayed)
+  @obeyed.push(@follower.finger(delayed, own: @routines[@obedient].at(now)))
 }
 
 pub fn Round.finger_at(self, box: BoxId, tick: Int) -> Point {
@@ -88,6 +96,18 @@ pub proof fn decoys_ignore_the_hand(one: Round, other: Round, box: BoxId) {
   require one.routines == other.routines and one.obedient == other.obedient
   require one.ticks() == other.ticks() and box != one.obedient
   claim one.finger(box) == other.finger(box)
+}
+
+// The obedient finger takes nothing from a decoy's routine, so it never moves as a decoy's twin.
+pub fn obedient_finger_ignores_the_decoys(take one: Round, take other: Round, hand: Point) -> Bool {
+  require one.obedient == other.obedient and one.hand == other.hand
+  require one.follower == other.follower and one.obeyed == other.obeyed
+  require one.routines[one.obedient] == other.routines[other.obedient]
+  claim result
+
+  one.tick(hand)
+  other.tick(hand)
+  one.finger(one.obedient) == other.finger(other.obedient)
 }
 
 // A decoy moves in every tick, even if the hand doesn't.

@@ -46,6 +46,87 @@ test "the obedient finger is late by exactly the delay" {
   }
 }
 
+// The obedient finger's path as README.md describes it, worked out with none of the rules' helpers.
+fn modeled_path(round: Round, degrees: Int) -> List<(F64, F64)> {
+  var path = List<(F64, F64)>(), last_heard = Point {}, last_move: Int? = none, attention = 0.0
+  for tick in 0..round.hand.size {
+    hand = round.hand.get(tick - round.twist.delay_ticks) else Point {}
+    if F64(hand.x - last_heard.x).hypot(F64(hand.y - last_heard.y)) > 29.999 {
+      last_heard = hand
+      last_move = tick
+    }
+
+    is_following = last_move is some(then) and (tick - then < 15 or not round.twist.bluffs)
+    attention = (attention + (if is_following { 0.04 } else { -0.02 })).clamp(0.0, 1.0)
+
+    share = attention * (1.0 - F64(round.twist.interference) / 100.0)
+    angle = F64(hand.y).atan2(F64(hand.x)) + F64(degrees).to_radians()
+    length = F64(hand.x).hypot(F64(hand.y))
+    own = round.routines[round.obedient].at(tick)
+    x = share * length * angle.cos() + (1.0 - share) * F64(own.x)
+    y = share * length * angle.sin() + (1.0 - share) * F64(own.y)
+    scale = max(share.hypot(1.0 - share), x.hypot(y) / 10_000.0)
+    path.push((x / scale, y / scale))
+  }
+
+  path
+}
+
+// The rules round to whole units four times on the way, by up to 0.71 each time.
+fn is_as_modeled(round: Round, degrees: Int) -> Bool {
+  for tick, (x, y) in modeled_path(round, degrees) {
+    finger = round.finger_at(round.obedient, tick)
+    if (F64(finger.x) - x).hypot(F64(finger.y) - y) > 3.0 { return false }
+  }
+
+  true
+}
+
+// Up to a second of wiggling, and then up to a second of rest.
+type Spell = Int where 0 <= it <= 100
+
+test "the obedient finger is late, turned, mixed and bluffing as a plain model says" (
+  delay_ticks: Delay,
+  interference: Interference,
+  bluffs: Bool,
+  wiggle: Wiggle,
+  spells: [(Spell, Spell)],
+  seed: u8,
+) {
+  set_time_limit(120s)
+  var round = deal(Twist { delay_ticks, interference, bluffs }, seed), moves = 0
+  for (moving, resting) in spells.list() + [(100, 100), (100, 100)] {
+    for tick in 0..moving + resting {
+      if tick < moving { moves += 1 }
+      round.tick(wiggle.at(moves))
+    }
+  }
+
+  expect is_as_modeled(round, interference) or is_as_modeled(round, -interference)
+}
+
+test "the hand is turned one way about as often as the other" {
+  rounds = List.filled_by(40, seed => played(deal(Twist { interference: 40 }, seed), scribbles, 99))
+  expect 12 <= rounds.count(round => is_as_modeled(round, 40)) <= 28
+}
+
+test "no two fingers are twins, whether the obedient one waits, mixes or bluffs" {
+  var rng = random.new(each(0..10))
+  twist = Twist { delay_ticks: 200, interference: 80, bluffs: true }
+  var round = Round(twist, Habits(scribbles.recorded()), edit rng)
+  for tick in 0..800 { round.tick(scribbles.at(min(tick, 300))) }
+
+  for (start, end) in [(1, 200), (250, 500), (600, 800)] {
+    for box in 0..box_count {
+      for other in 0..box {
+        expect any tick in start..end {
+          round.finger_at(box, tick).is_away_from(round.finger_at(other, tick), 2_000)
+        }
+      }
+    }
+  }
+}
+
 test "the obedient finger is about as fast as a decoy, for a hand that moves as usual" {
   var rng = random.new(3)
   twist = Twist { interference: each(0, 24, 48, 80) }

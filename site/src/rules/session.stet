@@ -36,6 +36,12 @@ fn dealt(level: Level, habits: Habits, take rng: Rng) -> (Round, Rng) {
   (round, rng)
 }
 
+// For claims: the round, one tick later.
+fn ticked(take round: Round, hand: Point) -> Round {
+  round.tick(hand)
+  round
+}
+
 pub fn Session.new(take warm_up: Recording, seed: Int) -> Session {
   claim result.trials.is_empty() and result.verdict is none
   claim result.habits.recordings == [warm_up]
@@ -63,6 +69,7 @@ pub fn Session.round_number(self) -> Int {
 
 pub fn Session.tick(edit self, hand: Point) {
   claim @trials == old @trials and @habits == old @habits and @rng == old @rng
+  claim @round == if old @verdict is none { ticked(old @round, hand) } else { old @round }
 
   if @verdict is not none { return }
   @round.tick(hand)

@@ -1,6 +1,6 @@
 // What comes between the hand and the finger that obeys it.
 import ./point { Point, reach }
-import ./track { Track }
+import ./track { Track, least_step, tick_ms }
 
 // At an interference of 40, the finger's motion is 40 parts its own to 60 parts the hand's, and the
 // hand's part is turned by 40 degrees. It stops well short of 100, where no box would respond.
@@ -24,27 +24,45 @@ const attention_lost = 2
 
 // The mind of the obedient box.
 pub type Follower {
-  twist: Twist,
+  pub readonly twist: Twist,
   turn_degrees: Int,
   // All of the hand's movement that has reached it so far.
   pub readonly heard: Track,
   still_ticks: Int = resting_ticks,
   attention: Int = 0,
 }
+  claim @turn_degrees.abs() == @twist.interference and 0 <= @attention <= 100
+  // It pays no attention until the hand first moves, and some for as long as the hand goes on.
+  claim if @heard.steps() == 0 { @attention == 0 and @still_ticks >= resting_ticks }
+  claim if @still_ticks < resting_ticks { @attention > 0 }
 
 pub fn Follower.new(twist: Twist, turns_clockwise: Bool) -> Follower {
   turn_degrees = if turns_clockwise { twist.interference } else { -twist.interference }
   Follower { twist, turn_degrees, heard: Track(Point {}) }
 }
 
-// Takes one tick, and returns where the finger goes. `own` is where it would go if left alone,
-// which is what it does until the hand first moves.
-pub fn Follower.follow(edit self, hand: Point, own: Point) -> Point {
+// Takes one tick, with the hand's position as it comes out of the delay.
+pub fn Follower.hear(edit self, hand: Point) {
+  spec has_moved = hand.is_away_from(old @heard.end(), least_step)
+  claim @twist == old @twist and @turn_degrees == old @turn_degrees
+  claim @still_ticks == if has_moved { 0 } else { old @still_ticks + 1 }
+  claim if has_moved { @attention == min(100, old @attention + 4) }
+
+  // It drifts off only if it bluffs, and only once the hand has been still for 0.15 seconds.
+  claim if @attention < old @attention { @twist.bluffs and @still_ticks * tick_ms >= 150 }
+  claim if @twist.bluffs and @still_ticks * tick_ms >= 150 {
+    @attention == max(0, old @attention - 2)
+  }
+
   @still_ticks = if @heard.add(hand) { 0 } else { @still_ticks + 1 }
   has_lost_interest = @still_ticks >= resting_ticks and (@twist.bluffs or @heard.steps() == 0)
   change = if has_lost_interest { -attention_lost } else { attention_gained }
   @attention = (@attention + change).clamp(0, 100)
+}
 
+// Where the finger goes. `own` is where it would go if left alone, which is what it does until the
+// hand first moves.
+pub fn Follower.finger(self, hand: Point, own: Point) -> Point {
   obedience = F64(@attention * (100 - @twist.interference)) / 10_000.0
   blend(hand.turned(@turn_degrees), own, obedience)
 }

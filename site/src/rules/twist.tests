@@ -2,12 +2,9 @@ const own = Point { x: -2_000, y: 1_000 }
 
 // Moves the hand to (5000, 0) in half a second, and then holds it there for `rest` ticks.
 fn finger_after(twist: Twist, rest: Int = 0, turns_clockwise: Bool = true) -> Point {
-  var follower = Follower(twist, turns_clockwise), finger = Point {}
-  for tick in 1..=50 + rest {
-    finger = follower.follow(Point { x: min(tick, 50) * 100 }, own)
-  }
-
-  finger
+  var follower = Follower(twist, turns_clockwise)
+  for tick in 1..=50 + rest { follower.hear(Point { x: min(tick, 50) * 100 }) }
+  follower.finger(Point { x: 5_000 }, own)
 }
 
 test "with no interference, the finger is where the hand is" {
@@ -30,7 +27,10 @@ test "only a finger that bluffs wanders off while the hand rests" {
 
 test "the finger keeps to its own routine until the hand first moves" (bluffs: Bool) {
   var follower = Follower(Twist { bluffs }, true)
-  for _ in 0..100 { expect follower.follow(Point { x: 10 }, own) == own }
+  for _ in 0..100 {
+    follower.hear(Point { x: 10 })
+    expect follower.finger(Point { x: 10 }, own) == own
+  }
 }
 
 test "the finger stays within reach" {

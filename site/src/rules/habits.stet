@@ -16,15 +16,24 @@ pub type Habits { pub readonly recordings: List<Recording> }
 pub fn Habits.new(take first: Recording) -> Habits { Habits { recordings: [first] } }
 
 pub fn Habits.learn(edit self, take recording: Recording) {
+  spec all = old @recordings + [old recording]
+  claim @recordings == all[max(0, all.size - 4)..]
+
   if @recordings.size == recordings_kept { _ = @recordings.remove(0) }
   @recordings.push(recording)
 }
 
 // How far the hand goes in a tick, on average, while it's moving.
 pub fn Habits.usual_speed(self) -> Speed {
+  // It's the average to the nearest unit, unless that's slower or faster than a decoy can go.
+  spec distance = @recordings.sum(recording => recording.track.length())
+  spec ticks = @recordings.sum(recording => recording.track.steps())
+  claim result == fastest or 2 * distance < (2 * result + 1) * ticks
+  claim result == slowest or 2 * distance >= (2 * result - 1) * ticks
+
   length = @recordings.sum(recording => recording.track.length())
   steps = @recordings.sum(recording => recording.track.steps())
-  (length / F64(steps)).round().to_int_clamped(slowest, fastest)
+  ((2 * length + steps) / (2 * steps)).clamp(slowest, fastest)
 }
 
 // Makes `count` different routines, each `ticks` long. They're turned by about `turn` degrees,
@@ -70,7 +79,7 @@ fn Alteration.of(self, source: Recording, tick: Int) -> Point {
 // Playing a recording faster would cut its corners and lose speed. So instead the finger chases a
 // mark along it, and takes each stride in full. It wishes to hurry where the hand hurried.
 fn perform(source: Recording, alteration: Alteration, speed: Speed, ticks: Size) -> Recording {
-  speed_up = F64(speed) * F64(source.track.steps()) / source.track.length()
+  speed_up = F64(speed) * F64(source.track.steps()) / F64(source.track.length())
   var pace = Pace(speed), mark = 1
   var routine = Track(alteration.of(source, 0))
   for _ in 0..ticks {

@@ -20,13 +20,18 @@ test "the usual speed is the average over every tick of the last four recordings
   expect habits.usual_speed() == 800
 }
 
+test "a hand that's slower or faster than a decoy can go is given the nearest speed that it can" {
+  expect Habits(shuttle(30, 300)).usual_speed() == 32
+  expect Habits(shuttle(5_000, 300)).usual_speed() == 2_000
+}
+
 // Checks each second by itself too, since a decoy could meet the average by sprinting and resting.
 fn expect_matched(habits: Habits, seed: Int, turn: Int) {
   var rng = random.new(seed)
   usual = F64(habits.usual_speed())
   for routine in habits.routines(2, 1_000, turn, edit rng) {
     expect routine.track.steps() == 1_000
-    expect routine.track.length().is_near(1_000.0 * usual, 40.0 * usual)
+    expect F64(routine.track.length()).is_near(1_000.0 * usual, 40.0 * usual)
     expect routine.track.points.all(point => point.length() < F64(reach + 10))
 
     for second in 0..10 {

@@ -13,8 +13,35 @@ pub fn Point.times(self, factor: F64) -> Point { nearest(F64(@x) * factor, F64(@
 pub fn Point.length(self) -> F64 { F64(@x).hypot(F64(@y)) }
 pub fn Point.distance_to(self, other: Point) -> F64 { @minus(other).length() }
 
+pub spec fn squared_distance(one: Point, other: Point) -> Int {
+  (one.x - other.x) * (one.x - other.x) + (one.y - other.y) * (one.y - other.y)
+}
+
+// Whether `root` is the whole number that's nearest to the square root of `square`.
+pub spec fn is_nearest_root(root: Int, square: Int) -> Bool {
+  root >= 0 and (root == 0 or root * root - root < square) and square <= root * root + root
+}
+
+fn nearest_root(square: Int) -> Int {
+  require square >= 0
+  claim is_nearest_root(result, square)
+
+  root = square.isqrt()
+  if square > root * root + root { root + 1 } else { root }
+}
+
+// The distance, to the nearest whole number.
+pub fn Point.units_to(self, other: Point) -> Int {
+  claim is_nearest_root(result, squared_distance(self, other))
+
+  (across, down) = (@x - other.x, @y - other.y)
+  nearest_root(across * across + down * down)
+}
+
 // Whether the two are at least `distance` apart.
 pub fn Point.is_away_from(self, other: Point, distance: Int) -> Bool {
+  claim result == (squared_distance(self, other) >= distance * distance)
+
   (across, down) = (@x - other.x, @y - other.y)
   across * across + down * down >= distance * distance
 }

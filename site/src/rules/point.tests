@@ -10,3 +10,8 @@ test "turning keeps a point's distance from the middle" (x: i16, y: i16, degrees
   point = Point { x, y }
   expect point.turned(degrees).length().is_near(point.length(), 1.0)
 }
+
+test "a whole distance is the nearest to the real one" (x: i16, y: i16) {
+  point = Point { x, y }
+  expect F64(point.units_to(Point {})) == point.length().round()
+}

@@ -49,9 +49,24 @@ pub fn Track.progress(self, needed: Int) -> Progress {
   if @roams() { :enough } else { :too_cramped }
 }
 
-pub fn Track.length(self) -> F64 {
-  var total = 0.0
-  for i in 1..@points.size { total += @points[i].distance_to(@points[i - 1]) }
+// The length of a path's first `steps` steps, each to the nearest unit.
+pub spec fn distance_along(points: [Point], steps: Int) -> Int {
+  require 0 <= steps < points.size
+
+  if steps == 0 { return 0 }
+  distance_along(points, steps - 1) + points[steps].units_to(points[steps - 1])
+}
+
+pub fn Track.length(self) -> Int {
+  claim result == distance_along(@points, @steps())
+
+  var total = 0
+  for i in 1..@points.size {
+    invariant total == distance_along(@points, i - 1)
+
+    total += @points[i].units_to(@points[i - 1])
+  }
+
   total
 }
 

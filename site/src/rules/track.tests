@@ -11,7 +11,7 @@ fn shuttle(steps: Int, distance: Int) -> Track {
 test "pauses and tremors are cut out, but a slow creep adds up" {
   track = track_along([0, 100, 100, 110, 90, 120, 130, 130])
   expect track.points.map(point => point.x) == [0, 100, 130]
-  expect track.length() == 130.0
+  expect track.length() == 130
 }
 
 test "telling the boxes apart takes both time and distance" {

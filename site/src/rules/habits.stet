@@ -1,8 +1,8 @@
 // What the boxes remember of how the player moves, and the routines that they make from it.
 import random { Rng }
-import ./pace { Pace, Speed, fastest, slowest }
+import ./pace { Pace, Speed, fastest, keeps_pace, slowest }
 import ./point { Point }
-import ./track { Recording, Track }
+import ./track { Recording, Track, distance_along, earlier_steps_stay }
 
 // Older movement is forgotten, so that the decoys pick up a player's new tricks.
 const recordings_kept = 4
@@ -45,7 +45,11 @@ pub fn Habits.routines(
   turn: Int,
   edit rng: Rng,
 ) -> List<Recording> {
+  require ticks >= 1
   claim result.size == count
+  claim every routine in result {
+    routine.track.steps() == ticks and keeps_pace(routine.track, @usual_speed())
+  }
 
   speed = @usual_speed()
   var routines = List<Recording>()
@@ -79,10 +83,16 @@ fn Alteration.of(self, source: Recording, tick: Int) -> Point {
 // Playing a recording faster would cut its corners and lose speed. So instead the finger chases a
 // mark along it, and takes each stride in full. It wishes to hurry where the hand hurried.
 fn perform(source: Recording, alteration: Alteration, speed: Speed, ticks: Size) -> Recording {
+  require ticks >= 1
+  claim result.track.steps() == ticks and keeps_pace(result.track, speed)
+
   speed_up = F64(speed) * F64(source.track.steps()) / F64(source.track.length())
   var pace = Pace(speed), mark = 1
   var routine = Track(alteration.of(source, 0))
-  for _ in 0..ticks {
+  for tick in 0..ticks {
+    invariant pace.usual == speed and pace.ticks == tick and routine.steps() == tick
+    invariant pace.covered == distance_along(routine.points, tick) and keeps_pace(routine, speed)
+
     recorded_step = alteration.of(source, mark).distance_to(alteration.of(source, mark - 1))
     stride = pace.stride((recorded_step * speed_up).to_int_clamped(0, fastest))
     finger = routine.end()
@@ -93,8 +103,20 @@ fn perform(source: Recording, alteration: Alteration, speed: Speed, ticks: Size)
       mark += 1
     }
 
-    _ = routine.add(finger.moved_toward(alteration.of(source, mark), stride))
+    next = finger.moved_toward(alteration.of(source, mark), stride)
+    spec before = routine.points
+    prove next.units_to(finger) == stride
+    prove every steps in 0..=tick {
+      distance_along(before + [next], steps) == distance_along(before, steps)
+    } by {
+      earlier_steps_stay(before, next, steps)
+    }
+
+    _ = routine.add(next)
+
+    // Without this, the search for the invariant's proof is slow.
+    prove distance_along(routine.points, tick + 1) == distance_along(before, tick) + stride
   }
 
-  Recording.of(routine) else panic("the recording was too cramped to perform")
+  Recording.of(routine) else panic("a routine has a step for each tick")
 }

@@ -1,5 +1,5 @@
 // Holds a decoy to the player's usual speed, while letting it hurry and dawdle as they do.
-import ./track { least_step }
+import ./track { Track, distance_along, least_step }
 
 // A stride is a little over the least step, so that it still counts as a movement after rounding.
 pub const slowest = least_step + 2
@@ -14,7 +14,11 @@ const leeway_ticks = 25
 // A decoy that's behind tries to make up the distance over about this many ticks.
 const catch_up_ticks = 60
 
-pub type Pace { usual: Speed, ticks: Int = 0, covered: Int = 0 }
+pub type Pace {
+  pub readonly usual: Speed,
+  pub readonly ticks: Int = 0,
+  pub readonly covered: Int = 0,
+}
   claim (@covered - @usual * @ticks).abs() <= leeway_ticks * @usual
 
 pub fn Pace.new(usual: Speed) -> Pace { Pace { usual } }
@@ -31,6 +35,13 @@ pub fn Pace.stride(edit self, wish: Int) -> Speed {
   @ticks += 1
   @covered += stride
   stride
+}
+
+// Whether a track is always within a quarter of a second of one that goes steadily at `speed`.
+pub spec fn keeps_pace(track: Track, speed: Int) -> Bool {
+  every tick in 0..track.points.size {
+    (distance_along(track.points, tick) - speed * tick).abs() <= 25 * speed
+  }
 }
 
 // Over ten seconds, the strides add up to within 2.5% of the distance at the usual speed.

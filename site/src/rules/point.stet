@@ -58,9 +58,19 @@ pub fn Point.limited_to(self, limit: Int) -> Point {
   if @length() <= F64(limit) { self } else { @times(F64(limit) / @length()) }
 }
 
-// Moves straight toward `target`, and stops there if it's nearer than `distance`.
-pub fn Point.moved_toward(self, target: Point, distance: Int) -> Point {
-  @plus(target.minus(self).limited_to(distance))
+// Goes exactly `distance` toward `target`, and past it if it's nearer than that.
+pub fn Point.moved_toward(self, target: Point, distance: Size) -> Point {
+  claim is_nearest_root(distance, squared_distance(result, self))
+
+  // The step's smaller part sets its direction, and the larger makes up the distance.
+  way = target.minus(self)
+  is_steep = way.y.abs() > way.x.abs()
+  (smaller, larger) = if is_steep { (way.x, way.y) } else { (way.y, way.x) }
+  share = F64(smaller) / max(1.0, way.length())
+  aside = (share * F64(distance)).round().to_int_clamped(-distance, distance)
+  rest = nearest_root(distance * distance - aside * aside)
+  ahead = if larger < 0 { -rest } else { rest }
+  @plus(if is_steep { Point { x: aside, y: ahead } } else { Point { x: ahead, y: aside } })
 }
 
 pub fn nearest(x: F64, y: F64) -> Point {

@@ -15,3 +15,12 @@ test "a whole distance is the nearest to the real one" (x: i16, y: i16) {
   point = Point { x, y }
   expect F64(point.units_to(Point {})) == point.length().round()
 }
+
+test "a step goes the whole distance, straight at its target" (x: i16, y: i16, distance: u8) {
+  target = Point { x, y }
+  step = Point {}.moved_toward(target, distance)
+  expect step.units_to(Point {}) == distance
+  if target != Point {} {
+    expect step.distance_to(target.times(F64(distance) / target.length())) < 1.5
+  }
+}

@@ -1,8 +1,11 @@
 // One round: five fingers, of which one obeys.
 import random { Rng }
 import ./habits { Habits }
+import ./pace { Speed, keeps_pace }
 import ./point { Point }
-import ./track { Recording, Track, least_step, telling_distance, telling_ticks }
+import ./track {
+  Recording, Track, distance_along, least_step, telling_distance, telling_ticks, tick_ms,
+}
 import ./twist { Follower, Twist }
 
 pub const box_count = 5
@@ -16,6 +19,8 @@ pub type Outcome = right | wrong | unscored
 pub type Round {
   pub readonly twist: Twist,
   pub readonly obedient: BoxId,
+  // The player's usual speed when the round was dealt.
+  pub readonly speed: Speed,
   // What each box would do if left alone. These are fixed before the round's first tick.
   routines: List<Recording>,
   // Where the hand has been at each tick, and where the obedient finger has.
@@ -24,6 +29,9 @@ pub type Round {
   follower: Follower,
 }
   claim @routines.size == box_count and @follower.twist == @twist
+  claim every routine in @routines {
+    routine.track.steps() == round_ticks and keeps_pace(routine.track, @speed)
+  }
   claim 1 <= @hand.size <= round_ticks + 1 and @obeyed.size == @hand.size
   // The only movement that counts is from this round, and has had time to get through the delay.
   claim @follower.heard.steps() <= max(0, @hand.size - 1 - @twist.delay_ticks)
@@ -33,6 +41,7 @@ pub type Round {
 // The hand starts each round in the middle.
 pub fn Round.new(twist: Twist, habits: Habits, edit rng: Rng) -> Round {
   claim result.twist == twist and result.hand == [Point {}]
+  claim result.speed == habits.usual_speed()
   claim every box in 0..box_count { result.finger(box) == result.routines[box].at(0) }
 
   routines = habits.routines(box_count, round_ticks, twist.interference, edit rng)
@@ -40,6 +49,7 @@ pub fn Round.new(twist: Twist, habits: Habits, edit rng: Rng) -> Round {
   Round {
     twist,
     obedient,
+    speed: habits.usual_speed(),
     hand: [Point {}],
     obeyed: [routines[obedient].at(0)],
     routines,
@@ -52,6 +62,7 @@ pub fn Round.is_over(self) -> Bool { @ticks() == round_ticks }
 
 pub fn Round.tick(edit self, hand: Point) {
   claim @obedient == old @obedient and @routines == old @routines and @twist == old @twist
+  claim @speed == old @speed
   claim @hand == if old @is_over() { old @hand } else { old @hand + [hand] }
 
   // The obedient finger is made of the hand, late by exactly the delay, and its own box's routine.
@@ -114,6 +125,30 @@ pub fn obedient_finger_ignores_the_decoys(take one: Round, take other: Round, ha
 pub proof fn decoys_keep_moving(round: Round, box: BoxId, tick: Size) {
   require box != round.obedient and tick < round.ticks()
   claim round.finger_at(box, tick + 1).is_away_from(round.finger_at(box, tick), least_step)
+}
+
+// How far a finger has gone by `tick`, with each step to the nearest unit.
+pub spec fn Round.distance_gone(self, box: BoxId, tick: Int) -> Int {
+  require 0 <= tick <= @ticks()
+
+  if tick == 0 { return 0 }
+  @distance_gone(box, tick - 1) + @finger_at(box, tick).units_to(@finger_at(box, tick - 1))
+}
+
+// Whenever the player picks, a decoy has gone as far as the usual speed would have taken it, give
+// or take a quarter of a second's worth. Over a whole round, that's 2.5%.
+pub proof fn decoys_go_at_the_usual_speed(round: Round, box: BoxId, tick: Size) {
+  require box != round.obedient and tick <= round.ticks()
+  claim (round.distance_gone(box, tick) - round.speed * tick).abs() * tick_ms <= 250 * round.speed
+
+  a_decoy_goes_along_its_routine(round, box, tick)
+}
+
+proof fn a_decoy_goes_along_its_routine(round: Round, box: BoxId, tick: Size) {
+  require box != round.obedient and tick <= round.ticks()
+  claim round.distance_gone(box, tick) == distance_along(round.routines[box].track.points, tick)
+
+  if tick > 0 { a_decoy_goes_along_its_routine(round, box, tick - 1) }
 }
 
 // Nobody is marked right or wrong for a hand that stayed in one small patch.

@@ -23,6 +23,8 @@ pub type Session {
 }
   // A round is played at the level that it's scored at.
   claim @round.twist == @level.twist()
+  // While it's being played, its decoys are matched to all that the boxes remember.
+  claim if @verdict is none { @round.speed == @habits.usual_speed() }
   claim @trials.size < scored_rounds or (@trials.size == scored_rounds and @verdict is not none)
 
 fn level_after(trials: [Trial]) -> Level {
@@ -86,6 +88,7 @@ pub fn Session.pick(edit self, box: BoxId) {
   spec trial = Trial { level: old @level, is_right: box == old @round.obedient }
   claim @trials == if counts { old @trials + [trial] } else { old @trials }
   claim counts or @habits == old @habits
+  claim if counts { @habits.recordings.last()?.track == @round.evidence() }
   claim @round == old @round and @rng == old @rng
 
   if @verdict is not none { return }

@@ -57,6 +57,14 @@ pub spec fn distance_along(points: [Point], steps: Int) -> Int {
   distance_along(points, steps - 1) + points[steps].units_to(points[steps - 1])
 }
 
+// Adding a point leaves the way so far as long as it was.
+pub proof fn earlier_steps_stay(points: [Point], added: Point, steps: Int) {
+  require 0 <= steps < points.size
+  claim distance_along(points + [added], steps) == distance_along(points, steps)
+
+  if steps > 0 { earlier_steps_stay(points, added, steps - 1) }
+}
+
 pub fn Track.length(self) -> Int {
   claim result == distance_along(@points, @steps())
 

@@ -51,6 +51,11 @@ pub fn Habits.routines(
     routine.track.steps() == ticks and keeps_pace(routine.track, @usual_speed())
   }
 
+  // Each is performed from something that the player did, with about the turn that was asked for.
+  claim before perform(source, alteration, _, _) {
+    @recordings.has(source) and (alteration.degrees - turn).abs() <= 20
+  }
+
   speed = @usual_speed()
   var routines = List<Recording>()
   for i in 0..count {

@@ -89,3 +89,42 @@ test "routines differ from their recording and from each other" {
     }
   }
 }
+
+// It runs along a line to the right of the middle, slowly at first and then three times as fast.
+fn lopsided_dash() -> Recording {
+  var track = Track(Point { x: 1_000 })
+  for step in 0..80 {
+    _ = track.add(Point { x: track.end().x + (if step < 60 { 50 } else { 150 }) })
+  }
+
+  Recording.of(track) else panic("it has no steps")
+}
+
+test "routines are mirrored both ways, start anywhere, and run forward or backward" {
+  var rng = random.new(1)
+  routines = Habits(lopsided_dash()).routines(60, 10, 45, edit rng)
+  expect Set.of(routines.map(routine => (routine.at(0).x > 0, routine.at(0).y > 0))).size == 4
+  expect routines.any(routine => routine.at(0).length() < 2_000.0)
+  expect routines.any(routine => routine.at(0).length() > 5_000.0)
+  outward = routines.count(routine => routine.at(1).length() > routine.at(0).length())
+  expect 15 <= outward <= 45
+}
+
+test "a routine hurries where the hand hurried" {
+  var rng = random.new(1)
+  routine = Habits(lopsided_dash()).routines(1, 1_000, 0, edit rng)[0]
+  for tick in 0..1_000 {
+    (place, step) = (routine.at(tick).length(), routine.at(tick + 1).units_to(routine.at(tick)))
+    if place < 3_500.0 { expect step < 75 }
+    if place > 4_500.0 { expect step > 100 }
+  }
+}
+
+test "no box always gets the same recording" {
+  var habits = Habits(Wiggle { style: :circles, breadth: 9_000 }.recorded()), rng = random.new(1)
+  for _ in 0..3 { habits.learn(Wiggle { style: :circles }.recorded()) }
+  deals = List.filled_by(40, _ => habits.routines(5, 1, 0, edit rng))
+  for box in 0..5 {
+    expect 6 <= deals.count(deal => deal[box].at(0).length() > 8_000.0) <= 26
+  }
+}

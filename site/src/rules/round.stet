@@ -44,6 +44,9 @@ pub fn Round.new(twist: Twist, habits: Habits, edit rng: Rng) -> Round {
   claim result.speed == habits.usual_speed()
   claim every box in 0..box_count { result.finger(box) == result.routines[box].at(0) }
 
+  // The routines are turned as far as the hand will be, so that a turned finger doesn't stand out.
+  claim before Habits.routines(turn: turn) { turn == twist.interference }
+
   routines = habits.routines(box_count, round_ticks, twist.interference, edit rng)
   obedient = rng.below(box_count)
   Round {

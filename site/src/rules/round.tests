@@ -141,6 +141,32 @@ test "the obedient finger is about as fast as a decoy, for a hand that moves as 
   }
 }
 
+// How many degrees clockwise from level a finger has shaken, from -90 to 90.
+fn slant(round: Round, box: BoxId) -> F64 {
+  tip = round.path_of(box).max_by(point => point.units_to(Point {})) else panic("it has no path")
+  (F64(tip.y) / F64(tip.x)).atan().to_degrees()
+}
+
+test "for a hand that shakes from side to side, decoys slant as far as the interference, either way" {
+  interference = each(0, 24, 48, 64)
+  shakes = Wiggle { style: :shakes }
+  var rng = random.new(1), slants = List<F64>()
+  for _ in 0..10 {
+    round = played(Round(Twist { interference }, Habits(shakes.recorded()), edit rng), shakes, 100)
+    for box in 0..box_count {
+      if box != round.obedient { slants.push(slant(round, box)) }
+    }
+  }
+
+  // A decoy is tilted by up to 20 degrees as well, so the hand's own turn lies among theirs.
+  turn = F64(interference)
+  expect slants.all(degrees => degrees.abs().is_near(turn, 20.5))
+  for way in [-1.0, 1.0] {
+    expect slants.any(degrees => turn - 20.5 < way * degrees < turn - 5.0)
+    expect slants.any(degrees => turn + 5.0 < way * degrees < turn + 20.5)
+  }
+}
+
 test "every box has its turn at obeying" {
   picks = List.filled_by(100, seed => deal(Twist {}, seed).obedient)
   for box in 0..box_count { expect 10 <= picks.count(pick => pick == box) <= 30 }

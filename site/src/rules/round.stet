@@ -8,6 +8,8 @@ import ./track {
 }
 import ./twist { Follower, Twist }
 
+part round_proofs
+
 pub const box_count = 5
 pub type BoxId = Int where 0 <= it < box_count
 
@@ -103,68 +105,4 @@ pub fn Round.judge(self, pick: BoxId) -> Outcome {
 
   if not @evidence().is_telling() { return :unscored }
   if pick == @obedient { :right } else { :wrong }
-}
-
-// Two rounds with the same deal show the same decoys, however differently the hand has moved.
-pub proof fn decoys_ignore_the_hand(one: Round, other: Round, box: BoxId) {
-  require one.routines == other.routines and one.obedient == other.obedient
-  require one.ticks() == other.ticks() and box != one.obedient
-  claim one.finger(box) == other.finger(box)
-}
-
-// The obedient finger takes nothing from a decoy's routine, so it never moves as a decoy's twin.
-pub fn obedient_finger_ignores_the_decoys(take one: Round, take other: Round, hand: Point) -> Bool {
-  require one.obedient == other.obedient and one.hand == other.hand
-  require one.follower == other.follower and one.obeyed == other.obeyed
-  require one.routines[one.obedient] == other.routines[other.obedient]
-  claim result
-
-  one.tick(hand)
-  other.tick(hand)
-  one.finger(one.obedient) == other.finger(other.obedient)
-}
-
-// A decoy moves in every tick, even if the hand doesn't.
-pub proof fn decoys_keep_moving(round: Round, box: BoxId, tick: Size) {
-  require box != round.obedient and tick < round.ticks()
-  claim round.finger_at(box, tick + 1).is_away_from(round.finger_at(box, tick), least_step)
-}
-
-// How far a finger has gone by `tick`, with each step to the nearest unit.
-pub spec fn Round.distance_gone(self, box: BoxId, tick: Int) -> Int {
-  require 0 <= tick <= @ticks()
-
-  if tick == 0 { return 0 }
-  @distance_gone(box, tick - 1) + @finger_at(box, tick).units_to(@finger_at(box, tick - 1))
-}
-
-// Whenever the player picks, a decoy has gone as far as the usual speed would have taken it, give
-// or take a quarter of a second's worth. Over a whole round, that's 2.5%.
-pub proof fn decoys_go_at_the_usual_speed(round: Round, box: BoxId, tick: Size) {
-  require box != round.obedient and tick <= round.ticks()
-  claim (round.distance_gone(box, tick) - round.speed * tick).abs() * tick_ms <= 250 * round.speed
-
-  a_decoy_goes_along_its_routine(round, box, tick)
-}
-
-proof fn a_decoy_goes_along_its_routine(round: Round, box: BoxId, tick: Size) {
-  require box != round.obedient and tick <= round.ticks()
-  claim round.distance_gone(box, tick) == distance_along(round.routines[box].track.points, tick)
-
-  if tick > 0 { a_decoy_goes_along_its_routine(round, box, tick - 1) }
-}
-
-// Nobody is marked right or wrong for a hand that stayed in one small patch.
-pub proof fn a_jiggle_is_never_scored(round: Round, pick: BoxId) {
-  require every one in round.hand {
-    every other in round.hand { not one.is_away_from(other, telling_distance) }
-  }
-
-  claim round.judge(pick) == :unscored
-}
-
-// Nobody is marked right or wrong before the finger has had time to show them anything.
-pub proof fn a_hasty_pick_is_never_scored(round: Round, pick: BoxId) {
-  require round.ticks() < round.twist.delay_ticks + telling_ticks
-  claim round.judge(pick) == :unscored
 }

@@ -46,6 +46,31 @@ pub fn Point.is_away_from(self, other: Point, distance: Int) -> Bool {
   across * across + down * down >= distance * distance
 }
 
+// No way round by `middle` is shorter than the straight one.
+pub proof fn two_short_steps(start: Point, middle: Point, end: Point, first: Size, second: Size) {
+  require squared_distance(start, middle) < first * first
+  require squared_distance(middle, end) < second * second
+  claim squared_distance(start, end) < (first + second) * (first + second)
+
+  spec (a, b) = (start.x - middle.x, start.y - middle.y)
+  spec (c, d) = (middle.x - end.x, middle.y - end.y)
+  spec along = a * c + b * d
+  prove along * along + (a * d - b * c) * (a * d - b * c) == (a * a + b * b) * (c * c + d * d)
+  products_keep_order(a * a + b * b, first * first, c * c + d * d, second * second)
+  prove (first * first) * (second * second) == (first * second) * (first * second)
+  roots_keep_order(along, a * d - b * c, first * second)
+}
+
+proof fn products_keep_order(a: Int, above_a: Int, b: Int, above_b: Int) {
+  require 0 <= a <= above_a and 0 <= b <= above_b
+  claim a * b <= above_a * above_b
+}
+
+proof fn roots_keep_order(low: Int, aside: Int, high: Int) {
+  require high >= 0 and low * low + aside * aside <= high * high
+  claim low <= high
+}
+
 // Turns clockwise about the origin.
 pub fn Point.turned(self, degrees: Int) -> Point {
   angle = F64(degrees).to_radians()

@@ -2,7 +2,7 @@
 import random { Rng }
 import ./habits { Habits }
 import ./pace { Speed, keeps_pace }
-import ./point { Point }
+import ./point { Point, squared_distance, two_short_steps }
 import ./track {
   Recording, Track, distance_along, least_step, telling_distance, telling_ticks, tick_ms,
 }
@@ -39,6 +39,26 @@ pub type Round {
   claim @follower.heard.steps() <= max(0, @hand.size - 1 - @twist.delay_ticks)
   claim @follower.heard.points[0] == @hand[0]
   claim every point in @follower.heard.points { @hand.has(point) }
+  claim @hand[0] == Point {}
+  claim is_heard(@hand[..max(1, @hand.size - @twist.delay_ticks)], @follower.heard.points)
+
+// In how many ticks the hand went at least `distance`.
+pub spec fn moves(hand: [Point], distance: Int) -> Int {
+  if hand.size < 2 { return 0 }
+  is_a_move = squared_distance(hand[hand.size - 1], hand[hand.size - 2]) >= distance * distance
+  moves(hand[..hand.size - 1], distance) + (if is_a_move { 1 } else { 0 })
+}
+
+// Whether `heard` has every clear movement of the hand, and nothing from when it was still.
+spec fn is_heard(hand: [Point], heard: [Point]) -> Bool {
+  require hand.size >= 1 and heard.size >= 1
+
+  moves(hand, 2 * least_step) <= heard.size - 1 <= moves(hand, 1)
+    and squared_distance(hand[hand.size - 1], heard[heard.size - 1]) < least_step * least_step
+    and every place in hand {
+      any point in heard { squared_distance(place, point) < least_step * least_step }
+    }
+}
 
 // The hand starts each round in the middle.
 pub fn Round.new(twist: Twist, habits: Habits, edit rng: Rng) -> Round {
@@ -78,9 +98,15 @@ pub fn Round.tick(edit self, hand: Point) {
 
   if @is_over() { return }
   now = @ticks() + 1
+  spec (arrived, heard) = (@hand[..max(1, now - @twist.delay_ticks)], @follower.heard.points)
   @hand.push(hand)
   delayed = @hand[max(0, now - @twist.delay_ticks)]
   @follower.hear(delayed)
+  proof if now > @twist.delay_ticks {
+    hearing_keeps_up(arrived, heard, delayed)
+    prove @hand[..now + 1 - @twist.delay_ticks] == arrived + [delayed]
+  }
+
   @obeyed.push(@follower.finger(delayed, own: @routines[@obedient].at(now)))
 }
 

@@ -23,7 +23,7 @@ pub fn obedient_finger_ignores_the_decoys(take one: Round, take other: Round, ha
 // A decoy moves in every tick, even if the hand doesn't.
 pub proof fn decoys_keep_moving(round: Round, box: BoxId, tick: Size) {
   require box != round.obedient and tick < round.ticks()
-  claim round.finger_at(box, tick + 1).is_away_from(round.finger_at(box, tick), least_step)
+  claim round.finger_at(box, tick + 1).is_away_from(round.finger_at(box, tick), 30)
 }
 
 // How far a finger has gone by `tick`, with each step to the nearest unit.
@@ -53,7 +53,7 @@ proof fn a_decoy_goes_along_its_routine(round: Round, box: BoxId, tick: Size) {
 // Nobody is marked right or wrong for a hand that stayed in one small patch.
 pub proof fn a_jiggle_is_never_scored(round: Round, pick: BoxId) {
   require every one in round.hand {
-    every other in round.hand { not one.is_away_from(other, telling_distance) }
+    every other in round.hand { not one.is_away_from(other, 4_000) }
   }
 
   claim round.judge(pick) == :unscored
@@ -61,6 +61,44 @@ pub proof fn a_jiggle_is_never_scored(round: Round, pick: BoxId) {
 
 // Nobody is marked right or wrong before the finger has had time to show them anything.
 pub proof fn a_hasty_pick_is_never_scored(round: Round, pick: BoxId) {
-  require round.ticks() < round.twist.delay_ticks + telling_ticks
+  require (round.ticks() - round.twist.delay_ticks) * tick_ms < 1_200
   claim round.judge(pick) == :unscored
+}
+
+// The part of the hand's path that has had time to get through the delay.
+spec fn Round.arrived(self) -> [Point] { @hand[..max(1, @hand.size - @twist.delay_ticks)] }
+
+// Nobody is marked right or wrong for under 1.2 seconds of movement, however long they then wait.
+pub proof fn a_brief_wiggle_is_never_scored(round: Round, pick: BoxId) {
+  require moves(round.arrived(), 1) * tick_ms < 1_200
+  claim round.judge(pick) == :unscored
+}
+
+// Nobody who has really wiggled is told that it was too little. The margins are one tremor wide.
+pub proof fn a_real_wiggle_is_always_scored(round: Round, pick: BoxId, farthest: Point) {
+  require moves(round.arrived(), 60) * tick_ms >= 1_200
+  require round.arrived().has(farthest) and farthest.is_away_from(Point {}, 4_030)
+  claim round.judge(pick) == if pick == round.obedient { :right } else { :wrong }
+
+  prove every point in round.evidence().points {
+    squared_distance(farthest, point) >= 30 * 30
+      or squared_distance(point, Point {}) >= 4_000 * 4_000
+  } by {
+    if squared_distance(farthest, point) < 30 * 30
+        and squared_distance(point, Point {}) < 4_000 * 4_000 {
+      two_short_steps(farthest, point, Point {}, 30, 4_000)
+    }
+  }
+}
+
+proof fn hearing_keeps_up(hand: [Point], heard: [Point], next: Point) {
+  require hand.size >= 1 and heard.size >= 1 and is_heard(hand, heard)
+
+  spec is_new = squared_distance(next, heard[heard.size - 1]) >= least_step * least_step
+  claim is_heard(hand + [next], if is_new { heard + [next] } else { heard })
+
+  prove (hand + [next])[..hand.size] == hand
+  if not is_new {
+    two_short_steps(next, heard[heard.size - 1], hand[hand.size - 1], least_step, least_step)
+  }
 }

@@ -45,6 +45,7 @@ pub fn Follower.new(twist: Twist, turns_clockwise: Bool) -> Follower {
 pub fn Follower.hear(edit self, hand: Point) {
   spec has_moved = hand.is_away_from(old @heard.end(), least_step)
   claim @twist == old @twist and @turn_degrees == old @turn_degrees
+  claim @heard.points == if has_moved { old @heard.points + [hand] } else { old @heard.points }
   claim @still_ticks == if has_moved { 0 } else { old @still_ticks + 1 }
   claim if has_moved { @attention == min(100, old @attention + 4) }
 

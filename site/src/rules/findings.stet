@@ -1,22 +1,57 @@
 // What the final chart shows.
-import ./ladder { Ladder, Level, Limit, Trial, limit_of, top_rung, trials_on }
+import ./ladder { Ladder, Level, Limit, Trial, a_limit_is_earned, limit_of, top_rung, trials_on }
 
 // A limit is open if the player never missed at it or above it, so their real one may be higher.
 pub data Finding { ladder: Ladder, limit: Limit, is_open: Bool }
 
 pub fn finding_on(ladder: Ladder, trials: [Trial]) -> Finding {
+  claim result.ladder == ladder
+  claim result.limit == limit_of(trials.filter(trial => trial.level.ladder == ladder))
+
+  // Nobody is credited on one ladder for what they did on another.
+  claim result.limit == 0 or any trial in trials {
+    trial.is_right and trial.level.ladder == ladder and trial.level.rung == result.limit
+  }
+
+  claim result.is_open == every trial in trials {
+    trial.level.ladder != ladder or trial.is_right or trial.level.rung < result.limit
+  }
+
   climb = trials_on(ladder, trials)
   limit = limit_of(climb)
+  proof a_limit_is_earned(climb)
   Finding { ladder, limit, is_open: climb.all(trial => trial.is_right or trial.level.rung < limit) }
 }
 
 // All the answers at one level, which share a spot on the chart.
 pub data Mark { key level: Level, hits: Int, misses: Int }
 
+spec fn is_true_to(mark: Mark, trials: [Trial]) -> Bool {
+  mark.hits == trials.count(trial => trial.level == mark.level and trial.is_right)
+    and mark.misses == trials.count(trial => trial.level == mark.level and not trial.is_right)
+    and mark.hits + mark.misses > 0
+}
+
 pub fn marks_of(trials: [Trial]) -> List<Mark> {
+  claim every mark in result { is_true_to(mark, trials) }
+  claim every trial in trials {
+    any mark in result { mark.level == trial.level }
+  }
+
   var marks = List<Mark>()
-  for ladder in Ladder.all {
+  for done, ladder in Ladder.all {
+    invariant every mark in marks { is_true_to(mark, trials) }
+    invariant every trial in trials {
+      Int(trial.level.ladder) >= done or any mark in marks { mark.level == trial.level }
+    }
+
     for rung in 1..=top_rung {
+      invariant every mark in marks { is_true_to(mark, trials) }
+      invariant every trial in trials {
+        (Int(trial.level.ladder), trial.level.rung) >= (done, rung)
+          or any mark in marks { mark.level == trial.level }
+      }
+
       level = Level { ladder, rung }
       hits = trials.count(trial => trial.level == level and trial.is_right)
       misses = trials.count(trial => trial.level == level and not trial.is_right)

@@ -32,6 +32,7 @@ pub Level is Json
 pub fn Level.twist(self) -> Twist {
   claim result.delay_ticks * tick_ms == @ladder.delay_ms_at(@rung)
   claim result.interference == @ladder.interference_at(@rung)
+  claim result.bluffs == (@rung >= 3)
 
   Twist {
     delay_ticks: @rung * @ladder.added_ticks,

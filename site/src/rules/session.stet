@@ -26,8 +26,25 @@ pub type Session {
   // While it's being played, its decoys are matched to all that the boxes remember.
   claim if @verdict is none { @round.speed == @habits.usual_speed() }
   claim @trials.size < scored_rounds or (@trials.size == scored_rounds and @verdict is not none)
+  // Only scored rounds move the ladders on, so an unscored level is dealt again.
+  claim if @verdict is none or @verdict?.outcome == :unscored { @level == level_after(@trials) }
+  // The ladders take turns, so a whole game has six rounds on each.
+  claim every i, trial in @trials { trial.level.ladder == Ladder.all[i % 3] }
+  // What the player is told is what goes on the chart.
+  claim if @verdict is some(verdict) {
+    if verdict.outcome == :unscored {
+      not @round.evidence().is_telling()
+    } else {
+      verdict.pick is some(pick)
+        and verdict.outcome == @round.judge(pick)
+        and @trials.last() == Trial { level: @level, is_right: verdict.outcome == :right }
+    }
+  }
 
 fn level_after(trials: [Trial]) -> Level {
+  claim result.ladder == Ladder.all[trials.size % 3]
+  claim result.rung == next_rung(trials_on(result.ladder, trials))
+
   ladder = Ladder.all[trials.size % Ladder.all.size]
   Level { ladder, rung: next_rung(trials_on(ladder, trials)) }
 }
@@ -73,6 +90,14 @@ pub fn Session.tick(edit self, hand: Point) {
   claim @trials == old @trials and @habits == old @habits and @rng == old @rng
   claim @round == if old @verdict is none { ticked(old @round, hand) } else { old @round }
 
+  // Time alone decides a round only when it has run out on too little movement.
+  claim @verdict
+    == if old @verdict is none and @round.is_over() and not @round.evidence().is_telling() {
+      some(Verdict { outcome: :unscored, pick: none })
+    } else {
+      old @verdict
+    }
+
   if @verdict is not none { return }
   @round.tick(hand)
 
@@ -90,6 +115,7 @@ pub fn Session.pick(edit self, box: BoxId) {
   claim counts or @habits == old @habits
   claim if counts { @habits.recordings.last()?.track == @round.evidence() }
   claim @round == old @round and @rng == old @rng
+  claim if old @verdict is none { @verdict?.pick == box } else { @verdict == old @verdict }
 
   if @verdict is not none { return }
   outcome = @round.judge(box)
@@ -108,6 +134,8 @@ pub fn Session.deal_next(edit self) {
   claim if old @verdict is not none and not @is_finished() {
     @verdict is none and (@round, @rng) == dealt(@level, @habits, old @rng)
   }
+
+  claim if old @verdict?.outcome == :unscored { @level == old @level }
 
   // A round can't be dodged by asking for another.
   claim if old @verdict is none { identical(self, old self) }

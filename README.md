@@ -15,8 +15,20 @@ you could take before your own movement looked like someone else's.
 
 It's written in Stet, whose pages are experimental. It has been tried only in Chromium.
 
+## An open question
+
+Should a box bluff while the pointer sweeps on past the edge of the hand's reach? Today it does (see
+below), so very wide sweeps make a round harder than its dials say. The alternative is for the finger
+to wait at the edge. No decoy ever stops, so pushing against the edge would then give the box away
+at any delay. A longer reach would make it rarer, at the cost of bigger moves on a phone.
+
 ## How a game goes
 
+- Your hand is the dot on the round pad. It goes by how far the pointer travels, and its reach is a
+  circle about 290 pixels across. It stops at the edge, and comes back as soon as the pointer does.
+- While you push outward against that edge, with the pointer or a key, your hand counts as resting.
+  That time isn't recorded or counted as movement, and a box that bluffs will do so. If you sweep 800
+  pixels to and fro every 1.7 seconds, the hand rests for nearly half of the time.
 - A warm-up records three seconds of your movement. Each scored round is recorded too, and the
   decoys draw on the last four recordings, so they pick up your tricks.
 - The fingers wave for ten seconds. You can pick at any time, or afterward.

@@ -1,4 +1,6 @@
+import math { tau }
 import random
+import ./hand { Hand }
 import ./twist { Interference }
 import ./wiggles { Wiggle }
 
@@ -187,4 +189,55 @@ test "movement after the time is up doesn't count" {
   for _ in 0..round_ticks { round.tick(Point {}) }
   expect round.is_over()
   expect played(round, scribbles, 500).judge(round.obedient) == :unscored
+}
+
+// Sweeps the pointer from side to side and back every 1.7 seconds, for a whole round.
+fn swept(twist: Twist, pixels: F64) -> Round {
+  var round = deal(twist), hand = Hand(), pointer = 0.0
+  for tick in 1..=round_ticks {
+    next = pixels / 2.0 * (tau * F64(tick) / 170.0).sin()
+    hand.nudge(next - pointer, 0.0)
+    pointer = next
+    hand.tick(Point {})
+    round.tick(hand.at)
+  }
+
+  round
+}
+
+// The ticks, after the first second, in which the obedient finger isn't where the hand is.
+fn ticks_astray(round: Round) -> Int {
+  path = round.path_of(round.obedient)
+  List.filled_by(900, i => 101 + i).count(tick => path[tick].is_away_from(round.hand[tick], 30))
+}
+
+// The most ticks in a row in which a path doesn't move.
+fn longest_stop(path: [Point]) -> Int {
+  var longest = 0, current = 0
+  for tick in 1..path.size {
+    current = if path[tick].is_away_from(path[tick - 1], 30) { 0 } else { current + 1 }
+    longest = max(longest, current)
+  }
+
+  longest
+}
+
+test "a sweep that stays within reach is followed all the way, even by a box that bluffs" {
+  expect ticks_astray(swept(Twist { bluffs: true }, pixels: 280.0)) == 0
+}
+
+test "a sweep beyond reach rests at the edge, and is still scored" {
+  round = swept(Twist {}, pixels: 800.0)
+  expect 500 <= round.evidence().steps() <= 560
+  expect ticks_astray(round) == 0
+  expect round.judge(round.obedient) == :right
+}
+
+// No decoy ever stops, so a finger that waited at the edge would be found at any delay.
+test "a box that bluffs doesn't wait at the edge with the hand" {
+  round = swept(Twist { bluffs: true }, pixels: 800.0)
+  expect longest_stop(round.hand) >= 40
+
+  // It waits for 15 ticks, and then sets off so gently that the next few hardly show.
+  expect longest_stop(round.path_of(round.obedient)) <= 25
 }

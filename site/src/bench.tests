@@ -143,3 +143,10 @@ test "movement between rounds doesn't carry into the next one" {
   expect position_of(tab, ".puck") == Spot { x: 0.0, y: 0.0 }
   expect tab.attribute(role(:progressbar), "aria-valuenow") == "0"
 }
+
+test "nor does the warm-up's carry into the first" {
+  tab = begin_game()
+  wait(1s)
+  expect position_of(tab, ".puck") == Spot { x: 0.0, y: 0.0 }
+  expect tab.attribute(role(:progressbar), "aria-valuenow") == "0"
+}

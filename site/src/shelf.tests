@@ -1,7 +1,8 @@
 import clock { FakeRandom }
-import test_tabs { BrowserTab, css, wait }
+import test_tabs { BrowserTab, css, open_tab, wait }
+import ./pose { Spot }
 import ./speaker { Speaker }
-import ./watching { SilentSpeaker, begin_game, names }
+import ./watching { SilentSpeaker, begin_game, fingertip, heading, names }
 
 with test_tabs, Speaker = SilentSpeaker {}
 
@@ -58,4 +59,56 @@ test "another visit is dealt another game" {
 
   other = film(begin_seeded_game(2), ["left"])
   expect List.filled_by(5, box => box).count(box => one[box] != other[box]) >= 4
+}
+
+test "a round reads the same, whichever box is obedient" {
+  var screens = Set<Text>(), obedient = Set<Text>()
+  for seed in 1..=4 {
+    tab = begin_seeded_game(u64(seed))
+    _ = film(tab, ["left", "up", "right", "down", "left", "up"])
+    screens.add(tab.screen())
+    tab.press("1")
+    obedient.add(tab.texts(css(".place:has(.yours) .name"))[0])
+    tab.close()
+  }
+
+  expect obedient.size > 1 and screens.size == 1
+}
+
+// The average length of a path's steps, leaving out those in which it's all but still.
+fn speed_along(path: [Spot]) -> F64 {
+  steps = List.filled_by(path.size - 1, i => (path[i + 1] - path[i]).length())
+  moves = steps.filter(step => step >= 0.2)
+  moves.sum() / F64(moves.size)
+}
+
+test "the decoys are drawn at the speed that the hand was seen to go in the warm-up" {
+  set_time_limit(120s)
+
+  // Holding a key in every third tick makes for a hand that's a third as fast.
+  every_nth = each(1, 3)
+  tab = open_tab("/")
+  tab.set_frame_rate(100)
+  tab.press_in("Start", "enter")
+  var hand = List<Spot>()
+  while heading(tab) != "They’ve got your moves" {
+    key = if (hand.size + 20 * every_nth) / (40 * every_nth) % 2 == 0 { "left" } else { "right" }
+    is_held = hand.size % every_nth == 0
+    if is_held { tab.key_down(key) }
+    wait(10ms)
+    if is_held { tab.key_up(key) }
+    hand.push(fingertip(tab, 3))
+  }
+
+  // The hand now rests, so all five keep to their routines.
+  tab.press_in("Begin round 1", "enter")
+  var paths = List.filled(5, List<Spot>())
+  for _ in 0..500 {
+    wait(10ms)
+    for box in 0..5 { paths[box].push(fingertip(tab, box)) }
+  }
+
+  // A decoy may be a quarter of a second out in these five, and the drawing is rounded.
+  usual = speed_along(hand)
+  for path in paths { expect speed_along(path).is_near(usual, 0.06 * usual) }
 }

@@ -26,3 +26,16 @@ test "every answer is in exactly one mark" (trials: [Trial]) {
   expect marks.sum(mark => mark.hits + mark.misses) == trials.size
   for one in trials { expect marks.count(mark => mark.level == one.level) == 1 }
 }
+
+test rank {
+  0  => "Innocent bystander"
+  5  => "Innocent bystander"
+  6  => "Person of interest"
+  12 => "Person of interest"
+  13 => "Prime suspect"
+  19 => "Prime suspect"
+  20 => "Puppeteer"
+  26 => "Puppeteer"
+  27 => "Ghost in the machine"
+  30 => "Ghost in the machine"
+}

@@ -128,3 +128,13 @@ test "no box always gets the same recording" {
     expect 6 <= deals.count(deal => deal[box].at(0).length() > 8_000.0) <= 26
   }
 }
+
+test "a deal draws on each of the last four recordings, and on no older one" {
+  var habits = Habits(Wiggle { style: :circles, breadth: 5_000 }.recorded()), rng = random.new(1)
+  for breadth in 6_000..=9_000 by 1_000 {
+    habits.learn(Wiggle { style: :circles, breadth }.recorded())
+  }
+
+  radii = habits.routines(5, 1, 0, edit rng).map(routine => routine.at(0).units_to(Point {}))
+  expect Set.of(radii.map(radius => (radius + 500) / 1_000)) == Set.of([6, 7, 8, 9])
+}

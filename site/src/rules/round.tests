@@ -170,7 +170,8 @@ test "for a hand that shakes from side to side, decoys slant as far as the inter
 }
 
 test "every box has its turn at obeying" {
-  picks = List.filled_by(100, seed => deal(Twist {}, seed).obedient)
+  twist = each(Twist {}, Twist { delay_ticks: 200, interference: 80, bluffs: true })
+  picks = List.filled_by(100, seed => deal(twist, seed).obedient)
   for box in 0..box_count { expect 10 <= picks.count(pick => pick == box) <= 30 }
 }
 

@@ -37,6 +37,7 @@ test "a round with no movement ends by itself, and its level is dealt again" {
   var session = begin()
   for _ in 0..round_ticks { session.tick(Point {}) }
   expect session.verdict == Verdict { outcome: :unscored, pick: none }
+  expect session.round_number() == 1
 
   session.deal_next()
   expect session.trials.is_empty() and session.level == Level { ladder: :delay, rung: 1 }

@@ -31,6 +31,7 @@ test "picking a replay is wrong, and shows which box it should have been" {
   ranked = suspects(tab, 200)
   tab.press("{ranked[4] + 1}")
   expect heading(tab) == "No, that was an old you"
+  expect tab.is_visible("You picked a replay. {names[ranked[0]]} was following you, 0.2s late.")
   expect tab.texts(css(".place:has(.yours) .name")) == [names[ranked[0]]]
   expect tab.texts(css(".place:has(.mistaken) .name")) == [names[ranked[4]]]
 
@@ -79,6 +80,39 @@ test "after ten seconds, a round with no movement is unscored, and one with some
   expect heading(tab) == "Time’s up. Which one was you?" and tab.count(css(".machine.open")) == 0
   tab.press_in("Pick {names[box]}", "enter")
   expect heading(tab) == "Yes, you did that"
+}
+
+test "the ring turns green at the very moment from which a pick is scored" {
+  set_time_limit(120s)
+  tab = begin_game()
+  tab.set_frame_rate(100)
+  wait(200ms)
+
+  // The first round is 0.2s late, so it takes 1.4s for 1.2s of movement to get through.
+  (ticks, is_enough) = each((139, false), (140, true))
+  for tick in 0..ticks by 20 {
+    key = ["left", "up", "right", "down"][tick / 20 % 4]
+    tab.key_down(key)
+    wait(10ms * min(20, ticks - tick))
+    tab.key_up(key)
+  }
+
+  expect tab.is_visible("That’s enough to go on") == is_enough
+  tab.press("1")
+  expect (heading(tab) != "Too little to go on") == is_enough
+}
+
+test "the round's clock keeps time, whatever the screen's rate" {
+  set_time_limit(120s)
+  tab = begin_game()
+  tab.press("1")
+  tab.set_frame_rate(each(30, 144))
+  wait(200ms)
+  tab.press("enter")
+  wait(9950ms)
+  expect heading(tab) == "Which one is you?"
+  wait(100ms)
+  expect heading(tab) == "Too little to go on"
 }
 
 test "the round's clock stops while the tab is hidden" {

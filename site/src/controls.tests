@@ -28,6 +28,25 @@ test "a touch moves the hand by its travel, and not by where it lands" {
   expect fingertip(tab, 3).x == after_one.x and 62.0 <= fingertip(tab, 3).y < 70.0
 }
 
+test "a pointer that leaves the page and comes back somewhere else doesn't move the hand" {
+  tab = open_tab("/")
+  tab.point_at(css("main"), 300.0, 200.0)
+  tab.fire_event(css("main"), "pointerleave")
+  tab.point_at(css("main"), 400.0, 150.0)
+  wait(500ms)
+  expect fingertip(tab, 3).x == 140.0 and fingertip(tab, 3).y == 98.0
+}
+
+test "a key that's still down when the tab is left doesn't go on moving the hand" {
+  tab = open_tab("/")
+  tab.key_down("left")
+  wait(50ms)
+  tab.hide()
+  tab.show()
+  wait(1s)
+  expect 120.0 < fingertip(tab, 3).x < 135.0
+}
+
 test "a drag across a box doesn't pick it, but a tap does" {
   tab = open_on_a_phone()
   tab.finger_down("Pick Wanda", 20.0, 60.0)

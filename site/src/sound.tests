@@ -13,6 +13,16 @@ test "a round is silent until its pick, and then four switches clack" {
   expect Speaker.play.calls[0].args.pitch == 523.0
 }
 
+test "an unscored pick makes no sound, and a wrong one groans" {
+  tab = begin_game()
+  tab.press("1")
+  expect Speaker.play.calls.is_empty()
+
+  tab.press("enter")
+  tab.press("{suspects(tab, 200)[4] + 1}")
+  expect Speaker.play.calls[0].args.pitch == 233.0
+}
+
 test "muting silences it, even after a reload" {
   tab = open_tab("/")
   tab.press_in("Mute", "enter")

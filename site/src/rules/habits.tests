@@ -64,6 +64,18 @@ test "a crawl and a frenzy are both brought to the usual speed" {
   expect_matched(habits, 1, 0)
 }
 
+test "the smallest movement that counts has room for the fastest strides, even at the edge" {
+  var track = Track(Point { x: 6_000 })
+  for step in 0..120 {
+    _ = track.add(Point { x: [8_000, 10_000, 8_000, 6_000][step % 4] })
+  }
+
+  expect track.is_telling()
+  habits = Habits(Recording.of(track) else panic("it has no steps"))
+  expect habits.usual_speed() == 2_000
+  expect_matched(habits, seed: each(0..10), turn: each(0, 45))
+}
+
 test "a routine keeps the shape of what was recorded" {
   var rng = random.new(1)
   circles = Habits(Wiggle { style: :circles }.recorded())

@@ -1,4 +1,6 @@
+import ./hand { Hand }
 import ./ladder { limit_of }
+import ./point { reach }
 import ./round { box_count, round_ticks }
 import ./wiggles { Wiggle }
 
@@ -115,4 +117,35 @@ test "the last round's box says nothing about the next round's" {
   boxes = unscored_deals(1, 200).map(deal => Int(deal.obedient))
   pairs = List.filled_by(199, i => (boxes[i], boxes[i + 1]))
   expect Set.of(pairs).size == box_count * box_count
+}
+
+type Spell = Int where 1 <= it <= 200
+
+// The pointer goes this many pixels in each tick, and turns back after each `leg` of ticks.
+type Play = shake(across: i8, down: i8, leg: Spell) | rest(Spell) | pick(BoxId) | next
+
+test "however a game is played, it goes on, and every finger stays within reach" (
+  plays: [Play],
+  warm_up: Wiggle,
+  seed: u8,
+) {
+  set_time_limit(120s)
+  var session = Session(warm_up.recorded(), seed), hand = Hand()
+  for play in plays {
+    match play {
+      :shake(across, down, leg) => for tick in 0..300 {
+        way = if tick / leg % 2 == 0 { 1.0 } else { -1.0 }
+        hand.nudge(way * F64(across), way * F64(down))
+        hand.tick(Point {})
+        session.tick(hand.at)
+      }
+      :rest(ticks) => for _ in 0..ticks { session.tick(hand.at) }
+      :pick(box) => session.pick(box)
+      :next => session.deal_next()
+    }
+
+    for box in 0..box_count {
+      expect session.round.path_of(box).all(point => not point.is_away_from(Point {}, reach + 10))
+    }
+  }
 }

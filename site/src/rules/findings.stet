@@ -40,13 +40,7 @@ pub fn marks_of(trials: [Trial]) -> List<Mark> {
 
   var marks = List<Mark>()
   for done, ladder in Ladder.all {
-    invariant every mark in marks { is_true_to(mark, trials) }
-    invariant every trial in trials {
-      Int(trial.level.ladder) >= done or any mark in marks { mark.level == trial.level }
-    }
-
     for rung in 1..=top_rung {
-      invariant every mark in marks { is_true_to(mark, trials) }
       invariant every trial in trials {
         (Int(trial.level.ladder), trial.level.rung) >= (done, rung)
           or any mark in marks { mark.level == trial.level }

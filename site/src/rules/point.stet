@@ -55,9 +55,10 @@ pub proof fn two_short_steps(start: Point, middle: Point, end: Point, first: Siz
   spec (a, b) = (start.x - middle.x, start.y - middle.y)
   spec (c, d) = (middle.x - end.x, middle.y - end.y)
   spec along = a * c + b * d
+
+  // Lagrange's identity shows that `along` is at most the product of the two steps' lengths.
   prove along * along + (a * d - b * c) * (a * d - b * c) == (a * a + b * b) * (c * c + d * d)
   products_keep_order(a * a + b * b, first * first, c * c + d * d, second * second)
-  prove (first * first) * (second * second) == (first * second) * (first * second)
   roots_keep_order(along, a * d - b * c, first * second)
 }
 

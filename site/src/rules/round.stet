@@ -102,10 +102,7 @@ pub fn Round.tick(edit self, hand: Point) {
   @hand.push(hand)
   delayed = @hand[max(0, now - @twist.delay_ticks)]
   @follower.hear(delayed)
-  proof if now > @twist.delay_ticks {
-    hearing_keeps_up(arrived, heard, delayed)
-    prove @hand[..now + 1 - @twist.delay_ticks] == arrived + [delayed]
-  }
+  proof if now > @twist.delay_ticks { hearing_keeps_up(arrived, heard, delayed) }
 
   @obeyed.push(@follower.finger(delayed, own: @routines[@obedient].at(now)))
 }

@@ -85,6 +85,12 @@ pub fn Round.new(twist: Twist, habits: Habits, edit rng: Rng) -> Round {
 pub fn Round.ticks(self) -> Int { @hand.size - 1 }
 pub fn Round.is_over(self) -> Bool { @ticks() == round_ticks }
 
+// For claims: the follower, one tick later.
+fn after_hearing(take follower: Follower, hand: Point) -> Follower {
+  follower.hear(hand)
+  follower
+}
+
 pub fn Round.tick(edit self, hand: Point) {
   claim @obedient == old @obedient and @routines == old @routines and @twist == old @twist
   claim @speed == old @speed
@@ -93,7 +99,9 @@ pub fn Round.tick(edit self, hand: Point) {
   // The obedient finger is made of the hand, late by exactly the delay, and its own box's routine.
   claim if not old @is_over() {
     late_hand = @hand[max(0, @ticks() - @twist.delay_ticks)]
-    @obeyed == old @obeyed + [@follower.finger(late_hand, own: @routines[@obedient].at(@ticks()))]
+    own = @routines[@obedient].at(@ticks())
+    @follower == after_hearing(old @follower, late_hand)
+      and @obeyed == old @obeyed + [@follower.finger(late_hand, own)]
   }
 
   if @is_over() { return }

@@ -50,12 +50,9 @@ proof fn a_decoy_goes_along_its_routine(round: Round, box: BoxId, tick: Size) {
   if tick > 0 { a_decoy_goes_along_its_routine(round, box, tick - 1) }
 }
 
-// Nobody is marked right or wrong for a hand that stayed in one small patch.
+// Nobody is marked right or wrong for a hand that stayed near where it began.
 pub proof fn a_jiggle_is_never_scored(round: Round, pick: BoxId) {
-  require every one in round.hand {
-    every other in round.hand { not one.is_away_from(other, 4_000) }
-  }
-
+  require every place in round.hand { not place.is_away_from(round.hand[0], 4_000) }
   claim round.judge(pick) == :unscored
 }
 

@@ -113,7 +113,12 @@ pub fn Session.pick(edit self, box: BoxId) {
   spec trial = Trial { level: old @level, is_right: box == old @round.obedient }
   claim @trials == if counts { old @trials + [trial] } else { old @trials }
   claim counts or @habits == old @habits
-  claim if counts { @habits.recordings.last()?.track == @round.evidence() }
+  claim if counts {
+    (earlier, now) = (old @habits.recordings, @habits.recordings)
+    now.last()?.track == @round.evidence()
+      and now[..now.size - 1] == earlier[max(0, earlier.size - 3)..]
+  }
+
   claim @round == old @round and @rng == old @rng
   claim if old @verdict is none { @verdict?.pick == box } else { @verdict == old @verdict }
 

@@ -18,17 +18,17 @@ It's written in Stet, whose pages are experimental. It has been tried only in Ch
 ## An open question
 
 Should a box bluff while the pointer sweeps on past the edge of the hand's reach? Today it does (see
-below), so very wide sweeps make a round harder than its dials say. The alternative is for the finger
-to wait at the edge. No decoy ever stops, so pushing against the edge would then give the box away
-at any delay. A longer reach would make it rarer, at the cost of bigger moves on a phone.
+below), so very wide sweeps make a round harder than its dials say. The alternative is for the
+finger to wait at the edge. No decoy ever stops, so pushing against the edge would then give the box
+away at any delay. A longer reach would make it rarer, at the cost of bigger moves on a phone.
 
 ## How a game goes
 
 - Your hand is the dot on the round pad. It goes by how far the pointer travels, and its reach is a
   circle about 290 pixels across. It stops at the edge, and comes back as soon as the pointer does.
 - While you push outward against that edge, with the pointer or a key, your hand counts as resting.
-  That time isn't recorded or counted as movement, and a box that bluffs will do so. If you sweep 800
-  pixels to and fro every 1.7 seconds, the hand rests for nearly half of the time.
+  That time isn't recorded or counted as movement, and a box that bluffs will do so. If you sweep
+  800 pixels to and fro every 1.7 seconds, the hand rests for nearly half of the time.
 - A warm-up records three seconds of your movement. Each scored round is recorded too, and the
   decoys draw on the last four recordings, so they pick up your tricks.
 - The fingers wave for ten seconds. You can pick at any time, or afterward.
@@ -45,37 +45,64 @@ at any delay. A longer reach would make it rarer, at the cost of bigger moves on
 
 ## The rules that it keeps
 
-The rules are in site/src/rules, which knows nothing about the page. The proofs are about that code,
-for calls that return. What the page draws from it, and how input reaches it, are only tested.
+The rules are in site/src/rules, which knows nothing about the page, and site/src/staging.stet says
+how each box is posed in a round. The proofs are about that code, for calls that return, and start
+from the hand's position at each 10 ms tick. How the pointer and the keys move the hand, the clock,
+the warm-up, what's saved and what's drawn are only tested. So is the absence of panics. No rule
+here depends on a check at run time.
 
 **Exactly one box responds to movement made during the current round.**
 - Proved: a tick of a round changes neither which box is obedient nor any routine, and two rounds
-  with the same deal show the same four decoys, however differently the hand moves.
-- Only tested: that the fifth finger does respond at every delay and interference, and that it's
-  late, turned and mixed by the stated amounts.
+  with the same deal show the same four decoys, however differently the hand moves. A decoy's pose
+  takes nothing from the hand. Until a pick is scored, no pose says which box is obedient, except by
+  where its finger is.
+- Proved: the obedient finger is worked out from the hand, late by exactly the delay, and from its
+  own box's routine and no other. It starts to bluff only on the third rung and up, once the hand
+  has rested for 0.15 seconds.
+- Only tested: that the finger visibly responds, and is turned and mixed by the stated amounts. A
+  plain model checks its whole path. A page test plays one deal with two different hands, and sees
+  that just one box is drawn differently.
+
+**Each round is a fresh deal of altered recordings.**
+- Proved: each deal takes up the game's random numbers where the last left off. Each routine is
+  performed from one of the last four recordings, and is given a turn within 20° of the round's
+  interference.
+- Only tested: that deals do differ, that every box has its turn at obeying, and that the paths
+  really are turned, mirrored and shaped like their recordings, and stay within reach.
 
 **Decoys keep moving when the hand stops.**
 - Proved: a decoy moves in every tick of a round, by at least the distance that counts as a movement
-  of the hand.
+  of the hand, which is about half a pixel of the pointer's travel.
 
-**Decoys are matched to the player's usual speed,** which is their average while they're moving.
-- Proved: the strides that a decoy is allotted over ten seconds add up to within 2.5% of the speed
-  that it's given.
-- Only tested: working out that speed, and that the path really covers that distance, to within 4%.
+**Decoys are matched to the player's usual speed,** which is the hand's average while it's moving.
+A hand that's slower than about 45 pixels a second, or faster than about 2,850, is taken to go at
+that speed.
+- Proved: the usual speed is that average over the last four recordings, and a scored round's
+  movement becomes the newest of them. At every tick of a round, each decoy's finger has gone as far
+  as the usual speed would take it, give or take a quarter of a second's worth. Over ten seconds,
+  that's 2.5%. Each step is measured to the nearest ten-thousandth of the reach's radius.
+- Only tested: that the warm-up records the hand, and that the fingers are drawn at that speed.
 
 **A round with too little movement is left unscored.** Enough is 1.2 seconds of movement that has
-got through the delay, and that strays at least 40% of the hand's reach from where it began.
+got through the delay, and that strays from the middle by at least 40% of the way to the edge.
 - Proved: a pick is scored exactly when it's the round's first and enough movement has been counted,
   and it's then right exactly when it's the obedient box. An unscored pick changes neither the
-  results nor what the decoys remember. A hand that stays in one small patch is never scored, and nor
-  is a pick that comes before 1.2 seconds could have got through the delay.
-- Only tested: that real wiggling does get counted, and that an unscored level is dealt again.
+  results nor what the decoys remember, and the same level is dealt again.
+- Proved: a hand that doesn't stray that far is never scored, and nor is one with under 1.2 seconds
+  of movement through the delay. One that clearly does both, at 86 pixels a second or more and out
+  to 40.3%, is always scored.
+- Only tested: which side a hand falls on between those two, and that the ring turns green just when
+  a pick would be scored.
 
 **The chart is fair to the answers.**
-- Proved: no other limit would explain more of a ladder's answers, nobody is credited with a rung on
-  which they never found the box, and someone who never missed is credited with their hardest rung.
-- Only tested: sorting the answers by ladder, and the chart's marks, outline and words. A page test
-  plays a whole game by watching the fingers, and reads the chart back.
+- Proved: the verdict on a pick is the answer that's recorded, at the level that was played, and the
+  ladders take turns. A ladder's limit comes from its own answers alone, and no other limit would
+  explain more of them. Nobody is credited with a rung on which they never found the box, and
+  someone who never missed is credited with their hardest rung. Every answer's level gets a mark,
+  with the right numbers of hits and misses.
+- Only tested: how far each answer moves its ladder, that no mark is repeated, where the marks and
+  the outline are drawn, and the words. A page test plays a whole game by watching the fingers, and
+  reads the chart back.
 
 ## The page's parts
 

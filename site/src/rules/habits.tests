@@ -25,6 +25,13 @@ test "a hand that's slower or faster than a decoy can go is given the nearest sp
   expect Habits(shuttle(5_000, 300)).usual_speed() == 2_000
 }
 
+// 28 units in a tick is 40 pixels a second.
+test "a hand that creeps isn't taken to go twice as fast" {
+  var track = Track(Point {})
+  for tick in 1..=300 { _ = track.add(Point { x: 28 * tick }) }
+  expect Habits(Recording.of(track) else panic("it has no steps")).usual_speed() == 32
+}
+
 // Checks each second by itself too, since a decoy could meet the average by sprinting and resting.
 fn expect_matched(habits: Habits, seed: Int, turn: Int) {
   var rng = random.new(seed)

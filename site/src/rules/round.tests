@@ -143,6 +143,38 @@ test "the obedient finger is about as fast as a decoy, for a hand that moves as 
   }
 }
 
+// In units for each tick. It's drawn in two ranges so that half of the hands are slow ones.
+type Creep = Int where 1 <= it <= 60
+type Dash = Int where 60 <= it <= 2_000
+type Gait = creep(Creep) | dash(Dash)
+
+test "a hand that keeps to one speed is matched at that speed, however it pauses and turns" (
+  gait: Gait,
+  spells: [(Spell, Spell)],
+  delay_ticks: Delay,
+) {
+  set_time_limit(120s)
+  speed = match gait {
+    :creep(units) => Int(units)
+    :dash(units) => Int(units)
+  }
+
+  var round = deal(Twist { delay_ticks }), x = 0, way = 1
+  for (moving, resting) in [(Spell(100), Spell(0))].list() + spells.list() + [(0, 100), (0, 100)] {
+    for _ in 0..moving {
+      if (x + way * speed).abs() > 10_000 { way = -way }
+      x += way * speed
+      round.tick(Point { x })
+    }
+
+    for _ in 0..resting { round.tick(Point { x }) }
+    way = -way
+  }
+
+  habits = Habits(Recording.of(round.evidence()) else panic("the hand has moved"))
+  expect habits.usual_speed() == max(32, speed)
+}
+
 // How many degrees clockwise from level a finger has shaken, from -90 to 90.
 fn slant(round: Round, box: BoxId) -> F64 {
   tip = round.path_of(box).max_by(point => point.units_to(Point {})) else panic("it has no path")

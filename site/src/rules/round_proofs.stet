@@ -50,6 +50,21 @@ proof fn a_decoy_goes_along_its_routine(round: Round, box: BoxId, tick: Size) {
   if tick > 0 { a_decoy_goes_along_its_routine(round, box, tick - 1) }
 }
 
+// The farthest that a hand went in any one tick.
+pub spec fn top_speed(hand: [Point]) -> Int {
+  claim result >= 0
+
+  if hand.size < 2 { return 0 }
+  max(top_speed(hand[..hand.size - 1]), hand[hand.size - 1].units_to(hand[hand.size - 2]))
+}
+
+// A round never teaches the decoys a speed that the hand didn't reach in it, unless that's their
+// slowest.
+pub proof fn decoys_never_outrun_the_hand(round: Round, habits: Habits) {
+  require habits.recordings.size == 1 and habits.recordings[0].track == round.evidence()
+  claim habits.usual_speed() <= max(32, top_speed(round.arrived()))
+}
+
 // Nobody is marked right or wrong for a hand that stayed near where it began.
 pub proof fn a_jiggle_is_never_scored(round: Round, pick: BoxId) {
   require every place in round.hand { not place.is_away_from(round.hand[0], 4_000) }

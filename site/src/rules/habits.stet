@@ -26,14 +26,14 @@ pub fn Habits.learn(edit self, take recording: Recording) {
 // How far the hand goes in a tick, on average, while it's moving.
 pub fn Habits.usual_speed(self) -> Speed {
   // It's the average to the nearest unit, unless that's slower or faster than a decoy can go.
-  spec distance = @recordings.sum(recording => recording.track.length())
+  spec distance = @recordings.sum(recording => recording.track.travel)
   spec ticks = @recordings.sum(recording => recording.track.steps())
   claim result == fastest or 2 * distance < (2 * result + 1) * ticks
   claim result == slowest or 2 * distance >= (2 * result - 1) * ticks
 
-  length = @recordings.sum(recording => recording.track.length())
+  travel = @recordings.sum(recording => recording.track.travel)
   steps = @recordings.sum(recording => recording.track.steps())
-  ((2 * length + steps) / (2 * steps)).clamp(slowest, fastest)
+  ((2 * travel + steps) / (2 * steps)).clamp(slowest, fastest)
 }
 
 // Makes `count` different routines, each `ticks` long. They're turned by about `turn` degrees,

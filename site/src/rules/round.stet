@@ -41,6 +41,7 @@ pub type Round {
   claim every point in @follower.heard.points { @hand.has(point) }
   claim @hand[0] == Point {}
   claim is_heard(@hand[..max(1, @hand.size - @twist.delay_ticks)], @follower.heard.points)
+  claim is_timed(@hand[..max(1, @hand.size - @twist.delay_ticks)], @follower.heard)
 
 // In how many ticks the hand went at least `distance`.
 pub spec fn moves(hand: [Point], distance: Int) -> Int {
@@ -58,6 +59,21 @@ spec fn is_heard(hand: [Point], heard: [Point]) -> Bool {
     and every place in hand {
       any point in heard { squared_distance(place, point) < least_step * least_step }
     }
+}
+
+// The farthest that a hand went in any one tick.
+pub spec fn top_speed(hand: [Point]) -> Int {
+  claim result >= 0
+
+  if hand.size < 2 { return 0 }
+  max(top_speed(hand[..hand.size - 1]), hand[hand.size - 1].units_to(hand[hand.size - 2]))
+}
+
+// Whether `heard` has seen all of the hand's path, and makes it out to be no faster than it was.
+spec fn is_timed(hand: [Point], heard: Track) -> Bool {
+  require hand.size >= 1
+
+  heard.last_seen == hand[hand.size - 1] and heard.travel <= heard.steps() * top_speed(hand)
 }
 
 // The hand starts each round in the middle.
@@ -106,11 +122,14 @@ pub fn Round.tick(edit self, hand: Point) {
 
   if @is_over() { return }
   now = @ticks() + 1
-  spec (arrived, heard) = (@hand[..max(1, now - @twist.delay_ticks)], @follower.heard.points)
+  spec (arrived, heard) = (@hand[..max(1, now - @twist.delay_ticks)], @follower.heard)
   @hand.push(hand)
   delayed = @hand[max(0, now - @twist.delay_ticks)]
   @follower.hear(delayed)
-  proof if now > @twist.delay_ticks { hearing_keeps_up(arrived, heard, delayed) }
+  proof if now > @twist.delay_ticks {
+    hearing_keeps_up(arrived, heard.points, delayed)
+    timing_keeps_up(arrived, heard, delayed, @follower.heard)
+  }
 
   @obeyed.push(@follower.finger(delayed, own: @routines[@obedient].at(now)))
 }

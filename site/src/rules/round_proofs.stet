@@ -50,19 +50,28 @@ proof fn a_decoy_goes_along_its_routine(round: Round, box: BoxId, tick: Size) {
   if tick > 0 { a_decoy_goes_along_its_routine(round, box, tick - 1) }
 }
 
-// The farthest that a hand went in any one tick.
-pub spec fn top_speed(hand: [Point]) -> Int {
-  claim result >= 0
-
-  if hand.size < 2 { return 0 }
-  max(top_speed(hand[..hand.size - 1]), hand[hand.size - 1].units_to(hand[hand.size - 2]))
-}
-
 // A round never teaches the decoys a speed that the hand didn't reach in it, unless that's their
 // slowest.
 pub proof fn decoys_never_outrun_the_hand(round: Round, habits: Habits) {
   require habits.recordings.size == 1 and habits.recordings[0].track == round.evidence()
   claim habits.usual_speed() <= max(32, top_speed(round.arrived()))
+
+  prove habits.recordings == [habits.recordings[0]]
+  prove habits.recordings.sum(recording => recording.track.travel) == round.evidence().travel
+  prove habits.recordings.sum(recording => recording.track.steps()) == round.evidence().steps()
+  prove round.evidence().travel <= round.evidence().steps() * top_speed(round.arrived())
+
+  an_average_is_at_most_the_top(
+    habits.usual_speed(),
+    round.evidence().travel,
+    round.evidence().steps(),
+    top_speed(round.arrived()),
+  )
+}
+
+proof fn an_average_is_at_most_the_top(average: Int, total: Int, count: Int, top: Int) {
+  require count >= 1 and total <= count * top
+  claim if 2 * total >= (2 * average - 1) * count { average <= top }
 }
 
 // Nobody is marked right or wrong for a hand that stayed near where it began.
@@ -101,6 +110,16 @@ pub proof fn a_real_wiggle_is_always_scored(round: Round, pick: BoxId, farthest:
       two_short_steps(farthest, point, Point {}, 30, 4_000)
     }
   }
+}
+
+proof fn timing_keeps_up(hand: [Point], heard: Track, next: Point, after: Track) {
+  require hand.size >= 1 and is_timed(hand, heard) and after.last_seen == next
+  require (after.steps() == heard.steps() and after.travel == heard.travel)
+    or (after.steps() == heard.steps() + 1
+      and after.travel == heard.travel + next.units_to(heard.last_seen))
+  claim is_timed(hand + [next], after)
+
+  prove (hand + [next])[..hand.size] == hand
 }
 
 proof fn hearing_keeps_up(hand: [Point], heard: [Point], next: Point) {

@@ -13,23 +13,34 @@ pub const telling_distance = 4_000
 
 pub type Progress = gathering(percent: Int) | too_cramped | enough
 
-pub type Track { pub readonly points: List<Point> }
+pub type Track {
+  pub readonly points: List<Point>,
+  // Where the hand was in the latest tick, even if that added no point.
+  pub readonly last_seen: Point,
+  // How far it went in the ticks that did add one. For a hand that creeps, that's less than the
+  // track's length, since each step there took several ticks.
+  pub readonly travel: Int = 0,
+}
   claim @points.size >= 1
   // There's no pause in it.
   claim every i in 1..@points.size { @points[i].is_away_from(@points[i - 1], least_step) }
 
-pub fn Track.new(start: Point) -> Track { Track { points: [start] } }
+pub fn Track.new(start: Point) -> Track { Track { points: [start], last_seen: start } }
 
 pub fn Track.end(self) -> Point { @points[@points.size - 1] }
 pub fn Track.steps(self) -> Int { @points.size - 1 }
 
-// Returns false, and adds nothing, if the point has hardly moved from the last one.
+// Takes one tick. Returns false, and adds nothing, if the point has hardly moved from the last one.
 pub fn Track.add(edit self, point: Point) -> Bool {
   claim result == point.is_away_from(old @end(), least_step)
   claim @points == if result { old @points + [point] } else { old @points }
+  claim @last_seen == point
+  claim @travel == old @travel + (if result { point.units_to(old @last_seen) } else { 0 })
 
+  previous = replace(edit @last_seen, point)
   if not point.is_away_from(@end(), least_step) { return false }
   @points.push(point)
+  @travel += point.units_to(previous)
   true
 }
 

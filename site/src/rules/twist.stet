@@ -46,6 +46,9 @@ pub fn Follower.hear(edit self, hand: Point) {
   spec has_moved = hand.is_away_from(old @heard.end(), least_step)
   claim @twist == old @twist and @turn_degrees == old @turn_degrees
   claim @heard.points == if has_moved { old @heard.points + [hand] } else { old @heard.points }
+  claim @heard.last_seen == hand
+  claim @heard.travel
+    == old @heard.travel + (if has_moved { hand.units_to(old @heard.last_seen) } else { 0 })
   claim @still_ticks == if has_moved { 0 } else { old @still_ticks + 1 }
   claim if has_moved { @attention == min(100, old @attention + 4) }
 

@@ -66,6 +66,16 @@ test "nor does wiggling over a box with the mouse's button held" {
   expect heading(tab) == "One of these boxes is obeying you"
 }
 
+test "not even if the wiggle ends where it began" {
+  tab = open_tab("/")
+  tab.point_at("Pick Wanda", 40.0, 100.0)
+  tab.pointer_down()
+  tab.point_at("Pick Wanda", 140.0, 100.0)
+  tab.point_at("Pick Wanda", 45.0, 100.0)
+  tab.pointer_up()
+  expect heading(tab) == "One of these boxes is obeying you"
+}
+
 test "a mouse can do the warm-up, and a round" {
   set_time_limit(120s)
   tab = open_tab("/")

@@ -1,5 +1,7 @@
+import random
 import test_tabs { BrowserTab, css, open_blank_tab, open_tab, wait }
-import ./watching { fingertip, heading }
+import ./pose { Spot }
+import ./watching { begin_game, fingertip, heading }
 
 with test_tabs
 
@@ -74,6 +76,34 @@ test "not even if the wiggle ends where it began" {
   tab.point_at("Pick Wanda", 45.0, 100.0)
   tab.pointer_up()
   expect heading(tab) == "One of these boxes is obeying you"
+}
+
+// The presses share a page, so that anything left over from one would show in the next.
+test "a press picks a box exactly when it stays within 16 pixels all the way" {
+  set_time_limit(120s)
+  tab = begin_game()
+  var rng = random.new(1), picks = 0
+  for _ in 0..30 {
+    start = Spot { x: F64(rng.between(20, 120)), y: F64(rng.between(20, 120)) }
+    path = List.filled_by(rng.below(4), _ => {
+      spread = [8, 8, 20, 200][rng.below(4)]
+      start + Spot { x: F64(rng.between(-spread, spread)), y: F64(rng.between(-8, 8)) }
+    })
+
+    tab.point_at("Pick Pip", start.x, start.y)
+    tab.pointer_down()
+    for spot in path { tab.point_at("Pick Pip", spot.x, spot.y) }
+    tab.pointer_up()
+
+    is_picked = heading(tab) != "Which one is you?"
+    expect is_picked == path.all(spot => (spot - start).length() <= 16.0)
+    if is_picked {
+      picks += 1
+      tab.press("enter")
+    }
+  }
+
+  expect 10 <= picks <= 25
 }
 
 test "a mouse can do the warm-up, and a round" {

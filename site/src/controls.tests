@@ -66,6 +66,10 @@ test "nor does wiggling over a box with the mouse's button held" {
   tab.point_at("Pick Wanda", 140.0, 100.0)
   tab.pointer_up()
   expect heading(tab) == "One of these boxes is obeying you"
+
+  // The wiggle still moves the hand.
+  wait(500ms)
+  expect fingertip(tab, 3) == Spot { x: 184.8, y: 98.0 }
 }
 
 test "not even if the wiggle ends where it began" {

@@ -39,24 +39,31 @@ pub view Shelf() {
   </div>
 }
 
-// A press that strays farther than this many pixels is a wiggle with the button held, and not a
-// pick.
+// A press that ever strays farther than this many pixels is a wiggle with the button held, and not
+// a pick.
 const click_slack = 16.0
 
+type Press = unseen | began_at(Spot) | strayed
+
 view PickButton(box: BoxId) {
-  var pressed_at: Spot? = none
+  var press = Press.unseen
+
+  fn follow(event: PointerEvent) {
+    :began_at(start) = @press else return
+    if (Spot { x: event.x, y: event.y } - start).length() > click_slack { @press = :strayed }
+  }
 
   fn click(event: PointerEvent) {
     is_by_key = event.click_count == 0
-    here = Spot { x: event.x, y: event.y }
-    if is_by_key or (here - (@pressed_at else here)).length() <= click_slack { game.pick(box) }
+    if is_by_key or @press is not :strayed { game.pick(box) }
   }
 
   <button
     class="plain pick"
     aria-label="Pick {character(box).title}"
     aria-keyshortcuts="{box + 1}"
-    on.pointerdown={@pressed_at = Spot { x: event.x, y: event.y }}
+    on.pointerdown={@press = :began_at(Spot { x: event.x, y: event.y })}
+    on.pointermove={follow(event)}
     on.click={click(event)}
   >
     <span class="key">"{box + 1}"</span>

@@ -1,4 +1,4 @@
-import test_tabs { BrowserTab, css }
+import test_tabs { BrowserTab, css, role, wait }
 import ./speaker { Speaker }
 import ./watching { SilentSpeaker, begin_game, open_with_history, play, saved_game, warm_up }
 
@@ -56,6 +56,15 @@ test "a game that the browser won't save still gets its own chart" {
   warm_up(tab)
   play(tab, "n".repeat(18))
   expect tab.texts(css("h2")) == ["Innocent bystander"]
+}
+
+test "the keyboard can find out what a mark stands for" {
+  tab = open_with_history(saved_game(answers))
+  tab.press_in("Your last chart", "enter")
+  tab.focus("Copy result")
+  tab.press("tab")
+  wait(500ms)
+  expect tab.texts(role(:tooltip)) == ["0.2s: found 1 of 1"]
 }
 
 test "the result can be copied" {

@@ -67,6 +67,31 @@ test "the keyboard can find out what a mark stands for" {
   expect tab.texts(role(:tooltip)) == ["0.2s: found 1 of 1"]
 }
 
+test "whatever the answers, the keyboard can read all that a mouse can" (hits: [Bool]) {
+  set_time_limit(120s)
+  drawn = List.filled_by(18, i => if hits.get(i) == true { "y" } else { "n" }).join("")
+  tab = open_with_history(saved_game(drawn))
+  tab.press_in("Your last chart", "enter")
+
+  // A browser shows these only under a resting mouse.
+  expect tab.count(css("main title, main [title]")) == 0
+
+  // Between them, the tips have to account for every round.
+  tab.focus("Copy result")
+  var found = 0, played = 0
+  for _ in 0..tab.count(css(".mark")) {
+    tab.press("tab")
+    wait(500ms)
+    [tip] = tab.texts(role(:tooltip)) else panic("the mark has no tip")
+    expect tab.name_of(css(".mark:focus")) == tip
+    [.., right, "of", all] = tip.split(' ').list() else panic("the tip has no score")
+    found += right.to_int() else panic("{right} isn't a number")
+    played += all.to_int() else panic("{all} isn't a number")
+  }
+
+  expect played == 18 and found == drawn.bytes.count(answer => answer == 'y')
+}
+
 test "the result can be copied" {
   tab = open_with_history(saved_game(answers))
   tab.press_in("Your last chart", "enter")

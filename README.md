@@ -107,7 +107,7 @@ got through the delay, and that strays from the middle by at least 40% of the wa
 ## The page's parts
 
 game.stet has the state and the clock, controls.stet has the input, and the other files in site/src
-are mostly views, each beside its style sheet. The page uses Stet's look and icons. It leaves out
-widgets/shortcuts, since the arrow keys are held and not pressed, and the only other keys are the
-numbers that are shown on the boxes. It leaves out widgets/tooltips, since the only tips are the SVG
-titles on the chart's marks, and it has no table or dialog.
+are mostly views, each beside its style sheet. The page uses Stet's look and icons, and
+widgets/tooltips for the chart's marks. It leaves out widgets/shortcuts, since the arrow keys are
+held and not pressed, and the only other keys are the numbers that are shown on the boxes. It has no
+table or dialog.

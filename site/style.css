@@ -25,3 +25,6 @@ body {
 
 button:not(.primary, .plain, .ghost) { background: rgb(255 255 255 / 0.12) }
 button:not(.primary, .plain, .ghost):hover { background: rgb(255 255 255 / 0.2) }
+
+/* The tips appear over the chart, which is pale. */
+[role="tooltip"] { background: var(--ink); color: var(--cream) }

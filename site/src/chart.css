@@ -28,6 +28,7 @@
 .check, .cross { fill: none; stroke-width: 2.4; stroke-linecap: round; stroke-linejoin: round }
 .check { stroke: white }
 .cross { stroke: #c8402d }
+.mark:focus-visible { outline-color: var(--ink) }
 .count-badge { stroke: var(--cream) }
 .count { fill: white; font-size: 9.5px; font-weight: 700 }
 

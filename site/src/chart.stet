@@ -1,6 +1,7 @@
 // The final chart. Delay runs across it and interference up it, so each ladder is a ray from the
 // corner, and the player's three limits outline the region in which a finger still feels like
 // theirs.
+import widgets/tooltips
 import ./pose { Spot }
 import ./rules/findings { Mark, finding_on, marks_of }
 import ./rules/ladder { Ladder, Limit, Trial, longest_delay_ms, top_rung }
@@ -46,7 +47,7 @@ fn label_spot(trials: [Trial]) -> Spot? {
 
 pub view Chart(trials: [Trial], earlier: List<Trial>?) {
   <figure class="chart">
-    <svg viewBox="0 0 510 414" role="img" aria-label="Your answers, by delay and interference">
+    <svg viewBox="0 0 510 414" role="group" aria-label="Your answers, by delay and interference">
       <Axes/>
       <text class="place-name stranger" x={corner.x + width - 10.0} y="58">"Someone else"</text>
       <polygon class="region" points="{corner.written()} {outline(trials)}"/>
@@ -68,6 +69,7 @@ pub view Chart(trials: [Trial], earlier: List<Trial>?) {
         <Key label="The game before"><path class="earlier" d="M -12 0 h 24"/></Key>
       }
     </figcaption>
+    <tooltips.Tooltips/>
   </figure>
 }
 
@@ -96,9 +98,16 @@ view Axes() {
 view Answers(mark: Mark) {
   live level = mark.level
   live count = mark.hits + mark.misses
+  live tip = "{wording.amount(@level.ladder, @level.rung)}: found {mark.hits} of {@count}"
 
-  <g class="mark" transform="translate({spot_of(@level.ladder, @level.rung).written()})">
-    <title>"{wording.amount(@level.ladder, @level.rung)}: found {mark.hits} of {@count}"</title>
+  <g
+    class="mark"
+    role="img"
+    tabindex="0"
+    aria-label={@tip}
+    data-tip={@tip}
+    transform="translate({spot_of(@level.ladder, @level.rung).written()})"
+  >
     <Symbol hits={mark.hits} misses={mark.misses}/>
     if @count > 1 {
       <circle class="count-badge" cx="9" cy="-9" r="6.5"/>

@@ -58,6 +58,18 @@ test "a game that the browser won't save still gets its own chart" {
   expect tab.texts(css("h2")) == ["Innocent bystander"]
 }
 
+test "a game that another tab has just saved isn't lost, even if this tab hasn't heard of it" {
+  set_time_limit(120s)
+  tab = begin_game()
+  tab.store(:local, "did-you-do-that", saved_game(answers), is_heard: false)
+  play(tab, "n".repeat(18))
+  tab.reload()
+  tab.press_in("Your last chart", "enter")
+  expect tab.texts(css("h2")) == ["Innocent bystander"]
+  expect tab.count(css("polyline.earlier")) == 1
+  expect tab.attribute(css("polyline.earlier"), "points") == "480.0 350.0 192.0 254.0 80.0 254.0"
+}
+
 test "the keyboard can find out what a mark stands for" {
   tab = open_with_history(saved_game(answers))
   tab.press_in("Your last chart", "enter")

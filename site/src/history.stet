@@ -18,7 +18,9 @@ live saved = storage.slot("did-you-do-that", History {})
 pub live latest: Report? = @saved.value.latest
 
 pub fn add(trials: Answers) -> Report {
-  report = Report { trials, earlier: @latest?.trials }
-  @saved.set(History { latest: report })
-  report
+  @saved.change(history => {
+    report = Report { trials, earlier: history.latest?.trials }
+    history.latest = report
+    report
+  })
 }

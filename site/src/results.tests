@@ -48,7 +48,7 @@ test "a whole game ends in a chart of its answers" {
 }
 
 test "a game that the browser won't save still gets its own chart" {
-  set_time_limit(120s)
+  set_time_limit(240s)
   tab = open_with_history(saved_game(answers))
   tab.set_frame_rate(10)
   tab.set_storage_full(true)
@@ -56,6 +56,12 @@ test "a game that the browser won't save still gets its own chart" {
   warm_up(tab)
   play(tab, "n".repeat(18))
   expect tab.texts(css("h2")) == ["Innocent bystander"]
+
+  // It's also the game that the next is compared with.
+  tab.press_in("Play again", "enter")
+  warm_up(tab)
+  play(tab, "n".repeat(18))
+  expect tab.attribute(css("polyline.earlier"), "points") == "80.0 350.0 80.0 350.0 80.0 350.0"
 }
 
 test "a game that another tab has just saved isn't lost, even if this tab hasn't heard of it" {

@@ -95,6 +95,32 @@ pub proof fn a_limit_is_earned(trials: [Trial]) {
   claim limit == 0 or any trial in trials { trial.is_right and trial.level.rung == limit }
 }
 
+// The hits less the misses, on the rungs above `low` and up to `high`.
+spec fn lead_between(trials: [Trial], low: Int, high: Int) -> Int {
+  trials.count(trial => low < trial.level.rung <= high and trial.is_right)
+    - trials.count(trial => low < trial.level.rung <= high and not trial.is_right)
+}
+
+// Luck doesn't carry anyone past rungs where they missed as often as they hit, and a slip doesn't
+// hold them below rungs where they mostly hit.
+pub proof fn a_limit_weighs_hits_against_misses(trials: [Trial], other: Limit) {
+  spec limit = limit_of(trials)
+  claim if other < limit { lead_between(trials, other, limit) > 0 }
+  claim if other > limit { lead_between(trials, limit, other) <= 0 }
+
+  raising_a_limit_gains_the_lead(trials, min(limit, other), max(limit, other))
+}
+
+proof fn raising_a_limit_gains_the_lead(trials: [Trial], low: Limit, high: Limit) {
+  require low <= high
+  claim answers_explained(trials, high) - answers_explained(trials, low)
+    == lead_between(trials, low, high)
+
+  if trials.size > 0 {
+    raising_a_limit_gains_the_lead(trials[..trials.size - 1], low, high)
+  }
+}
+
 // Somebody who never missed is credited with the hardest rung that they tried.
 pub proof fn a_perfect_climb_is_credited(trials: [Trial]) {
   require every trial in trials { trial.is_right }

@@ -8,7 +8,7 @@ pub fn seconds(ms: Int) -> Text { "{(F64(ms) / 1_000.0).round_to(2)}s" }
 
 pub fn hint(twist: Twist) -> Str {
   if twist.bluffs {
-    "Holding still won’t help now: yours will bluff. Try a move that they haven’t seen."
+    "If you hold still now, yours will bluff. Try a move that they haven’t seen."
   } else {
     "Wiggle, watch, then pick a box. If you stop, yours slows down and the replays carry on."
   }

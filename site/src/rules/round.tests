@@ -274,3 +274,14 @@ test "a box that bluffs doesn't wait at the edge with the hand" {
   // It waits for 15 ticks, and then sets off so gently that the next few hardly show.
   expect longest_stop(round.path_of(round.obedient)) <= 25
 }
+
+// README.md asks the owner about this.
+test "a box that bluffs is still the only one to pause when the hand stops, at any delay" {
+  twist = Twist { delay_ticks: each(60, 200), bluffs: true }
+  var round = deal(twist, seed: each(0..5))
+  for tick in 0..600 { round.tick(scribbles.at(min(tick, 200))) }
+  for box in 0..box_count {
+    pause = longest_stop(round.path_of(box))
+    expect if box == round.obedient { 14 <= pause <= 25 } else { pause == 0 }
+  }
+}

@@ -56,11 +56,6 @@ pub proof fn decoys_never_outrun_the_hand(round: Round, habits: Habits) {
   require habits.recordings.size == 1 and habits.recordings[0].track == round.evidence()
   claim habits.usual_speed() <= max(32, top_speed(round.arrived()))
 
-  prove habits.recordings == [habits.recordings[0]]
-  prove habits.recordings.sum(recording => recording.track.travel) == round.evidence().travel
-  prove habits.recordings.sum(recording => recording.track.steps()) == round.evidence().steps()
-  prove round.evidence().travel <= round.evidence().steps() * top_speed(round.arrived())
-
   an_average_is_at_most_the_top(
     habits.usual_speed(),
     round.evidence().travel,

@@ -15,12 +15,30 @@ you could take before your own movement looked like someone else's.
 
 It's written in Stet, whose pages are experimental. It has been tried only in Chromium.
 
-## An open question
+## Open questions
 
-Should a box bluff while the pointer sweeps on past the edge of the hand's reach? Today it does (see
-below), so very wide sweeps make a round harder than its dials say. The alternative is for the
-finger to wait at the edge. No decoy ever stops, so pushing against the edge would then give the box
-away at any delay. A longer reach would make it rarer, at the cost of bigger moves on a phone.
+The spec doesn't settle these. The first two make the chart less true, so settle them before a
+release.
+
+1. **Should a box bluff while the pointer sweeps on past the edge of the hand's reach?** Today it
+   does, so wide sweeps make a round harder than its dials say, and the chart sells the player
+   short. With the dial at 0% and a sweep of 800 pixels to and fro every 1.7 seconds, the finger is
+   off the hand for 43% of the time. At 400 pixels it's 11%, and at 280, never. If the finger waited
+   at the edge instead, pushing against it would give the box away at any delay. A reach that's
+   fitted to the player's warm-up would avoid both, but the hand would then feel different from one
+   game to the next.
+2. **Should holding still give a bluffing box away?** Today it can. With no interference, the finger
+   stops dead for about a fifth of a second before it bluffs, and no decoy ever does. Someone who
+   watches for that can climb the whole delay ladder. The box could use its delay to see a rest
+   coming and drift off early, but it would then ignore the end of each movement.
+3. **Is a quiver enough for a decoy that "keeps moving"?** Today it is. If a warm-up is ten seconds
+   of a three-pixel tremor and then one big move, the decoys all but stand still for three quarters
+   of the time. Recordings could leave out jiggles on the spot, which would lengthen such a warm-up.
+4. **Should a reload keep a game that's in progress?** Today it loses up to 17 answers, with no
+   warning. They could be saved after each round, and resumed after a new warm-up.
+5. **Should a second finger on the screen stop the hand?** Today two fingers are a pinch, which the
+   browser takes over to zoom, so a resting thumb stalls the hand. The alternative is to have no
+   zooming while the shelf is showing.
 
 ## How a game goes
 
@@ -31,16 +49,18 @@ away at any delay. A longer reach would make it rarer, at the cost of bigger mov
   800 pixels to and fro every 1.7 seconds, the hand rests for nearly half of the time.
 - A warm-up records three seconds of your movement. Each scored round is recorded too, and the
   decoys draw on the last four recordings, so they pick up your tricks.
-- The fingers wave for ten seconds. You can pick at any time, or afterward.
+- The fingers wave for ten seconds. You can pick at any time, or afterward. A press that strays by
+  more than 16 pixels is a wiggle, and picks nothing.
 - Rounds take turns on three ladders of ten rungs: delay (up to 2s), interference (up to 80%), and
   both at once (up to 1.4s with 60%). A hit climbs two rungs, or one just after a miss, and a miss
   drops one.
 - At 40% interference, your movement is turned by 40° and mixed 60 to 40 with the box's own routine.
 - Your box keeps to its own routine until you first move. From the third rung up it also bluffs, by
-  going back to that routine when your hand rests. Otherwise holding still would beat any delay.
+  going back to that routine when your hand rests. Otherwise it would stop for as long as you did.
 - Your limit on a ladder is the rung that best separates your hits from your misses. It rests on six
   answers, so it's a toy and not a measurement. The stated delay leaves out your screen's own, and
   about 30 ms of smoothing.
+- Each mark on the chart has a tip with its level and its score, for the pointer or for Tab.
 - The browser keeps your last two finished games. A reload loses one that's in progress.
 
 ## The rules that it keeps
@@ -72,16 +92,20 @@ here depends on a check at run time.
 
 **Decoys keep moving when the hand stops.**
 - Proved: a decoy moves in every tick of a round, by at least the distance that counts as a movement
-  of the hand, which is about half a pixel of the pointer's travel.
+  of the hand, which is about half a pixel of the pointer's travel. That permits a quiver on the
+  spot.
 
 **Decoys are matched to the player's usual speed,** which is the hand's average while it's moving.
 A hand that's slower than about 45 pixels a second, or faster than about 2,850, is taken to go at
 that speed.
-- Proved: the usual speed is that average over the last four recordings, and a scored round's
-  movement becomes the newest of them. At every tick of a round, each decoy's finger has gone as far
-  as the usual speed would take it, give or take a quarter of a second's worth. Over ten seconds,
-  that's 2.5%. Each step is measured to the nearest ten-thousandth of the reach's radius.
-- Only tested: that the warm-up records the hand, and that the fingers are drawn at that speed.
+- Proved: the usual speed is how far the hand went in a tick, on average, over the ticks that the
+  last four recordings kept. A scored round's movement becomes the newest of them, and is never
+  timed as faster than the hand's fastest tick.
+- Proved: at every tick of a round, each decoy's finger has gone as far as the usual speed would
+  take it, give or take a quarter of a second's worth. Over ten seconds, that's 2.5%. Each step is
+  measured to the nearest ten-thousandth of the reach's radius.
+- Only tested: that a steady hand is matched at just its own speed, that the warm-up records the
+  hand, and that the fingers are drawn at that speed.
 
 **A round with too little movement is left unscored.** Enough is 1.2 seconds of movement that has
 got through the delay, and that strays from the middle by at least 40% of the way to the edge.
@@ -96,10 +120,11 @@ got through the delay, and that strays from the middle by at least 40% of the wa
 
 **The chart is fair to the answers.**
 - Proved: the verdict on a pick is the answer that's recorded, at the level that was played, and the
-  ladders take turns. A ladder's limit comes from its own answers alone, and no other limit would
-  explain more of them. Nobody is credited with a rung on which they never found the box, and
-  someone who never missed is credited with their hardest rung. Every answer's level gets a mark,
-  with the right numbers of hits and misses.
+  ladders take turns. A ladder's limit comes from its own answers alone. Hits outnumber misses on the
+  way up to it from any lower rung, and don't on the way from it to any higher one. Nobody is
+  credited with a rung on which they never found the box, and someone who never missed is credited
+  with their hardest rung. Every answer's level gets a mark, with the right numbers of hits and
+  misses.
 - Only tested: how far each answer moves its ladder, that no mark is repeated, where the marks and
   the outline are drawn, and the words. A page test plays a whole game by watching the fingers, and
   reads the chart back.

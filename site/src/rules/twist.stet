@@ -10,8 +10,8 @@ pub type Interference = Int where 0 <= it <= most_interference
 pub data Twist {
   delay_ticks: Size = 0,
   interference: Interference = 0,
-  // A finger that bluffs goes back to its own routine when the hand rests. Without that, holding
-  // still would give it away at any delay.
+  // A finger that bluffs goes back to its own routine when the hand rests. Without that, it would
+  // stop for as long as the hand did, which is plain to see at any delay.
   bluffs: Bool = false,
 }
 

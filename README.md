@@ -120,8 +120,8 @@ got through the delay, and that strays from the middle by at least 40% of the wa
 
 **The chart is fair to the answers.**
 - Proved: the verdict on a pick is the answer that's recorded, at the level that was played, and the
-  ladders take turns. A ladder's limit comes from its own answers alone. Hits outnumber misses on the
-  way up to it from any lower rung, and don't on the way from it to any higher one. Nobody is
+  ladders take turns. A ladder's limit comes from its own answers alone. Hits outnumber misses on
+  the way up to it from any lower rung, and don't on the way from it to any higher one. Nobody is
   credited with a rung on which they never found the box, and someone who never missed is credited
   with their hardest rung. Every answer's level gets a mark, with the right numbers of hits and
   misses.

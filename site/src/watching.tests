@@ -1,5 +1,6 @@
 // Reads the page as a player would, for page tests.
 import json
+import math { tau }
 import random
 import test_tabs { BrowserTab, css, open_blank_tab, open_tab, wait }
 import ./pose { Spot }
@@ -122,4 +123,71 @@ pub data SilentSpeaker {}
 
 pub SilentSpeaker is Speaker {
   fn play(self, _pitch: F64, _after_ms: Int, _ms: Int) {}
+}
+
+// A pointer that's moved once in each frame, at ten frames a second. Each move takes
+// Chromium about a quarter of a second, so the rules' own tests try the many ways of moving.
+pub type Mouse { tab: BrowserTab, at: Spot }
+
+// What's drawn in one frame. The hand and the fingers are in hundredths of the reach's radius.
+pub data Frame { hand: Spot, fingers: List<Spot> }
+
+// Takes a tab that has just been opened, and leaves the pointer at (x, y) in a wide window.
+pub fn Mouse.new(tab: BrowserTab, x: F64, y: F64) -> Mouse {
+  tab.resize(1_500, 500)
+  tab.set_frame_rate(10)
+  tab.point_at(css("main"), x, y)
+  wait(200ms)
+  Mouse { tab, at: Spot { x, y } }
+}
+
+pub fn Mouse.move_by(edit self, travel: Spot) {
+  @at = @at + travel
+  @tab.point_at(css("main"), @at.x, @at.y)
+  wait(100ms)
+}
+
+// `path` says where the pointer is in each frame, and is shifted to begin where it is now.
+pub fn Mouse.follow(edit self, frames: Int, path: fn(Int) -> Spot) {
+  for frame in 0..frames { @move_by(path(frame + 1) - path(frame)) }
+}
+
+pub fn Mouse.film(edit self, frames: Int, path: fn(Int) -> Spot) -> List<Frame> {
+  List.filled_by(frames, frame => {
+    @move_by(path(frame + 1) - path(frame))
+    frame_of(@tab)
+  })
+}
+
+pub fn frame_of(tab: BrowserTab) -> Frame {
+  Frame {
+    hand: position_of(tab, ".puck") * (100.0 / 70.0),
+    fingers: fingertips(tab).map(tip => (tip - Spot { x: 140.0, y: 98.0 }) * (100.0 / 64.0)),
+  }
+}
+
+// Goes there and back in 17 frames, which is 1.7 seconds.
+pub fn sweep(frame: Int, pixels: F64) -> Spot {
+  Spot { x: pixels / 2.0 * (tau * F64(frame) / 17.0).sin(), y: 0.0 }
+}
+
+// The box whose finger kept closest to where the hand had been `lag` frames earlier.
+pub fn closest_follower(film: [Frame], lag: Int) -> Int {
+  gaps = List.filled_by(5, box => {
+    List.filled_by(film.size - lag, i => (film[i + lag].fingers[box] - film[i].hand).length()).sum()
+  })
+
+  [0, 1, 2, 3, 4].list().sorted_by(box => gaps[box])[0]
+}
+
+// How many pixels across the reach is, going by how far a short move takes the dot on the pad.
+pub fn Mouse.measure_reach(edit self) -> F64 {
+  wait(500ms)
+  before = position_of(@tab, ".puck")
+  travel = Spot { x: if before.x > 0.0 { -100.0 } else { 100.0 }, y: 0.0 }
+  @move_by(travel)
+  wait(500ms)
+  moved = (position_of(@tab, ".puck") - before).length()
+  @move_by(travel * -1.0)
+  100.0 * 140.0 / moved
 }

@@ -12,7 +12,7 @@ pub view Bench() {
   <div class="bench">
     <div class="middle"><Message/></div>
     match game.stage {
-      :warming_up(track) => <Pad progress={track.progress(game.warm_up_ticks)}/>
+      :warming_up(warming) => <Pad progress={warming.progress()}/>
       :playing(session) if session.verdict is none => {
         <Pad progress={session.round.evidence().progress(telling_ticks)}/>
         <Fuse ticks_left={round_ticks - session.round.ticks()}/>

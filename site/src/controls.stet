@@ -1,5 +1,5 @@
 // The player's hand, as the pointer, a touch or the arrow keys move it.
-import ./rules/hand { Hand }
+import ./rules/hand { Gesture, Hand }
 import ./rules/point { Point }
 
 const trail_ticks = 45
@@ -15,9 +15,13 @@ data Sighting { id: Int, x: F64, y: F64 }
 var last_seen: Sighting? = none
 var held_keys = Set<Text>()
 
+// What has been done since the last tick.
+var gesture = Gesture {}
+
 pub fn move_pointer(event: PointerEvent) {
   if @last_seen is some(last) and last.id == event.id {
-    @hand.nudge(event.client_x - last.x, event.client_y - last.y)
+    @gesture.across += event.client_x - last.x
+    @gesture.down += event.client_y - last.y
   }
 
   @last_seen = Sighting { id: event.id, x: event.client_x, y: event.client_y }
@@ -40,13 +44,19 @@ fn axis(backward: Str, forward: Str) -> Int {
   (if @held_keys.has(forward) { 1 } else { 0 }) - (if @held_keys.has(backward) { 1 } else { 0 })
 }
 
-pub fn tick() {
-  @hand.tick(Point { x: axis("ArrowLeft", "ArrowRight"), y: axis("ArrowUp", "ArrowDown") })
+// Moves the hand, and returns what moved it.
+pub fn tick() -> Gesture {
+  @gesture.keys = Point { x: axis("ArrowLeft", "ArrowRight"), y: axis("ArrowUp", "ArrowDown") }
+  @hand.tick(@gesture)
   @trail.push(@hand.at)
   if @trail.size > trail_ticks { _ = @trail.remove(0) }
+  replace(edit @gesture, Gesture {})
 }
 
+pub fn set_hand(take next: Hand) { @hand = next }
+
 pub fn center_hand() {
-  @hand = Hand()
+  @hand = @hand.centered()
+  @gesture = Gesture {}
   @trail = []
 }

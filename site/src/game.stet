@@ -2,22 +2,24 @@
 import ./controls
 import ./history { Answers, Report }
 import ./pose { stagger_ticks, switch_off_ticks }
-import ./rules/point { Point }
 import ./rules/round { BoxId, box_count }
 import ./rules/session { Session }
-import ./rules/track { Recording, Track, tick_ms }
+import ./rules/track { Recording, tick_ms }
+import ./rules/warming { WarmUp }
 import ./sound
 
 // A hidden tab gets no frames, so a longer gap than this is taken as a pause.
 const longest_frame_ms = 125.0
 
-// The boxes start with three seconds of the player's movement to copy.
-pub const warm_up_ticks = 300
-
 // Before the rounds begin, this is the box that follows the hand.
 pub const greeter = 3
 
-pub type Stage = welcome | warming_up(Track) | ready(Recording) | playing(Session) | results(Report)
+pub type Stage =
+  | welcome
+  | warming_up(WarmUp)
+  | ready(Recording)
+  | playing(Session)
+  | results(Report)
 
 pub var stage = Stage.welcome
 
@@ -37,7 +39,7 @@ fn enter(take next: Stage) {
 
 pub fn warm_up() {
   controls.center_hand()
-  enter(:warming_up(Track(Point {})))
+  enter(:warming_up(WarmUp()))
 }
 
 pub fn begin() {
@@ -114,13 +116,12 @@ task run_clock {
 }
 
 fn tick() {
-  controls.tick()
+  gesture = controls.tick()
   @ticks += 1
   if edit @stage is :playing(session) { session.tick(controls.hand.at) }
-  if edit @stage is :warming_up(track) {
-    _ = track.add(controls.hand.at)
-    if track.progress(warm_up_ticks) == :enough and Recording.of(track) is some(recording) {
-      enter(:ready(recording))
-    }
+  if edit @stage is :warming_up(warming) {
+    warming.tick(gesture)
+    controls.set_hand(warming.hand)
+    if warming.recording() is some(recording) { enter(:ready(recording)) }
   }
 }

@@ -1,5 +1,4 @@
 import test_tabs { css, open_tab }
-import ./pose { Spot }
 import ./speaker { Speaker }
 import ./watching { Frame, Mouse, SilentSpeaker, closest_follower, heading, sweep }
 

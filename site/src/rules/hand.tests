@@ -1,25 +1,25 @@
 fn settled(take hand: Hand) -> Point {
-  for _ in 0..50 { hand.tick(Point {}) }
+  for _ in 0..50 { hand.tick(Gesture {}) }
   hand.at
 }
 
 test "the hand goes as far as the pointer did" {
   var hand = Hand()
-  hand.nudge(40.0, -10.0)
-  hand.nudge(10.0, 0.0)
+  hand.tick(Gesture { across: 40.0, down: -10.0 })
+  hand.tick(Gesture { across: 10.0 })
   expect settled(hand).distance_to(Point { x: 3_500, y: -700 }) < 2.0
 }
 
 test "after the pointer overshoots the rim, the hand comes back as soon as it does" {
   var hand = Hand()
-  hand.nudge(900.0, 0.0)
-  hand.nudge(-100.0, 0.0)
+  hand.tick(Gesture { across: 900.0 })
+  hand.tick(Gesture { across: -100.0 })
   expect settled(hand).distance_to(Point { x: 3_000 }) < 2.0
 }
 
 test "two arrow keys are no faster than one" {
   var hand = Hand()
-  for _ in 0..10 { hand.tick(Point { x: 1, y: -1 }) }
+  for _ in 0..10 { hand.tick(Gesture { keys: Point { x: 1, y: -1 } }) }
   expect settled(hand).length().is_near(4_500.0, 10.0)
 }
 
@@ -27,8 +27,7 @@ test "the hand stays within reach, and is never faster than a decoy can be" (mov
   var hand = Hand()
   for (across, down) in moves {
     before = hand.at
-    hand.nudge(F64(across), F64(down))
-    hand.tick(Point {})
+    hand.tick(Gesture { across: F64(across), down: F64(down) })
     expect hand.at.length() < F64(reach + 2)
     expect hand.at.distance_to(before) < F64(fastest + 1)
   }

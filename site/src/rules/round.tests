@@ -1,6 +1,6 @@
 import math { tau }
 import random
-import ./hand { Hand }
+import ./hand { Gesture, Hand }
 import ./twist { Interference }
 import ./wiggles { Wiggle }
 
@@ -229,9 +229,8 @@ fn swept(twist: Twist, pixels: F64) -> Round {
   var round = deal(twist), hand = Hand(), pointer = 0.0
   for tick in 1..=round_ticks {
     next = pixels / 2.0 * (tau * F64(tick) / 170.0).sin()
-    hand.nudge(next - pointer, 0.0)
+    hand.tick(Gesture { across: next - pointer })
     pointer = next
-    hand.tick(Point {})
     round.tick(hand.at)
   }
 

@@ -1,4 +1,4 @@
-import ./hand { Hand }
+import ./hand { Gesture, Hand }
 import ./ladder { limit_of }
 import ./point { reach }
 import ./round { box_count, round_ticks }
@@ -135,8 +135,7 @@ test "however a game is played, it goes on, and every finger stays within reach"
     match play {
       :shake(across, down, leg) => for tick in 0..300 {
         way = if tick / leg % 2 == 0 { 1.0 } else { -1.0 }
-        hand.nudge(way * F64(across), way * F64(down))
-        hand.tick(Point {})
+        hand.tick(Gesture { across: way * F64(across), down: way * F64(down) })
         session.tick(hand.at)
       }
       :rest(ticks) => for _ in 0..ticks { session.tick(hand.at) }

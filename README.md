@@ -17,26 +17,16 @@ It's written in Stet, whose pages are experimental. It has been tried only in Ch
 
 ## Open questions
 
-The spec doesn't settle these. The first two make the chart less true, so settle them before a
-release.
+The spec doesn't settle these. The first makes the chart less true, so settle it before a release.
 
-1. **Should a box bluff while the pointer sweeps on past the edge of the hand's reach?** Today it
-   does, so wide sweeps make a round harder than its dials say, and the chart sells the player
-   short. With the dial at 0% and a sweep of 800 pixels to and fro every 1.7 seconds, the finger is
-   off the hand for 43% of the time. At 400 pixels it's 11%, and at 280, never. If the finger waited
-   at the edge instead, pushing against it would give the box away at any delay. A reach that's
-   fitted to the player's warm-up would avoid both, but the hand would then feel different from one
-   game to the next.
-2. **Should holding still give a bluffing box away?** Today it can. With no interference, the finger
+1. **Should holding still give a bluffing box away?** Today it can. With no interference, the finger
    stops dead for about a fifth of a second before it bluffs, and no decoy ever does. Someone who
    watches for that can climb the whole delay ladder. The box could use its delay to see a rest
    coming and drift off early, but it would then ignore the end of each movement.
-3. **Is a quiver enough for a decoy that "keeps moving"?** Today it is. If a warm-up is ten seconds
+2. **Is a quiver enough for a decoy that "keeps moving"?** Today it is. If a warm-up is ten seconds
    of a three-pixel tremor and then one big move, the decoys all but stand still for three quarters
    of the time. Recordings could leave out jiggles on the spot, which would lengthen such a warm-up.
-4. **Should a reload keep a game that's in progress?** Today it loses up to 17 answers, with no
-   warning. They could be saved after each round, and resumed after a new warm-up.
-5. **Should a second finger on the screen stop the hand?** Today two fingers are a pinch, which the
+3. **Should a second finger on the screen stop the hand?** Today two fingers are a pinch, which the
    browser takes over to zoom, so a resting thumb stalls the hand. The alternative is to have no
    zooming while the shelf is showing.
 
@@ -44,11 +34,15 @@ release.
 
 - Your hand is the dot on the round pad. It goes by how far the pointer travels, and its reach is a
   circle about 290 pixels across. It stops at the edge, and comes back as soon as the pointer does.
-- While you push outward against that edge, with the pointer or a key, your hand counts as resting.
-  That time isn't recorded or counted as movement, and a box that bluffs will do so. If you sweep
-  800 pixels to and fro every 1.7 seconds, the hand rests for nearly half of the time.
-- A warm-up records three seconds of your movement. Each scored round is recorded too, and the
-  decoys draw on the last four recordings, so they pick up your tricks.
+- If the pointer goes to and fro over more than 290 pixels in the warm-up, in any direction, the
+  reach becomes 1.4 times that width, and stays so until the next warm-up. A single trip doesn't
+  widen it, and nor do the arrow keys, which cross any reach in the same time.
+- While you push outward against the edge, with the pointer or a key, your hand counts as resting.
+  That time isn't recorded or counted as movement, and a box that bluffs will do so. So sweeping
+  wider than you did in the warm-up still loses movement.
+- A warm-up records three seconds of your movement, as if you'd had the fitted reach all along. If
+  a sweep is still widening the reach by then, it waits for that to end. Each scored round is
+  recorded too, and the decoys draw on the last four recordings, so they pick up your tricks.
 - The fingers wave for ten seconds. You can pick at any time, or afterward. A press that strays by
   more than 16 pixels is a wiggle, and picks nothing.
 - Rounds take turns on three ladders of ten rungs: delay (up to 2s), interference (up to 80%), and

@@ -2,10 +2,14 @@
 import ./pace { fastest }
 import ./point { Point, nearest, reach }
 
-// The hand crosses its circle when the pointer travels about 290 pixels.
-const units_per_pixel = 70.0
+// Until it's fitted, the hand crosses its circle when the pointer travels about 290 pixels.
+const unfitted_units_per_pixel = 70.0
+const unfitted_pixels = 290
 
-// An arrow key takes it across in a little under half a second.
+// A fitted reach is this many times as wide as the sweep, since no two sweeps are quite alike.
+const room_to_spare = 1.4
+
+// An arrow key takes it across in a little under half a second, at any reach.
 const key_speed = 450
 
 // The pointer reports in jerks, so in each tick the hand closes just this much of the gap.
@@ -17,14 +21,29 @@ pub data Gesture { across: F64 = 0.0, down: F64 = 0.0, keys: Point = Point {} }
 
 // It goes by how far the pointer travels, and not by where it is. So the player can wiggle anywhere
 // on the page, and a touch that lands somewhere new doesn't make the obedient finger jump.
-pub type Hand { pub readonly at: Point, aim: Point }
+pub type Hand { pub readonly at: Point, aim: Point, pub readonly units_per_pixel: F64 }
 
-pub fn Hand.new() -> Hand { Hand { at: Point {}, aim: Point {} } }
+// A hand with room for a sweep that's this many pixels wide.
+pub fn Hand.new(sweep: Int = 0) -> Hand {
+  units_per_pixel = if sweep <= unfitted_pixels {
+    unfitted_units_per_pixel
+  } else {
+    F64(2 * reach) / (room_to_spare * F64(sweep))
+  }
 
-pub fn Hand.centered(self) -> Hand { Hand() }
+  Hand { at: Point {}, aim: Point {}, units_per_pixel }
+}
+
+pub fn Hand.centered(self) -> Hand {
+  claim identical(result.units_per_pixel, @units_per_pixel)
+
+  Hand { at: Point {}, aim: Point {}, units_per_pixel: @units_per_pixel }
+}
 
 pub fn Hand.tick(edit self, gesture: Gesture) {
-  @push(nearest(gesture.across * units_per_pixel, gesture.down * units_per_pixel))
+  claim identical(@units_per_pixel, old @units_per_pixel)
+
+  @push(nearest(gesture.across * @units_per_pixel, gesture.down * @units_per_pixel))
   @push(gesture.keys.times(F64(key_speed)).limited_to(key_speed))
   @at = @at.plus(@aim.minus(@at).times(easing).limited_to(fastest))
 }

@@ -1,7 +1,7 @@
 import math { tau }
 import random
 import ./habits { Habits }
-import ./round { Round, box_count, round_ticks }
+import ./round { BoxId, Round, box_count, round_ticks }
 import ./twist { Twist }
 
 type Pixels = Int where 150 <= it <= 2_000
@@ -54,7 +54,7 @@ fn played(warm_up: WarmUp, twist: Twist, seed: Int, gesture_at: fn(Int) -> Gestu
 // How many pixels across the reach is in a round, going by how far the pointer moves the hand.
 fn reach_after(warm_up: WarmUp) -> Int {
   var hand = warm_up.hand.centered()
-  for _ in 0..100 { hand.tick(Gesture { across: 1.0 }) }
+  hand.tick(Gesture { across: 100.0 })
   for _ in 0..50 { hand.tick(Gesture {}) }
   (2_000_000.0 / F64(hand.at.x)).round().to_int_clamped()
 }
@@ -63,10 +63,10 @@ test "the reach has room for any sweep that's made in the warm-up, and not much 
   sweep: Sweep,
 ) {
   pixels = reach_after(finished(WarmUp(), sweep))
-  expect if sweep.pixels > 290 {
-    sweep.pixels <= pixels <= sweep.pixels * 3 / 2
+  if sweep.pixels > 290 {
+    expect sweep.pixels <= pixels <= sweep.pixels * 3 / 2
   } else {
-    pixels == 286
+    expect pixels == 286
   }
 }
 
@@ -85,20 +85,110 @@ test "a box that bluffs follows the warm-up's sweep all the way, from the round'
   }
 }
 
-test "decoys go as far as a finger that follows the warm-up's sweep, at any reach" (
-  sweep: Sweep,
-  round_phase: Percent,
-  seed: u8,
-) {
-  set_time_limit(120s)
-  again = Sweep { ..sweep, phase: round_phase }
-  twist = Twist { delay_ticks: 20 }
-  round = played(finished(WarmUp(), sweep), twist, seed, tick => again.gesture(tick))
-  distances = List.filled_by(box_count, box => {
-    path = round.path_of(box)
-    List.filled_by(round_ticks, tick => path[tick + 1].distance_to(path[tick])).sum()
-  })
+fn distance_gone(round: Round, box: BoxId) -> F64 {
+  path = round.path_of(box)
+  List.filled_by(round_ticks, tick => path[tick + 1].distance_to(path[tick])).sum()
+}
 
-  obeyed = distances[round.obedient]
-  for distance in distances { expect distance.is_near(obeyed, 0.1 * obeyed) }
+test "at any fitted reach, decoys go as far as the warm-up's sweep would" (sweep: Sweep, seed: u8) {
+  set_time_limit(120s)
+  wide = Sweep { ..sweep, pixels: max(291, sweep.pixels), roundness: 0 }
+  warm_up = finished(WarmUp(), wide)
+  gestures = List.filled_by(round_ticks, tick => wide.gesture(tick))
+  pixels = gestures.sum(gesture => gesture.across.hypot(gesture.down))
+  swept = pixels * 20_000.0 / F64(reach_after(warm_up))
+
+  // The hand rests, so all five keep to their routines.
+  round = played(warm_up, Twist {}, seed, _ => Gesture {})
+  for box in 0..box_count { expect distance_gone(round, box).is_near(swept, 0.1 * swept) }
+}
+
+test "decoys go as far as the obedient finger, for an 800 pixel sweep from its middle or its end" {
+  set_time_limit(120s)
+  sweep = Sweep { pixels: 800, degrees: each(0, 90, 45), phase: each(0, 25) }
+  warm_up = finished(WarmUp(), sweep)
+  for seed in 0..10 {
+    round = played(warm_up, Twist { delay_ticks: 20 }, seed, tick => sweep.gesture(tick))
+    obeyed = distance_gone(round, round.obedient)
+    for box in 0..box_count {
+      expect distance_gone(round, box).is_near(obeyed, 0.1 * obeyed)
+    }
+  }
+}
+
+test "a slow sweep isn't cut short by the end of the warm-up" {
+  var warm_up = WarmUp(), tick = 0
+  while warm_up.recording() is none {
+    warm_up.tick(Gesture { across: if tick / 200 % 2 == 0 { 4.0 } else { -4.0 } })
+    tick += 1
+  }
+
+  expect 800 <= reach_after(warm_up) <= 1_200
+}
+
+test "a single trip doesn't widen the reach, whichever way it goes" (degrees: u8, sweep: Sweep) {
+  var warm_up = WarmUp()
+  turn = F64(degrees).to_radians()
+  for _ in 0..60 {
+    warm_up.tick(Gesture { across: 10.0 * turn.cos(), down: 10.0 * turn.sin() })
+  }
+
+  expect reach_after(finished(warm_up, Sweep { ..sweep, pixels: 200 })) == 286
+}
+
+// A pointer reports less often than the clock ticks, and not at all while it waits.
+fn jerky(sweep: Sweep, tick: Int) -> Gesture {
+  if tick % 2 == 1 or tick % 200 >= 120 { Gesture {} } else { sweep.gesture(tick / 2) }
+}
+
+test "the recording is as if the hand had had the fitted reach all along" (sweep: Sweep) {
+  var warm_up = WarmUp(), ticks = 0
+  while warm_up.recording() is none {
+    warm_up.tick(jerky(sweep, ticks))
+    ticks += 1
+  }
+
+  var hand = warm_up.hand.centered(), track = Track(Point {})
+  for tick in 0..ticks {
+    hand.tick(jerky(sweep, tick))
+    _ = track.add(hand.at)
+  }
+
+  expect warm_up.recording()?.track == track
+}
+
+test "only the start of a long wait is kept" {
+  var warm_up = WarmUp()
+  warm_up.tick(Gesture { across: 50.0 })
+  for _ in 0..10_000 { warm_up.tick(Gesture {}) }
+  expect warm_up.gestures.size == 51
+}
+
+test "a round is scored only if it strays 40% of the way to the fitted edge" (sweep: Sweep) {
+  set_time_limit(120s)
+  warm_up = finished(WarmUp(), sweep)
+  for (share, is_scored) in [(0.38, false), (0.42, true)] {
+    step = share * F64(reach_after(warm_up)) / 100.0
+    round = played(warm_up, Twist {}, 1, tick => {
+      // It waits at each end, so that the hand catches up with it.
+      Gesture { across: [step, 0.0, -step, 0.0][tick / 50 % 4] }
+    })
+
+    expect (round.judge(round.obedient) != :unscored) == is_scored
+  }
+}
+
+test "the arrow keys don't widen the reach, and cross it in the same time however wide it is" {
+  var warm_up = WarmUp()
+  for tick in 0..1_000 {
+    warm_up.tick(Gesture { keys: Point { x: if tick / 200 % 2 == 0 { 1 } else { -1 } } })
+  }
+
+  expect reach_after(warm_up) == 286
+  var narrow = Hand(), wide = finished(WarmUp(), Sweep { pixels: 800 }).hand.centered()
+  for _ in 0..30 {
+    narrow.tick(Gesture { keys: Point { x: 1 } })
+    wide.tick(Gesture { keys: Point { x: 1 } })
+    expect wide.at == narrow.at
+  }
 }

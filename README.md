@@ -39,7 +39,8 @@ The spec doesn't settle these. The first makes the chart less true, so settle it
   widen it, and nor do the arrow keys, which cross any reach in the same time.
 - While you push outward against the edge, with the pointer or a key, your hand counts as resting.
   That time isn't recorded or counted as movement, and a box that bluffs will do so. So sweeping
-  wider than you did in the warm-up still loses movement.
+  wider than you did in the warm-up still loses movement. The pad's caption says that you're at the
+  edge, until you come back or for 0.7 seconds after the last push.
 - A warm-up records three seconds of your movement, as if you'd had the fitted reach all along. If
   a sweep is still widening the reach by then, it waits for that to end. Each scored round is
   recorded too, and the decoys draw on the last four recordings, so they pick up your tricks.

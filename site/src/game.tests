@@ -1,6 +1,7 @@
 import test_tabs { css, open_tab }
+import ./pose { Spot }
 import ./speaker { Speaker }
-import ./watching { Frame, Mouse, SilentSpeaker, closest_follower, heading, sweep }
+import ./watching { Frame, Mouse, SilentSpeaker, circle, closest_follower, heading, sweep, wiggle }
 
 with test_tabs, Speaker = SilentSpeaker {}
 
@@ -41,4 +42,46 @@ test "a player who sweeps 800 pixels gets a reach to match, and is followed all 
   for i in 20..film.size {
     expect (film[i].fingers[found] - film[i - 6].hand).length() < 0.5
   }
+}
+
+test "the fitted reach lasts for the whole game, whatever is done in it, and no longer" {
+  set_time_limit(6m)
+  tab = open_tab("/")
+  var mouse = Mouse(tab, 600.0, 250.0)
+  tab.press_in("Start", "enter")
+  mouse.follow(34, frame => sweep(frame, 800.0))
+  fitted = mouse.measure_reach()
+  expect fitted >= 800.0
+
+  // This wiggle would have been plenty for a reach that wasn't fitted.
+  tab.press_in("Begin round 1", "enter")
+  mouse.follow(30, frame => circle(frame, 100.0))
+  expect tab.is_visible("Bigger moves!")
+  tab.press("1")
+  expect heading(tab) == "Too little to go on"
+
+  mouse.move_by(Spot { x: -550.0, y: 0.0 })
+  tab.press("enter")
+  for push in 1..=13 {
+    mouse.move_by(Spot { x: 100.0, y: 0.0 })
+    expect tab.is_visible("You’re at the edge") == (100.0 * F64(push) > fitted / 2.0)
+  }
+
+  mouse.move_by(Spot { x: -1_300.0, y: 0.0 })
+  mouse.move_by(Spot { x: 100.0, y: 0.0 })
+  expect not tab.is_visible("You’re at the edge")
+  expect mouse.measure_reach().is_near(fitted, 0.01 * fitted)
+
+  for round in 1..=18 {
+    while tab.count(css(".pad.enough")) == 0 { wiggle(tab, 1) }
+    if round == 18 { expect mouse.measure_reach().is_near(fitted, 0.01 * fitted) }
+    tab.press("1")
+    tab.press("enter")
+  }
+
+  tab.press_in("Play again", "enter")
+  mouse.follow(6, frame => Spot { x: 100.0 * F64(frame), y: 0.0 })
+  mouse.follow(35, frame => circle(frame, 200.0))
+  tab.press_in("Begin round 1", "enter")
+  expect mouse.measure_reach().is_near(286.0, 1.0)
 }

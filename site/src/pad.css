@@ -17,3 +17,4 @@ svg { width: var(--instrument-size); fill: none }
 
 figcaption { color: var(--dim); font-size: 0.85rem; white-space: nowrap }
 .enough figcaption { color: var(--hit) }
+.at-edge figcaption { color: var(--gold) }

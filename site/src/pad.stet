@@ -28,7 +28,9 @@ fn caption(progress: Progress?) -> Str {
 }
 
 pub view Pad(progress: Progress? = none) {
-  <figure class="pad" class.enough={progress == :enough}>
+  live is_at_edge = controls.hand.is_at_edge()
+
+  <figure class="pad" class.enough={progress == :enough} class.at-edge={@is_at_edge}>
     <svg viewBox="-96 -96 192 192">
       <circle class="glass" r="80"/>
       <path class="sights" d="M -80 0 H 80 M 0 -80 V 80"/>
@@ -49,6 +51,8 @@ pub view Pad(progress: Progress? = none) {
       <polyline class="trail" points={controls.trail.map(on_pad).join(" ")}/>
       <circle class="puck" r="7" transform="translate({on_pad(controls.hand.at)})"/>
     </svg>
-    <figcaption>{caption(progress)}</figcaption>
+    <figcaption>
+      if @is_at_edge { "You’re at the edge" } else { "{caption(progress)}" }
+    </figcaption>
   </figure>
 }

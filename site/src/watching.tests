@@ -171,6 +171,12 @@ pub fn sweep(frame: Int, pixels: F64) -> Spot {
   Spot { x: pixels / 2.0 * (tau * F64(frame) / 17.0).sin(), y: 0.0 }
 }
 
+// Goes round once a second.
+pub fn circle(frame: Int, pixels: F64) -> Spot {
+  angle = tau * F64(frame) / 10.0
+  Spot { x: angle.cos(), y: angle.sin() } * (pixels / 2.0)
+}
+
 // The box whose finger kept closest to where the hand had been `lag` frames earlier.
 pub fn closest_follower(film: [Frame], lag: Int) -> Int {
   gaps = List.filled_by(5, box => {

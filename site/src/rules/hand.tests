@@ -32,3 +32,20 @@ test "the hand stays within reach, and is never faster than a decoy can be" (mov
     expect hand.at.distance_to(before) < F64(fastest + 1)
   }
 }
+
+test "the hand is at the edge from a push past it until it comes back, or has rested there a while" {
+  var hand = Hand(each(0, 800))
+  hand.tick(Gesture { across: 9_900.0 / hand.units_per_pixel })
+  expect not hand.is_at_edge()
+
+  hand.tick(Gesture { across: 20.0 })
+  for _ in 0..50 { hand.tick(Gesture {}) }
+  expect hand.is_at_edge()
+
+  var returning = copy hand
+  returning.tick(Gesture { across: -1.0 })
+  expect not returning.is_at_edge()
+
+  for _ in 0..20 { hand.tick(Gesture {}) }
+  expect not hand.is_at_edge()
+}

@@ -2,7 +2,8 @@ import test_tabs { BrowserTab, css, role, wait }
 import ./pose { Spot }
 import ./speaker { Speaker }
 import ./watching {
-  SilentSpeaker, begin_game, fingertips, heading, names, play, position_of, suspects, wiggle,
+  Frame, SilentSpeaker, begin_game, closest_follower, fingertips, frame_of, heading, names, play,
+  position_of, suspects, wiggle,
 }
 
 with test_tabs, Speaker = SilentSpeaker {}
@@ -183,4 +184,39 @@ test "nor does the warm-up's carry into the first" {
   wait(1s)
   expect position_of(tab, ".puck") == Spot { x: 0.0, y: 0.0 }
   expect tab.attribute(role(:progressbar), "aria-valuenow") == "0"
+}
+
+// Circles with the keys for two seconds and stops for one. Returns the last 130 frames, one for
+// each tick, and the first in which the dot on the pad is at rest.
+fn film_a_stop(tab: BrowserTab) -> (List<Frame>, Int) {
+  tab.set_frame_rate(100)
+  var film = List<Frame>()
+  for tick in 0..300 {
+    key = ["left", "up", "right", "down"][tick / 10 % 4]
+    if tick < 200 { tab.key_down(key) }
+    wait(10ms)
+    if tick < 200 { tab.key_up(key) }
+    if tick >= 170 { film.push(frame_of(tab)) }
+  }
+
+  rest = film.find_last_where(frame => frame.hand != film[129].hand) else panic("it never moved")
+  (film, rest + 1)
+}
+
+test "holding still stops the first round's finger, but the fourth's is drifting in time" {
+  set_time_limit(120s)
+  (answers, delay) = each(("", 20), ("yyy", 60))
+  tab = begin_game()
+  play(tab, answers)
+  (film, rest) = film_a_stop(tab)
+  box = closest_follower(film[..rest + delay], lag: delay)
+  followed = List.filled_by(film.size - delay, i => {
+    (film[i + delay].fingers[box] - film[i].hand).length() < 0.5
+  })
+
+  if delay == 20 {
+    expect not followed.has(false)
+  } else {
+    expect not followed[..=rest - 10].has(false) and not followed[rest]
+  }
 }

@@ -284,3 +284,32 @@ test "a box that bluffs is still the only one to pause when the hand stops, at a
     expect if box == round.obedient { 14 <= pause <= 25 } else { pause == 0 }
   }
 }
+
+// Draws circles that are 200 pixels across for two seconds, and then stops. Also returns the last
+// tick in which the hand moved at all.
+fn circled_and_stopped(twist: Twist, seed: Int) -> (Round, Int) {
+  var round = deal(twist, seed), hand = Hand(), last_move = 0
+  for tick in 1..=400 {
+    angle = tau * F64(tick) / F64(70 + seed)
+    pixels = if tick <= 200 { tau * 100.0 / F64(70 + seed) } else { 0.0 }
+    before = hand.at
+    hand.tick(Gesture { across: pixels * angle.cos(), down: pixels * angle.sin() })
+    round.tick(hand.at)
+    if hand.at != before { last_move = tick }
+  }
+
+  (round, last_move)
+}
+
+test "a box that bluffs 0.6s late follows a stop for 0.5s, and is drifting by 0.6s" {
+  (round, stop) = circled_and_stopped(Twist { delay_ticks: 60, bluffs: true }, seed: each(0..20))
+  path = round.path_of(round.obedient)
+  for tick in 200..=stop + 50 { expect path[tick] == round.hand[tick - 60] }
+  expect path[stop + 60].is_away_from(round.hand[stop], 500)
+}
+
+test "on the first rung, the same stop leaves the finger still" {
+  (round, stop) = circled_and_stopped(Twist { delay_ticks: 20 }, seed: each(0..5))
+  path = round.path_of(round.obedient)
+  for tick in 200..=400 { expect path[tick] == round.hand[min(stop, tick - 20)] }
+}

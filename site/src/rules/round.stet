@@ -120,6 +120,17 @@ pub fn Round.tick(edit self, hand: Point) {
       and @obeyed == old @obeyed + [@follower.finger(late_hand, own)]
   }
 
+  // A box that bluffs is drifting off by the last movement before a rest, if its delay is long
+  // enough for it to have seen the whole 0.15 seconds.
+  claim if not old @is_over() and @twist.bluffs and 15 <= @twist.delay_ticks < @ticks() {
+    late = @ticks() - @twist.delay_ticks
+    if (every tick in late + 1..=late + 15 {
+      not @hand[tick].is_away_from(@evidence().end(), 30)
+    }) {
+      @follower.attention == max(0, old @follower.attention - 2)
+    }
+  }
+
   if @is_over() { return }
   now = @ticks() + 1
   spec (arrived, heard) = (@hand[..max(1, now - @twist.delay_ticks)], @follower.heard)

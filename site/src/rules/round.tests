@@ -313,3 +313,44 @@ test "on the first rung, the same stop leaves the finger still" {
   path = round.path_of(round.obedient)
   for tick in 200..=400 { expect path[tick] == round.hand[min(stop, tick - 20)] }
 }
+
+// The delays at which the game's boxes bluff.
+type BluffingDelay = Int where 42 <= it <= 200
+
+// The ticks that are part of a rest, which is 15 or more in a row without a movement.
+fn resting_ticks_of(hand: [Point]) -> Set<Int> {
+  var resting = Set<Int>(), last_move = 0
+  for tick, place in hand {
+    if place.is_away_from(hand[last_move], 30) { last_move = tick }
+    if tick - last_move >= 15 {
+      for still in last_move + 1..=tick { resting.add(still) }
+    }
+  }
+
+  resting
+}
+
+test "a late box that bluffs drifts all through any rest, and gives up at most 0.1s before it" (
+  delay_ticks: BluffingDelay,
+  wiggle: Wiggle,
+  spells: [(Spell, Spell)],
+) {
+  set_time_limit(120s)
+  var round = deal(Twist { delay_ticks, bluffs: true }), moves = 0, attention: List<Int> = [0]
+  for (moving, resting) in spells.list() + [(100, 14), (100, 15), (100, 100), (100, 100)] {
+    for tick in 0..moving + resting {
+      if tick < moving { moves += 1 }
+      round.tick(wiggle.at(moves))
+      attention.push(round.follower.attention)
+    }
+  }
+
+  resting = resting_ticks_of(round.hand)
+  for late in 1..round.ticks() - delay_ticks {
+    (before, after) = (attention[late + delay_ticks - 1], attention[late + delay_ticks])
+    if resting.has(late) or resting.has(late + 1) { expect after == max(0, before - 2) }
+    if after < before {
+      expect any tick in late..=late + 10 { resting.has(tick) }
+    }
+  }
+}

@@ -29,7 +29,7 @@ pub type Follower {
   // All of the hand's movement that has reached it so far.
   pub readonly heard: Track,
   still_ticks: Int = resting_ticks,
-  attention: Int = 0,
+  pub readonly attention: Int = 0,
 }
   claim @turn_degrees.abs() == @twist.interference and 0 <= @attention <= 100
   // It pays no attention until the hand first moves, and some for as long as the hand goes on.

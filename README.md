@@ -17,16 +17,12 @@ It's written in Stet, whose pages are experimental. It has been tried only in Ch
 
 ## Open questions
 
-The spec doesn't settle these. The first makes the chart less true, so settle it before a release.
+The spec doesn't settle these.
 
-1. **Should holding still give a bluffing box away?** Today it can. With no interference, the finger
-   stops dead for about a fifth of a second before it bluffs, and no decoy ever does. Someone who
-   watches for that can climb the whole delay ladder. The box could use its delay to see a rest
-   coming and drift off early, but it would then ignore the end of each movement.
-2. **Is a quiver enough for a decoy that "keeps moving"?** Today it is. If a warm-up is ten seconds
+1. **Is a quiver enough for a decoy that "keeps moving"?** Today it is. If a warm-up is ten seconds
    of a three-pixel tremor and then one big move, the decoys all but stand still for three quarters
    of the time. Recordings could leave out jiggles on the spot, which would lengthen such a warm-up.
-3. **Should a second finger on the screen stop the hand?** Today two fingers are a pinch, which the
+2. **Should a second finger on the screen stop the hand?** Today two fingers are a pinch, which the
    browser takes over to zoom, so a resting thumb stalls the hand. The alternative is to have no
    zooming while the shelf is showing.
 
@@ -51,7 +47,10 @@ The spec doesn't settle these. The first makes the chart less true, so settle it
   drops one.
 - At 40% interference, your movement is turned by 40° and mixed 60 to 40 with the box's own routine.
 - Your box keeps to its own routine until you first move. From the third rung up it also bluffs, by
-  going back to that routine when your hand rests. Otherwise it would stop for as long as you did.
+  going back to that routine when your hand rests, which is 0.15 seconds of stillness. Otherwise it
+  would stop for as long as you did.
+- A box that bluffs and has a delay sees a rest coming. It gives up the end of the hand's glide to a
+  halt, which is 0.1 seconds at most, and is already drifting when the rest reaches it.
 - Your limit on a ladder is the rung that best separates your hits from your misses. It rests on six
   answers, so it's a toy and not a measurement. The stated delay leaves out your screen's own, and
   about 30 ms of smoothing.
@@ -72,11 +71,14 @@ here depends on a check at run time.
   takes nothing from the hand. Until a pick is scored, no pose says which box is obedient, except by
   where its finger is.
 - Proved: the obedient finger is worked out from the hand, late by exactly the delay, and from its
-  own box's routine and no other. It starts to bluff only on the third rung and up, once the hand
-  has rested for 0.15 seconds.
-- Only tested: that the finger visibly responds, and is turned and mixed by the stated amounts. A
-  plain model checks its whole path. A page test plays one deal with two different hands, and sees
-  that just one box is drawn differently.
+  own box's routine and no other. What the hand has done since then only warns it of a rest.
+- Proved: its attention drifts from the hand only on the third rung and up, and only during a rest
+  or the 0.1 seconds before one. With a delay of 0.15 seconds or more, as all those rungs have if
+  they have any, it's drifting before the rest's first tick.
+- Only tested: that the finger visibly responds and drifts, and is turned and mixed by the stated
+  amounts. A plain model checks its whole path. A drift can begin slowly, if the routine happens to
+  be coming to meet the finger. A page test plays one deal with two different hands, and sees that
+  just one box is drawn differently.
 
 **Each round is a fresh deal of altered recordings.**
 - Proved: each deal takes up the game's random numbers where the last left off. Each routine is

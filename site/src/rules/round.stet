@@ -102,8 +102,10 @@ pub fn Round.ticks(self) -> Int { @hand.size - 1 }
 pub fn Round.is_over(self) -> Bool { @ticks() == round_ticks }
 
 // For claims: the follower, one tick later.
-fn after_hearing(take follower: Follower, hand: Point) -> Follower {
-  follower.hear(hand)
+fn after_hearing(take follower: Follower, hand: Point, coming: [Point]) -> Follower {
+  require coming.size <= follower.twist.delay_ticks
+
+  follower.hear(hand, coming)
   follower
 }
 
@@ -113,11 +115,12 @@ pub fn Round.tick(edit self, hand: Point) {
   claim @hand == if old @is_over() { old @hand } else { old @hand + [hand] }
 
   // The obedient finger is made of the hand, late by exactly the delay, and its own box's routine.
+  // What the hand has done since then only warns it of a rest.
   claim if not old @is_over() {
-    late_hand = @hand[max(0, @ticks() - @twist.delay_ticks)]
+    late = max(0, @ticks() - @twist.delay_ticks)
     own = @routines[@obedient].at(@ticks())
-    @follower == after_hearing(old @follower, late_hand)
-      and @obeyed == old @obeyed + [@follower.finger(late_hand, own)]
+    @follower == after_hearing(old @follower, @hand[late], @hand[late + 1..])
+      and @obeyed == old @obeyed + [@follower.finger(@hand[late], own)]
   }
 
   // A box that bluffs is drifting off by the last movement before a rest, if its delay is long
@@ -135,8 +138,9 @@ pub fn Round.tick(edit self, hand: Point) {
   now = @ticks() + 1
   spec (arrived, heard) = (@hand[..max(1, now - @twist.delay_ticks)], @follower.heard)
   @hand.push(hand)
-  delayed = @hand[max(0, now - @twist.delay_ticks)]
-  @follower.hear(delayed)
+  then = max(0, now - @twist.delay_ticks)
+  delayed = @hand[then]
+  @follower.hear(delayed, coming: @hand[then + 1..])
   proof if now > @twist.delay_ticks {
     hearing_keeps_up(arrived, heard.points, delayed)
     timing_keeps_up(arrived, heard, delayed, @follower.heard)

@@ -48,6 +48,21 @@ test "the obedient finger is late by exactly the delay" {
   }
 }
 
+// Whether `hand` shows a rest that follows its move at `last_move`, or a dead stop that's as long
+// and leaves under 0.1 seconds and 60 units of movement after `late`.
+fn is_rest_known(hand: [Point], late: Int, last_move: Int) -> Bool {
+  stays = List.filled_by(15, i => hand.get(last_move + 1 + i)).all(place => {
+    place is some(at)
+      and F64(at.x - hand[last_move].x).hypot(F64(at.y - hand[last_move].y)) < 29.999
+  })
+
+  stays or any stop in late + 1..late + 10 {
+    stop + 15 < hand.size
+      and Set.of(hand[stop..=stop + 15]).size == 1
+      and F64(hand[stop].x - hand[late].x).hypot(F64(hand[stop].y - hand[late].y)) < 59.999
+  }
+}
+
 // The obedient finger's path as README.md describes it, worked out with none of the rules' helpers.
 fn modeled_path(round: Round, degrees: Int) -> List<(F64, F64)> {
   var path = List<(F64, F64)>(), last_heard = Point {}, last_move: Int? = none, attention = 0.0
@@ -58,7 +73,11 @@ fn modeled_path(round: Round, degrees: Int) -> List<(F64, F64)> {
       last_move = tick
     }
 
-    is_following = last_move is some(then) and (tick - then < 15 or not round.twist.bluffs)
+    // The box knows the hand's path from `late` to `tick`.
+    late = tick - round.twist.delay_ticks
+    is_following = last_move is some(then)
+      and not (round.twist.bluffs
+        and is_rest_known(round.hand[..=tick], late, then - round.twist.delay_ticks))
     attention = (attention + (if is_following { 0.04 } else { -0.02 })).clamp(0.0, 1.0)
 
     share = attention * (1.0 - F64(round.twist.interference) / 100.0)
@@ -67,7 +86,9 @@ fn modeled_path(round: Round, degrees: Int) -> List<(F64, F64)> {
     own = round.routines[round.obedient].at(tick)
     x = share * length * angle.cos() + (1.0 - share) * F64(own.x)
     y = share * length * angle.sin() + (1.0 - share) * F64(own.y)
-    scale = max(share.hypot(1.0 - share), x.hypot(y) / 10_000.0)
+    closing = if round.twist.bluffs and round.twist.delay_ticks > 0 { 1.0 - attention } else { 0.0 }
+    edge = 10_000.0 - closing * (10_000.0 - F64(own.x).hypot(F64(own.y)))
+    scale = max(share.hypot(1.0 - share), x.hypot(y) / max(1.0, edge))
     path.push((x / scale, y / scale))
   }
 
@@ -274,14 +295,12 @@ test "a box that bluffs doesn't wait at the edge with the hand" {
   expect longest_stop(round.path_of(round.obedient)) <= 25
 }
 
-// README.md asks the owner about this.
-test "a box that bluffs is still the only one to pause when the hand stops, at any delay" {
-  twist = Twist { delay_ticks: each(60, 200), bluffs: true }
+test "a box that bluffs doesn't pause when the hand stops, at any delay" {
+  twist = Twist { delay_ticks: each(42, 60, 200), bluffs: true }
   var round = deal(twist, seed: each(0..5))
   for tick in 0..600 { round.tick(scribbles.at(min(tick, 200))) }
   for box in 0..box_count {
-    pause = longest_stop(round.path_of(box))
-    expect if box == round.obedient { 14 <= pause <= 25 } else { pause == 0 }
+    expect longest_stop(round.path_of(box)) <= if box == round.obedient { 3 } else { 0 }
   }
 }
 
@@ -352,5 +371,23 @@ test "a late box that bluffs drifts all through any rest, and gives up at most 0
     if after < before {
       expect any tick in late..=late + 10 { resting.has(tick) }
     }
+  }
+}
+
+test "a late box that bluffs doesn't rest at the edge, even if its routine is on that side" {
+  var rng = random.new(each(0..40))
+  shakes = Wiggle { style: :shakes, breadth: 8_000, period: 170 }
+  var round = Round(Twist { delay_ticks: 60, bluffs: true }, Habits(shakes.recorded()), edit rng)
+  for tick in 1..=200 { round.tick(Point { x: min(10_000, 100 * tick) }) }
+  expect round.finger_at(round.obedient, 159) == Point { x: 9_900 }
+  expect round.finger_at(round.obedient, 170).is_away_from(Point { x: 10_000 }, 300)
+}
+
+test "a late box that bluffs still responds to flicks that take under 0.1s" {
+  round = deal(Twist { delay_ticks: 60, bluffs: true })
+  flicked = played(round, Wiggle { style: :flicks, breadth: 4_500, period: 46 }, 400)
+  expect any tick in 0..=400 {
+    flicked.finger_at(round.obedient, tick)
+      .is_away_from(round.routines[round.obedient].at(tick), 1_000)
   }
 }

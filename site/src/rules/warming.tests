@@ -3,6 +3,7 @@ import random
 import ./habits { Habits }
 import ./round { BoxId, Round, box_count, round_ticks }
 import ./twist { Twist }
+import ./wiggles { keeps_going_places }
 
 type Pixels = Int where 150 <= it <= 2_000
 type Period = Int where 80 <= it <= 170
@@ -191,4 +192,20 @@ test "the arrow keys don't widen the reach, and cross it in the same time howeve
     wide.tick(Gesture { keys: Point { x: 1 } })
     expect wide.at == narrow.at
   }
+}
+
+test "after a tremor and one move, the decoys go places, and a still hand is unscored" {
+  var warm_up = WarmUp()
+  for tick in 0..1_000 {
+    warm_up.tick(Gesture { across: [3.0, 0.0, 0.0, 0.0, -3.0, 0.0, 0.0, 0.0][tick % 8] })
+  }
+
+  expect warm_up.progress() == :too_cramped
+  for _ in 0..20 {
+    if warm_up.recording() is none { warm_up.tick(Gesture { across: 5.0 }) }
+  }
+
+  round = played(warm_up, Twist { delay_ticks: 20 }, seed: each(0..10), gesture_at: _ => Gesture {})
+  for box in 0..box_count { expect keeps_going_places(round.path_of(box)) }
+  expect round.judge(round.obedient) == :unscored
 }

@@ -1,6 +1,6 @@
 import random
 import ./point { reach }
-import ./wiggles { Wiggle }
+import ./wiggles { Wiggle, keeps_going_places }
 
 fn shuttle(stride: Int, steps: Int) -> Recording {
   var track = Track(Point {})
@@ -156,4 +156,35 @@ test "a deal draws on each of the last four recordings, and on no older one" {
 
   radii = habits.routines(5, 1, 0, edit rng).map(routine => routine.at(0).units_to(Point {}))
   expect Set.of(radii.map(radius => (radius + 500) / 1_000)) == Set.of([6, 7, 8, 9])
+}
+
+type Coordinate = Int where -7_000 <= it <= 7_000
+type Stride = Int where 30 <= it <= 2_000
+type Spell = Int where 1 <= it <= 400
+
+// The hand goes to a spot, and then jiggles between there and the middle.
+data Visit { x: Coordinate, y: Coordinate, stride: Stride, jiggle: Stride, ticks: Spell }
+
+fn recording_of(visits: [Visit]) -> Recording {
+  var track = Track(Point {})
+  for visit in visits {
+    spot = Point { x: visit.x, y: visit.y }
+    while track.end().is_away_from(spot, visit.stride + 2) {
+      _ = track.add(track.end().moved_toward(spot, visit.stride + 1))
+    }
+
+    for tick in 0..visit.ticks {
+      _ = track.add(spot.moved_toward(Point {}, (visit.jiggle + 1) * (1 - tick % 2)))
+    }
+  }
+
+  Recording.of(track) else panic("every visit has a step")
+}
+
+test "whatever was recorded, a routine goes places" (first: Visit, more: [Visit], seed: u8) {
+  set_time_limit(120s)
+  var rng = random.new(seed)
+  for routine in Habits(recording_of([first] + more)).routines(2, 1_000, 0, edit rng) {
+    expect keeps_going_places(routine.track.points)
+  }
 }

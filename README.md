@@ -19,10 +19,7 @@ It's written in Stet, whose pages are experimental. It has been tried only in Ch
 
 The spec doesn't settle these.
 
-1. **Is a quiver enough for a decoy that "keeps moving"?** Today it is. If a warm-up is ten seconds
-   of a three-pixel tremor and then one big move, the decoys all but stand still for three quarters
-   of the time. Recordings could leave out jiggles on the spot, which would lengthen such a warm-up.
-2. **Should a second finger on the screen stop the hand?** Today two fingers are a pinch, which the
+1. **Should a second finger on the screen stop the hand?** Today two fingers are a pinch, which the
    browser takes over to zoom, so a resting thumb stalls the hand. The alternative is to have no
    zooming while the shelf is showing.
 
@@ -40,6 +37,7 @@ The spec doesn't settle these.
 - A warm-up records three seconds of your movement, as if you'd had the fitted reach all along. If
   a sweep is still widening the reach by then, it waits for that to end. Each scored round is
   recorded too, and the decoys draw on the last four recordings, so they pick up your tricks.
+- A replay that has jiggled on one spot for a second skips the rest of the jiggle, and dashes off.
 - The fingers wave for ten seconds. You can pick at any time, or afterward. A press that strays by
   more than 16 pixels is a wiggle, and picks nothing.
 - Rounds take turns on three ladders of ten rungs: delay (up to 2s), interference (up to 80%), and
@@ -89,8 +87,9 @@ here depends on a check at run time.
 
 **Decoys keep moving when the hand stops.**
 - Proved: a decoy moves in every tick of a round, by at least the distance that counts as a movement
-  of the hand, which is about half a pixel of the pointer's travel. That permits a quiver on the
-  spot.
+  of the hand, which is about half a pixel of the pointer's travel at the narrowest reach.
+- Proved: whatever was recorded, in every two seconds of a round a decoy gets a tenth of the reach's
+  radius away from where it was at their start.
 
 **Decoys are matched to the player's usual speed,** which is the hand's average while it's moving.
 A hand that's slower than about 45 pixels a second, or faster than about 2,850, is taken to go at

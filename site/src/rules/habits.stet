@@ -2,7 +2,8 @@
 import random { Rng }
 import ./pace { Pace, Speed, fastest, keeps_pace, slowest }
 import ./point { Point }
-import ./track { Recording, Track, distance_along, earlier_steps_stay }
+import ./rover { Rover, a_rover_goes_places, dash_length, goes_places }
+import ./track { Recording, distance_along, earlier_steps_stay }
 
 // Older movement is forgotten, so that the decoys pick up a player's new tricks.
 const recordings_kept = 4
@@ -51,6 +52,8 @@ pub fn Habits.routines(
     routine.track.steps() == ticks and keeps_pace(routine.track, @usual_speed())
   }
 
+  claim every routine in result { goes_places(routine.track.points) }
+
   // Each is performed from something that the player did, with about the turn that was asked for.
   claim before perform(source, alteration, _, _) {
     @recordings.has(source) and (alteration.degrees - turn).abs() <= 20
@@ -90,38 +93,41 @@ fn Alteration.of(self, source: Recording, tick: Int) -> Point {
 fn perform(source: Recording, alteration: Alteration, speed: Speed, ticks: Size) -> Recording {
   require ticks >= 1
   claim result.track.steps() == ticks and keeps_pace(result.track, speed)
+  claim goes_places(result.track.points)
 
   speed_up = F64(speed) * F64(source.track.steps()) / F64(source.track.length())
   var pace = Pace(speed), mark = 1
-  var routine = Track(alteration.of(source, 0))
+  var rover = Rover(alteration.of(source, 0))
   for tick in 0..ticks {
-    invariant pace.usual == speed and pace.ticks == tick and routine.steps() == tick
-    invariant pace.covered == distance_along(routine.points, tick) and keeps_pace(routine, speed)
+    invariant pace.usual == speed and pace.ticks == tick and rover.track.steps() == tick
+    invariant pace.covered == distance_along(rover.track.points, tick)
+    invariant keeps_pace(rover.track, speed)
 
     recorded_step = alteration.of(source, mark).distance_to(alteration.of(source, mark - 1))
     stride = pace.stride((recorded_step * speed_up).to_int_clamped(0, fastest))
-    finger = routine.end()
+    finger = rover.track.end()
 
-    // A telling recording always has a point that's a stride away, so one lap is enough.
+    // A finger that lingers skips the rest of the jiggle that it's replaying. A telling recording
+    // always has a point that's far enough away, so one lap is enough.
+    lead = if rover.is_lingering() { dash_length } else { stride }
     for _ in 0..2 * source.track.steps() {
-      if alteration.of(source, mark).is_away_from(finger, stride) { break }
+      if alteration.of(source, mark).is_away_from(finger, lead) { break }
       mark += 1
     }
 
-    next = finger.moved_toward(alteration.of(source, mark), stride)
-    spec before = routine.points
-    prove next.units_to(finger) == stride
+    spec before = rover.track.points
+    rover.step(alteration.of(source, mark), stride)
+    spec next = rover.track.end()
     prove every steps in 0..=tick {
       distance_along(before + [next], steps) == distance_along(before, steps)
     } by {
       earlier_steps_stay(before, next, steps)
     }
 
-    _ = routine.add(next)
-
     // Without this, the search for the invariant's proof is slow.
-    prove distance_along(routine.points, tick + 1) == distance_along(before, tick) + stride
+    prove distance_along(rover.track.points, tick + 1) == distance_along(before, tick) + stride
   }
 
-  Recording.of(routine) else panic("a routine has a step for each tick")
+  proof a_rover_goes_places(rover)
+  Recording.of(rover.track) else panic("a routine has a step for each tick")
 }

@@ -1,5 +1,6 @@
 import random
 import ./point { reach }
+import ./track { Track }
 import ./wiggles { Wiggle, keeps_going_places }
 
 fn shuttle(stride: Int, steps: Int) -> Recording {
@@ -162,11 +163,12 @@ type Coordinate = Int where -7_000 <= it <= 7_000
 type Stride = Int where 30 <= it <= 2_000
 type Spell = Int where 1 <= it <= 400
 
-// The hand goes to a spot, and then jiggles between there and the middle.
+// The hand goes to a spot, and then jiggles there.
 data Visit { x: Coordinate, y: Coordinate, stride: Stride, jiggle: Stride, ticks: Spell }
 
 fn recording_of(visits: [Visit]) -> Recording {
-  var track = Track(Point {})
+  var track = Track(Point { x: 30 })
+  _ = track.add(Point {})
   for visit in visits {
     spot = Point { x: visit.x, y: visit.y }
     while track.end().is_away_from(spot, visit.stride + 2) {
@@ -178,13 +180,14 @@ fn recording_of(visits: [Visit]) -> Recording {
     }
   }
 
-  Recording.of(track) else panic("every visit has a step")
+  Recording.of(track) else panic("it has no steps")
 }
 
-test "whatever was recorded, a routine goes places" (first: Visit, more: [Visit], seed: u8) {
+test "whatever was recorded, a routine goes places within reach" (visits: [Visit], seed: u8) {
   set_time_limit(120s)
   var rng = random.new(seed)
-  for routine in Habits(recording_of([first] + more)).routines(2, 1_000, 0, edit rng) {
+  for routine in Habits(recording_of(visits)).routines(2, 1_000, 0, edit rng) {
     expect keeps_going_places(routine.track.points)
+    expect routine.track.points.all(point => point.length() < F64(reach + 10))
   }
 }

@@ -84,19 +84,42 @@ pub fn Point.limited_to(self, limit: Int) -> Point {
   if @length() <= F64(limit) { self } else { @times(F64(limit) / @length()) }
 }
 
+// How far it is from one point to another, along the axis that's nearest to `heading`.
+pub spec fn headway(from: Point, to: Point, heading: Point) -> Int {
+  is_steep = heading.y.abs() > heading.x.abs()
+  (way, gone) = if is_steep { (heading.y, to.y - from.y) } else { (heading.x, to.x - from.x) }
+  if way < 0 { -gone } else { gone }
+}
+
 // Goes exactly `distance` toward `target`, and past it if it's nearer than that.
 pub fn Point.moved_toward(self, target: Point, distance: Size) -> Point {
   claim is_nearest_root(distance, squared_distance(result, self))
+  claim 3 * headway(self, result, target.minus(self)) >= 2 * distance - 2
 
   // The step's smaller part sets its direction, and the larger makes up the distance.
   way = target.minus(self)
   is_steep = way.y.abs() > way.x.abs()
   (smaller, larger) = if is_steep { (way.x, way.y) } else { (way.y, way.x) }
   share = F64(smaller) / max(1.0, way.length())
-  aside = (share * F64(distance)).round().to_int_clamped(-distance, distance)
+
+  // The share is at most 0.71, so a limit of 8/11 never changes it, but the prover can use that.
+  most_aside = (8 * distance + 5) / 11
+  aside = (share * F64(distance)).round().to_int_clamped(-most_aside, most_aside)
   rest = nearest_root(distance * distance - aside * aside)
+  proof most_of_a_step_is_ahead(distance, aside.abs(), rest)
   ahead = if larger < 0 { -rest } else { rest }
   @plus(if is_steep { Point { x: aside, y: ahead } } else { Point { x: ahead, y: aside } })
+}
+
+proof fn most_of_a_step_is_ahead(distance: Size, aside: Size, ahead: Int) {
+  require 11 * aside <= 8 * distance + 5
+  require ahead >= 0 and distance * distance - aside * aside <= ahead * ahead + ahead
+  claim 3 * ahead >= 2 * distance - 2
+
+  products_keep_order(11 * aside, 8 * distance + 5, 11 * aside, 8 * distance + 5)
+  if 3 * ahead < 2 * distance - 2 {
+    products_keep_order(3 * ahead, 2 * distance - 3, 3 * ahead + 3, 2 * distance)
+  }
 }
 
 pub fn nearest(x: F64, y: F64) -> Point {

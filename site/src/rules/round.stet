@@ -3,6 +3,7 @@ import random { Rng }
 import ./habits { Habits }
 import ./pace { Speed, keeps_pace }
 import ./point { Point, squared_distance, two_short_steps }
+import ./rover { gets_away, goes_places }
 import ./track {
   Recording, Track, distance_along, least_step, telling_distance, telling_ticks, tick_ms,
 }
@@ -34,6 +35,7 @@ pub type Round {
   claim every routine in @routines {
     routine.track.steps() == round_ticks and keeps_pace(routine.track, @speed)
   }
+  claim every routine in @routines { goes_places(routine.track.points) }
   claim 1 <= @hand.size <= round_ticks + 1 and @obeyed.size == @hand.size
   // The only movement that counts is from this round, and has had time to get through the delay.
   claim @follower.heard.steps() <= max(0, @hand.size - 1 - @twist.delay_ticks)

@@ -26,11 +26,17 @@ pub proof fn decoys_keep_moving(round: Round, box: BoxId, tick: Size) {
   claim round.finger_at(box, tick + 1).is_away_from(round.finger_at(box, tick), 30)
 }
 
-// It doesn't just quiver. In any two seconds, it gets a tenth of the reach's radius from where it was.
+// It doesn't just quiver. In any two seconds, it gets a tenth of the reach's radius from where it
+// was.
 pub proof fn decoys_go_places(round: Round, box: BoxId, start: Size) {
   require box != round.obedient and start + 200 <= round.ticks()
   claim any tick in start..=start + 200 {
     round.finger_at(box, tick).is_away_from(round.finger_at(box, start), 1_000)
+  }
+
+  prove gets_away(round.routines[box].track.points, start)
+  prove every tick in start..=start + 200 {
+    round.finger_at(box, tick) == round.routines[box].track.points[tick]
   }
 }
 

@@ -36,7 +36,8 @@ pub fn Wiggle.recorded(self) -> Recording {
   Recording.of(track) else panic("a telling track has many points")
 }
 
-// Whether, in every two seconds, a path gets a tenth of the reach's radius from where it began them.
+// Whether, in every two seconds, a path gets a tenth of the reach's radius from where it began
+// them.
 pub fn keeps_going_places(path: [Point]) -> Bool {
   List.filled_by(path.size - 200, start => start).all(start => {
     path[start..=start + 200].any(place => place.distance_to(path[start]) >= F64(reach) / 10.0)

@@ -1,7 +1,7 @@
 import random
 import test_tabs { BrowserTab, css, open_blank_tab, open_tab, wait }
 import ./pose { Spot }
-import ./watching { begin_game, fingertip, heading }
+import ./watching { begin_game, circle, fingertip, heading, position_of }
 
 with test_tabs
 
@@ -28,6 +28,43 @@ test "a touch moves the hand by its travel, and not by where it lands" {
   tab.cancel_touch()
   wait(500ms)
   expect fingertip(tab, 3).x == after_one.x and 62.0 <= fingertip(tab, 3).y < 70.0
+}
+
+// Circles with one touch until the warm-up is over, or for six seconds. Returns how many frames
+// that took. `thumb` is the number of a touch that rests in a corner, and the lower lands first.
+fn frames_to_warm_up(thumb: Int?) -> Int {
+  tab = open_on_a_phone()
+  tab.set_frame_rate(10)
+  tab.press_in("Start", "enter")
+  middle = Spot { x: 200.0, y: 600.0 }
+  if thumb == 1 { tab.finger_down(css("main"), 20.0, 720.0, finger: 1) }
+  tab.finger_down(css("main"), middle.x + 60.0, middle.y, finger: 2)
+  if thumb == 3 { tab.finger_down(css("main"), 20.0, 720.0, finger: 3) }
+
+  var frames = 0
+  while frames < 60 and heading(tab) != "They’ve got your moves" {
+    frames += 1
+    spot = middle + circle(frames, 120.0)
+    tab.finger_move(css("main"), spot.x, spot.y, finger: 2)
+    wait(100ms)
+  }
+
+  wait(500ms)
+  before = position_of(tab, ".puck")
+  if thumb is some(finger) { tab.finger_up(finger) }
+  wait(500ms)
+  expect position_of(tab, ".puck") == before
+  tab.finger_up(2)
+  tab.close()
+  frames
+}
+
+test "a resting thumb doesn't slow the warm-up, whichever touch landed first" {
+  set_time_limit(6m)
+  alone = frames_to_warm_up(thumb: none)
+  expect 30 <= alone <= 35
+  expect frames_to_warm_up(thumb: 1) == alone
+  expect frames_to_warm_up(thumb: 3) == alone
 }
 
 test "a pointer that leaves the page and comes back somewhere else doesn't move the hand" {

@@ -67,6 +67,42 @@ test "a resting thumb doesn't slow the warm-up, whichever touch landed first" {
   expect frames_to_warm_up(thumb: 3) == alone
 }
 
+// A pixel moves the dot on the pad by 0.49, and the moves are chosen to stay within reach.
+test "however touches land, move and lift, the hand goes by just their total travel" {
+  set_time_limit(6m)
+  tab = open_on_a_phone()
+  tab.set_frame_rate(10)
+  var rng = random.new(1), touches = Map<Int, Spot>(), travel = Spot { x: 0.0, y: 0.0 }, shared = 0
+  for _ in 0..50 {
+    finger = rng.between(1, 3)
+    if touches.get(finger) is some(spot) {
+      if rng.chance(0.25) {
+        tab.finger_up(finger)
+        _ = touches.swap_remove(finger)
+      } else {
+        step = Spot {
+          x: F64(rng.between(20, 40)) * (if travel.x > 0.0 { -1.0 } else { 1.0 }),
+          y: F64(rng.between(20, 40)) * (if travel.y > 0.0 { -1.0 } else { 1.0 }),
+        }
+
+        tab.finger_move(css("main"), spot.x + step.x, spot.y + step.y, finger)
+        touches[finger] = spot + step
+        travel = travel + step
+        if touches.size > 1 { shared += 1 }
+      }
+    } else {
+      spot = Spot { x: F64(rng.between(100, 290)), y: F64(rng.between(620, 660)) }
+      tab.finger_down(css("main"), spot.x, spot.y, finger)
+      touches[finger] = spot
+    }
+
+    wait(400ms)
+    expect (position_of(tab, ".puck") - travel * 0.49).length() < 0.2
+  }
+
+  expect shared >= 15
+}
+
 test "a pointer that leaves the page and comes back somewhere else doesn't move the hand" {
   tab = open_tab("/")
   tab.point_at(css("main"), 300.0, 200.0)

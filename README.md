@@ -17,16 +17,19 @@ It's written in Stet, whose pages are experimental. It has been tried only in Ch
 
 ## Open questions
 
-The spec doesn't settle these.
+The spec doesn't settle this.
 
-1. **Should a second finger on the screen stop the hand?** Today two fingers are a pinch, which the
-   browser takes over to zoom, so a resting thumb stalls the hand. The alternative is to have no
-   zooming while the shelf is showing.
+1. **Should a tap count while another touch is resting?** Today it doesn't, since the browser sends
+   no click then, so the player has to lift their thumb to pick a box or press a button. The page
+   could act when a short touch lifts, but a thumb that brushed a box would then pick it.
 
 ## How a game goes
 
 - Your hand is the dot on the round pad. It goes by how far the pointer travels, and its reach is a
   circle about 290 pixels across. It stops at the edge, and comes back as soon as the pointer does.
+- On a touch screen, the travel of every touch moves the hand, and landing or lifting doesn't. So
+  the shelf can't be zoomed or scrolled. The chart can, and its zoom is undone for the next game.
+  No test can see that zoom, so it was tried by hand, in Chromium's emulation of a phone.
 - If the pointer goes to and fro over more than 290 pixels in the warm-up, in any direction, the
   reach becomes 1.4 times that width, and stays so until the next warm-up. A single trip doesn't
   widen it, and nor do the arrow keys, which cross any reach in the same time.

@@ -11,8 +11,8 @@ main {
   user-select: none;
   -webkit-user-select: none;
 
-  /* A drag moves the hand, so it mustn't scroll the page. */
-  touch-action: pinch-zoom;
+  /* Every touch moves the hand, so one mustn't scroll the page, nor two zoom it. */
+  touch-action: none;
 }
 
 .wall {

@@ -28,11 +28,16 @@ fn press_key(event: KeyEvent) {
 }
 
 view Page() {
+  // No touch can zoom out at the shelf, so this undoes any zoom that's left over from the chart.
+  if @is_at_shelf {
+    <meta name="viewport" content="width=device-width, initial-scale=1, maximum-scale=1"/>
+  }
   <main
     class="dark"
     class.at-shelf={@is_at_shelf}
+    on.pointerenter={controls.find_pointer(event)}
     on.pointermove={controls.move_pointer(event)}
-    on.pointerleave={controls.lose_pointer()}
+    on.pointerleave={controls.lose_pointer(event)}
     on.keydown={press_key(event)}
     on.keyup={controls.release_key(event.key)}
   >

@@ -1,4 +1,5 @@
-// The player's hand, as the pointer, a touch or the arrow keys move it.
+// The player's hand, as the pointer, any touches or the arrow keys move it.
+import ./pose { Spot }
 import ./rules/hand { Gesture, Hand }
 import ./rules/point { Point }
 
@@ -9,25 +10,27 @@ pub var hand = Hand()
 // Where the hand has been lately, oldest first.
 pub var trail: List<Point> = []
 
-// Where the pointer was last seen, while it's over the page or touching it.
-data Sighting { id: Int, x: F64, y: F64 }
-
-var last_seen: Sighting? = none
+// Where each pointer was last seen, by its id, while it's over the page or touching it.
+var last_seen = Map<Int, Spot>()
 var held_keys = Set<Text>()
 
 // What has been done since the last tick.
 var gesture = Gesture {}
 
+pub fn find_pointer(event: PointerEvent) {
+  @last_seen[event.id] = Spot { x: event.client_x, y: event.client_y }
+}
+
 pub fn move_pointer(event: PointerEvent) {
-  if @last_seen is some(last) and last.id == event.id {
+  if @last_seen.get(event.id) is some(last) {
     @gesture.across += event.client_x - last.x
     @gesture.down += event.client_y - last.y
   }
 
-  @last_seen = Sighting { id: event.id, x: event.client_x, y: event.client_y }
+  find_pointer(event)
 }
 
-pub fn lose_pointer() { @last_seen = none }
+pub fn lose_pointer(event: PointerEvent) { _ = @last_seen.swap_remove(event.id) }
 
 pub fn hold_key(key: Str) { @held_keys.add(key) }
 pub fn release_key(key: Str) { @held_keys.swap_remove(key) }

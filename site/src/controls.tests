@@ -1,7 +1,7 @@
 import random
 import test_tabs { BrowserTab, css, open_blank_tab, open_tab, wait }
 import ./pose { Spot }
-import ./watching { begin_game, circle, fingertip, heading, position_of }
+import ./watching { begin_game, circle, fingertip, heading, position_of, saved_game }
 
 with test_tabs
 
@@ -101,6 +101,28 @@ test "however touches land, move and lift, the hand goes by just their total tra
   }
 
   expect shared >= 15
+}
+
+test "a touch goes on moving the hand after the button that it landed on has gone" {
+  tab = open_on_a_phone()
+  tab.finger_down("Pick Otto", 40.0, 60.0)
+  tab.press("2")
+  box = tab.bounding_box(css(".place:nth-child(2)"))
+  tab.finger_move(css("main"), box.x + 140.0, box.y + 60.0)
+  wait(500ms)
+  expect (position_of(tab, ".puck") - Spot { x: 49.0, y: 0.0 }).length() < 0.2
+}
+
+test "a touch still scrolls the chart" {
+  tab = open_on_a_phone()
+  tab.store(:local, "did-you-do-that", saved_game("y".repeat(18)))
+  tab.resize(390, 500)
+  tab.press_in("Your last chart", "enter")
+  before = tab.bounding_box(css("h2")).y
+  tab.finger_down(css("main"), 10.0, 400.0)
+  tab.finger_move(css("main"), 10.0, 200.0)
+  tab.finger_up()
+  expect tab.bounding_box(css("h2")).y < before - 100.0
 }
 
 test "a pointer that leaves the page and comes back somewhere else doesn't move the hand" {

@@ -1,6 +1,9 @@
-import test_tabs { css, open_tab, role, wait }
+import test_tabs { BrowserTab, css, open_tab, role, wait }
 import ./pose { Spot }
-import ./watching { fingertip, fingertips, heading, wiggle }
+import ./speaker { Speaker }
+import ./watching {
+  SilentSpeaker, begin_game, fingertip, fingertips, heading, play, suspects, wiggle,
+}
 
 with test_tabs
 
@@ -83,6 +86,40 @@ test "the shelf and the bench fit the window" {
     expect tab.bounding_box(css("main")).height == F64(height)
     expect not tab.overflows_horizontally(css("html"))
   }
+}
+
+// Everything at the shelf that's there to be read or pressed.
+const labels =
+  "h1, h2, p, button:not(.pick), figcaption, .tally > *, .name, .key, .tag, .trace span"
+
+fn expect_to_fit(tab: BrowserTab, width: Int, height: Int) {
+  tab.resize(width, height)
+  expect tab.bounding_box(css("main")).height == F64(height)
+  expect not tab.overflows_horizontally(css("html, h1, h2, p, button, figcaption, .tag"))
+  boxes = tab.bounding_boxes(css(labels))
+  for i, box in boxes {
+    expect 0.0 <= box.x <= F64(width) - box.width and 0.0 <= box.y <= F64(height) - box.height
+    expect boxes[..i].filter(other => other.overlaps(box)) == []
+  }
+
+  // The wall cuts off whatever hangs below it.
+  wall = tab.bounding_box(css(".wall"))
+  expect tab.bounding_boxes(css(".name, .key, .tag")).all(box => box.y + box.height <= wall.height)
+}
+
+fn pick_a_neighbor(tab: BrowserTab, delay_ms: Int) {
+  obedient = suspects(tab, delay_ms)[0]
+  tab.press("{if obedient == 4 { 4 } else { obedient + 2 }}")
+  wait(500ms)
+  expect tab.texts(css(".tag")).sorted() == ["This was you", "✗ A replay"]
+}
+
+test "on a small phone, all the words are whole after the obedient box's neighbor is picked"
+    with Speaker = SilentSpeaker {} {
+  set_time_limit(3m)
+  tab = begin_game()
+  pick_a_neighbor(tab, delay_ms: 200)
+  for (width, height) in [(568, 270), (320, 560), (667, 340)] { expect_to_fit(tab, width, height) }
 }
 
 test "random use never breaks the page" {

@@ -2,7 +2,8 @@ import test_tabs { BrowserTab, css, open_tab, role, wait }
 import ./pose { Spot }
 import ./speaker { Speaker }
 import ./watching {
-  SilentSpeaker, begin_game, fingertip, fingertips, heading, play, suspects, wiggle,
+  SilentSpeaker, begin_game, fingertip, fingertips, heading, open_with_history, play, saved_game,
+  suspects, wiggle,
 }
 
 with test_tabs
@@ -120,6 +121,53 @@ test "on a small phone, all the words are whole after the obedient box's neighbo
   tab = begin_game()
   pick_a_neighbor(tab, delay_ms: 200)
   for (width, height) in [(568, 270), (320, 560), (667, 340)] { expect_to_fit(tab, width, height) }
+}
+
+fn expect_to_fit_anywhere(tab: BrowserTab) {
+  for (width, height) in [
+    (568, 270), (568, 320), (320, 560), (375, 660), (667, 340), (844, 390), (768, 1024),
+    (1366, 620),
+  ] {
+    expect_to_fit(tab, width, height)
+  }
+
+  // A small window is quicker to draw.
+  tab.resize(568, 270)
+}
+
+test "at every stage and size, each label at the shelf is whole, and clear of the others"
+    with Speaker = SilentSpeaker {} {
+  set_time_limit(10m)
+  tab = open_with_history(saved_game("y".repeat(18)))
+  tab.set_frame_rate(10)
+  expect_to_fit_anywhere(tab)
+
+  tab.press_in("Start", "enter")
+  tab.key_down("left")
+  wait(500ms)
+  expect tab.is_visible("You’re at the edge")
+  expect_to_fit_anywhere(tab)
+  tab.key_up("left")
+  wiggle(tab, 4)
+  expect_to_fit_anywhere(tab)
+
+  tab.press_in("Begin round 1", "enter")
+  wiggle(tab, 2)
+  expect tab.is_visible("That’s enough to go on")
+  expect_to_fit_anywhere(tab)
+  wait(10s)
+  expect_to_fit_anywhere(tab)
+  tab.press("1")
+  tab.press("enter")
+  tab.press("1")
+  expect heading(tab) == "Too little to go on"
+  expect_to_fit_anywhere(tab)
+
+  // The third round has the longest messages.
+  tab.press("enter")
+  play(tab, "y")
+  pick_a_neighbor(tab, delay_ms: 140)
+  expect_to_fit_anywhere(tab)
 }
 
 test "random use never breaks the page" {

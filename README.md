@@ -55,6 +55,7 @@ The spec doesn't settle this.
 - Your limit on a ladder is the rung that best separates your hits from your misses. It rests on six
   answers, so it's a toy and not a measurement. The stated delay leaves out your screen's own, and
   about 30 ms of smoothing.
+- The shelf and the bench fit a window as small as 568 by 270, or 320 by 560.
 - Each mark on the chart has a tip with its level and its score, for the pointer or for Tab.
 - The browser keeps your last two finished games. A reload loses one that's in progress.
 

@@ -125,8 +125,8 @@ test "on a small phone, all the words are whole after the obedient box's neighbo
 
 fn expect_to_fit_anywhere(tab: BrowserTab) {
   for (width, height) in [
-    (568, 270), (568, 320), (320, 560), (375, 660), (667, 340), (844, 390), (768, 1024),
-    (1366, 620),
+    (568, 270), (568, 320), (600, 340), (360, 640), (320, 560), (375, 660), (667, 340), (844, 390),
+    (768, 1024), (1366, 620),
   ] {
     expect_to_fit(tab, width, height)
   }

@@ -35,9 +35,20 @@
   .bench {
     --instrument-size: 6rem;
 
-    grid-template-columns: minmax(0, 1fr) minmax(0, 2.4fr) minmax(0, 1fr);
+    grid-template-columns: minmax(8rem, 1fr) minmax(0, 2.4fr) minmax(8rem, 1fr);
     gap: 0.75rem;
     min-height: 9.25rem;
     padding-block: 0.4rem;
+  }
+}
+
+/* A small phone on its side. */
+@media (orientation: landscape) and (max-height: 335px) {
+  .bench {
+    --instrument-size: 5rem;
+
+    gap: 0.5rem;
+    min-height: 7rem;
+    padding: 0.25rem 0.5rem;
   }
 }

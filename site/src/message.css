@@ -27,3 +27,10 @@ button { min-width: 8rem; min-height: 2.8rem; font-size: 1.05rem; font-weight: 7
   p { font-size: 0.82rem; line-height: 1.3 }
   button { min-height: 2.3rem }
 }
+
+@media (orientation: landscape) and (max-height: 335px) {
+  .message { gap: 0.25rem }
+  h2 { font-size: 0.95rem }
+  p { font-size: 0.72rem; line-height: 1.2 }
+  button { min-width: 6rem; min-height: 2rem; height: 2rem; font-size: 0.9rem }
+}

@@ -39,17 +39,32 @@
   position: absolute;
   z-index: 1;
   left: 50%;
-  translate: -50% 50%;
   border: 2px solid var(--ink);
   border-radius: 1rem;
   color: var(--ink);
   font-weight: 700;
-  line-height: 1.6;
-  white-space: nowrap;
+  text-align: center;
 }
 
-.key { bottom: calc(var(--plank) / -1.2); width: 1.8em; background: var(--cream); text-align: center }
-.tag { bottom: calc(var(--plank) / 6); padding-inline: 0.8em; animation: pop 0.25s ease-out }
+.key {
+  bottom: calc(var(--plank) / -1.2);
+  translate: -50% 50%;
+  width: 1.8em;
+  background: var(--cream);
+  line-height: 1.6;
+}
+
+/* It wraps sooner than be wider than its place, so it can't cover a neighbor's. */
+.tag {
+  top: calc(100% - var(--plank));
+  translate: -50% 0;
+  width: max-content;
+  max-width: 100%;
+  padding: 0.25em min(0.8em, 5%);
+  line-height: 1.1;
+  animation: pop 0.25s ease-out;
+}
+
 .yours { background: var(--hit) }
 .mistaken { background: var(--miss) }
 
@@ -72,4 +87,12 @@
 
 @media (orientation: landscape) and (max-height: 560px) {
   .shelf { --place-width: clamp(4rem, (100dvh - 14rem) * 0.72, 19.4vw) }
+
+  /* There's width to spare, so small boxes stand apart and their tags keep to one line. */
+  .place { box-sizing: content-box; padding-inline: max(0px, (min(6.5rem, 19.4vw) - var(--place-width)) / 2) }
+}
+
+/* Five abreast on an upright phone, a tag takes two lines. */
+@media (max-width: 480px) and (max-height: 659px) {
+  .shelf { padding-bottom: 1.5rem }
 }

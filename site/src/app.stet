@@ -35,7 +35,7 @@ view Page() {
   <main
     class="dark"
     class.at-shelf={@is_at_shelf}
-    on.pointerenter={controls.find_pointer(event)}
+    on.pointerenter={if event.touch { controls.find_pointer(event) }}
     on.pointermove={controls.move_pointer(event)}
     on.pointerleave={controls.lose_pointer(event)}
     on.keydown={press_key(event)}

@@ -29,11 +29,11 @@ pub fn WarmUp.new() -> WarmUp {
 }
 
 pub fn WarmUp.tick(edit self, gesture: Gesture) {
+  @follow(gesture)
   @ticks_to_settle = max(0, @ticks_to_settle - 1)
   @idle_ticks = if gesture == Gesture {} { @idle_ticks + 1 } else { 0 }
   if @idle_ticks > longest_wait_ticks { return }
 
-  @follow(gesture)
   @gestures.push(gesture)
   @sweeps.add(gesture.across, gesture.down)
   fitted = Hand(@sweeps.widest)

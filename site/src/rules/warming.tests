@@ -158,11 +158,12 @@ test "the recording is as if the hand had had the fitted reach all along" (sweep
   expect warm_up.recording()?.track == track
 }
 
-test "only the start of a long wait is kept" {
+test "only the start of a long wait is kept, but the hand doesn't stay at the edge for all of it" {
   var warm_up = WarmUp()
-  warm_up.tick(Gesture { across: 50.0 })
+  warm_up.tick(Gesture { across: 500.0 })
+  expect warm_up.hand.is_at_edge()
   for _ in 0..10_000 { warm_up.tick(Gesture {}) }
-  expect warm_up.gestures.size == 51
+  expect warm_up.gestures.size == 51 and not warm_up.hand.is_at_edge()
 }
 
 test "a round is scored only if it strays 40% of the way to the fitted edge" (sweep: Sweep) {

@@ -115,11 +115,6 @@ proof fn most_of_a_step_is_ahead(distance: Size, aside: Size, ahead: Int) {
   require 11 * aside <= 8 * distance + 5
   require ahead >= 0 and distance * distance - aside * aside <= ahead * ahead + ahead
   claim 3 * ahead >= 2 * distance - 2
-
-  products_keep_order(11 * aside, 8 * distance + 5, 11 * aside, 8 * distance + 5)
-  if 3 * ahead < 2 * distance - 2 {
-    products_keep_order(3 * ahead, 2 * distance - 3, 3 * ahead + 3, 2 * distance)
-  }
 }
 
 pub fn nearest(x: F64, y: F64) -> Point {

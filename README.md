@@ -50,8 +50,8 @@ The spec doesn't settle this.
 - Your box keeps to its own routine until you first move. From the third rung up it also bluffs, by
   going back to that routine when your hand rests, which is 0.15 seconds of stillness. Otherwise it
   would stop for as long as you did.
-- A box that bluffs and has a delay sees a rest coming. It gives up the end of the hand's glide to a
-  halt, which is 0.1 seconds at most, and is already drifting when the rest reaches it.
+- A box that bluffs and has a delay sees a rest coming. It gives up the end of the hand's glide to
+  a halt, which is 0.1 seconds at most, and is already drifting when the rest reaches it.
 - Your limit on a ladder is the rung that best separates your hits from your misses. It rests on six
   answers, so it's a toy and not a measurement. The stated delay leaves out your screen's own, and
   about 30 ms of smoothing.
@@ -74,13 +74,17 @@ here depends on a check at run time.
   where its finger is.
 - Proved: the obedient finger is worked out from the hand, late by exactly the delay, and from its
   own box's routine and no other. What the hand has done since then only warns it of a rest.
-- Proved: its attention drifts from the hand only on the third rung and up, and only during a rest
-  or the 0.1 seconds before one. With a delay of 0.15 seconds or more, as all those rungs have if
-  they have any, it's drifting before the rest's first tick.
+- Proved: its attention fades only on the third rung and up, and only during a rest or the 0.1
+  seconds before one. If it's at least 0.15 seconds late, which on those rungs is whenever it has a
+  delay, its attention is already fading in the tick before the rest reaches it.
 - Only tested: that the finger visibly responds and drifts, and is turned and mixed by the stated
   amounts. A plain model checks its whole path. A drift can begin slowly, if the routine happens to
   be coming to meet the finger. A page test plays one deal with two different hands, and sees that
   just one box is drawn differently.
+
+**The reach never changes once round 1 has begun.**
+- Proved: neither a tick of the hand nor putting it back in the middle changes its reach.
+- Only tested: that the warm-up fits the reach as described, and that nothing else replaces it.
 
 **Each round is a fresh deal of altered recordings.**
 - Proved: each deal takes up the game's random numbers where the last left off. Each routine is
@@ -97,7 +101,7 @@ here depends on a check at run time.
 
 **Decoys are matched to the player's usual speed,** which is the hand's average while it's moving.
 A hand that's slower than about 45 pixels a second, or faster than about 2,850, is taken to go at
-that speed.
+that speed. These and the other speeds here are for the narrowest reach, and grow in step with it.
 - Proved: the usual speed is how far the hand went in a tick, on average, over the ticks that the
   last four recordings kept. A scored round's movement becomes the newest of them, and is never
   timed as faster than the hand's fastest tick.
@@ -105,7 +109,9 @@ that speed.
   take it, give or take a quarter of a second's worth. Over ten seconds, that's 2.5%. Each step is
   measured to the nearest ten-thousandth of the reach's radius.
 - Only tested: that a steady hand is matched at just its own speed, that the warm-up records the
-  hand, and that the fingers are drawn at that speed.
+  hand, and that the fingers are drawn at that speed. After a wide, straight sweep, decoys go as far
+  as the pointer, give or take 10%. They can be about 12% from the obedient finger, since three
+  seconds is a small sample, and a first stroke from one end of a sweep is cut short at the edge.
 
 **A round with too little movement is left unscored.** Enough is 1.2 seconds of movement that has
 got through the delay, and that strays from the middle by at least 40% of the way to the edge.

@@ -89,7 +89,10 @@
   .shelf { --place-width: clamp(4rem, (100dvh - 14rem) * 0.72, 19.4vw) }
 
   /* There's width to spare, so small boxes stand apart and their tags keep to one line. */
-  .place { box-sizing: content-box; padding-inline: max(0px, (min(6.5rem, 19.4vw) - var(--place-width)) / 2) }
+  .place {
+    box-sizing: content-box;
+    padding-inline: max(0px, (min(6.5rem, 19.4vw) - var(--place-width)) / 2);
+  }
 }
 
 /* Five abreast on an upright phone, a tag takes two lines. */

@@ -28,12 +28,14 @@ pub spec fn goes_places(points: [Point]) -> Bool {
 }
 
 pub type Rover { pub readonly track: Track, dash: Dash? = none }
+  // A dash gains at least 21 units in each tick, so it's over within 96.
   claim if @dash is some(dash) {
     dash.start <= @track.steps()
       and not @track.end().is_away_from(@track.points[dash.start], dash_length)
       and headway(@track.points[dash.start], @track.end(), dash.heading)
         >= 21 * (@track.steps() - dash.start)
   }
+  // It has got away from everywhere that it was over a second before now, or before its dash.
   claim every start in 0..(@dash?.start else @track.steps()) - patience_ticks {
     gets_away(@track.points, start)
   }

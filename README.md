@@ -6,7 +6,8 @@ your hand. The other four are replaying things that you did earlier. Which one i
 Wiggle anywhere on the page, with a mouse, a thumb or the arrow keys. Watch, and then click a box or
 press 1 to 5. As you get better, your finger lags by up to two seconds, turns aside, and mixes in
 ideas of its own. After 18 rounds, which take about three minutes, a chart shows how much of that
-you could take before your own movement looked like someone else's.
+you could take before your own movement looked like someone else's. The browser keeps
+your last ten games, so the chart sharpens as you play.
 
     stet run --watch    # serves it at http://127.0.0.1:8080
     stet test           # needs Node 22.15 or later, and Chromium
@@ -15,14 +16,6 @@ you could take before your own movement looked like someone else's.
 
 It's written in Stet, whose pages are experimental. It has been tried only in Chromium.
 
-## Open questions
-
-The spec doesn't settle this.
-
-1. **Should a tap count while another touch is resting?** Today it doesn't, since the browser sends
-   no click then, so the player has to lift their thumb to pick a box or press a button. The page
-   could act when a short touch lifts, but a thumb that brushed a box would then pick it.
-
 ## How a game goes
 
 - Your hand is the dot on the round pad. It goes by how far the pointer travels, and its reach is a
@@ -30,6 +23,8 @@ The spec doesn't settle this.
 - On a touch screen, the travel of every touch moves the hand, and landing or lifting doesn't. So
   the shelf can't be zoomed or scrolled. The chart can, and its zoom is undone for the next game.
   No test can see that zoom, so it was tried by hand, in Chromium's emulation of a phone.
+- A tap needn't count while another touch rests, and it doesn't, since the browser sends no click
+  then. Lift your thumb to pick a box or press a button.
 - If the pointer goes to and fro over more than 290 pixels in the warm-up, in any direction, the
   reach becomes 1.4 times that width, and stays so until the next warm-up. A single trip doesn't
   widen it, and nor do the arrow keys, which cross any reach in the same time.
@@ -44,20 +39,46 @@ The spec doesn't settle this.
 - The fingers wave for ten seconds. You can pick at any time, or afterward. A press that strays by
   more than 16 pixels is a wiggle, and picks nothing.
 - Rounds take turns on three ladders of ten rungs: delay (up to 2s), interference (up to 80%), and
-  both at once (up to 1.4s with 60%). A hit climbs two rungs, or one just after a miss, and a miss
-  drops one.
+  both at once (up to 1.4s with 60%). With no record, each starts on rung 1. A hit climbs two rungs,
+  or one just after a miss, and a miss drops one.
+- With a record, each ladder starts on its limit over all kept games, or on rung 1 if that's 0. A
+  hit climbs one rung, or two just after another hit, and a miss drops one. Which way a game goes,
+  and where it starts, are fixed when round 1 begins.
 - At 40% interference, your movement is turned by 40° and mixed 60 to 40 with the box's own routine.
 - Your box keeps to its own routine until you first move. From the third rung up it also bluffs, by
   going back to that routine when your hand rests, which is 0.15 seconds of stillness. Otherwise it
   would stop for as long as you did.
+- Moving much faster or slower than usual gives the box away, since the decoys keep to your usual
+  speed.
 - A box that bluffs and has a delay sees a rest coming. It gives up the end of the hand's glide to
   a halt, which is 0.1 seconds at most, and is already drifting when the rest reaches it.
-- Your limit on a ladder is the rung that best separates your hits from your misses. It rests on six
-  answers, so it's a toy and not a measurement. The stated delay leaves out your screen's own, and
-  about 30 ms of smoothing.
 - The shelf and the bench fit a window as small as 568 by 270, or 320 by 560.
+
+## The chart and the record
+
+- Your limit on a ladder is the rung that best separates your hits from your misses. A game gives it
+  just six answers, so it's a toy and not a measurement. The stated delay leaves out your screen's
+  own, and about 30 ms of smoothing. A limit of 0 reads "under" the lowest rung that was played.
+- A rung explains the hits at or below it and the misses above it. A limit's range runs from the
+  lowest to the highest rung, 0 to 10, that explains at most one answer fewer than the limit does.
+  It's drawn as a band and said beneath the limit, unless it's a single rung. A range is a rough
+  guide, and your real limit may well be outside it.
 - Each mark on the chart has a tip with its level and its score, for the pointer or for Tab.
-- The browser keeps your last two finished games. A reload loses one that's in progress.
+- When no mark or outline is above rung 5, the axes end at 1s and 40%, and the bands at rung 5.
+- The browser keeps your last ten finished games, from all its tabs, beginning with the two that
+  the page used to keep. A reload loses a game that's in progress.
+- The last screen shows one kept game, with the kept one before it, or "All games", which pools
+  their answers. A finished game opens on itself, and "Your record" on All games. The score, the
+  rank, the small print and "Copy result" follow what's shown.
+- With two or more games, a plot shows each one's own limits, oldest first. Choose a game there.
+- "Forget this game" asks, and then removes the game that's showing, and never another.
+- A guest game goes as if there were no record, is marked throughout, and is never saved.
+
+These must always hold:
+- All games counts every answer of every kept game exactly once, and nothing else.
+- Only finishing a game of your own, or forgetting one, changes the record.
+- In every view, a limit lies within its range, and nobody is credited with a rung on which they
+  never found the box.
 
 ## The rules that it keeps
 

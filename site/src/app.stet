@@ -3,6 +3,7 @@ import icons { Icon }
 import ./bench { Bench }
 import ./controls
 import ./game
+import ./history
 import ./results { Results }
 import ./rules/round { BoxId }
 import ./shelf { Shelf }
@@ -56,8 +57,8 @@ view Page() {
           </button>
         }
       </header>
-      if game.stage is :results(report) {
-        <Results trials={report.trials} earlier={report.earlier}/>
+      if game.stage is :results(shown) {
+        <Results trials={shown.trials} earlier={history.record.game_before(shown)?.trials}/>
       } else {
         <Shelf/>
       }

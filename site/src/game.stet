@@ -1,7 +1,8 @@
 // The state of the page, and the clock that drives it.
 import ./controls
-import ./history { Answers, Report }
+import ./history
 import ./pose { stagger_ticks, switch_off_ticks }
+import ./rules/record { Answers, Game }
 import ./rules/round { BoxId, box_count }
 import ./rules/session { Session }
 import ./rules/track { Recording, tick_ms }
@@ -19,7 +20,7 @@ pub type Stage =
   | warming_up(WarmUp)
   | ready(Recording)
   | playing(Session)
-  | results(Report)
+  | results(Game)
 
 pub var stage = Stage.welcome
 
@@ -30,7 +31,7 @@ pub var ticks = 0
 pub var dismissed = Map<Int, Int>()
 
 // The last game that was finished in this tab. The browser may have refused to save it.
-var report: Report? = none
+var finished: Game? = none
 
 fn enter(take next: Stage) {
   @stage = next
@@ -66,7 +67,7 @@ pub fn pick(box: BoxId) {
     if session.scored_pick() is not none { sound_verdict(box, session.round.obedient) }
 
     // It's saved now, so that a reload before the chart doesn't lose the game.
-    if Answers.of(session.trials) is some(trials) { @report = history.add(trials) }
+    if Answers.of(session.trials) is some(trials) { @finished = history.add(trials) }
   }
 }
 
@@ -97,7 +98,7 @@ pub fn deal_next() {
 }
 
 pub fn show_results() {
-  if (@report else history.latest) is some(shown) { enter(:results(shown)) }
+  if (@finished else history.record.games.last()) is some(shown) { enter(:results(shown)) }
 }
 
 task run_clock {

@@ -1,26 +1,36 @@
-// The last two finished games, which the browser keeps.
+// The record, which the browser keeps.
 import json { Json }
 import storage
-import ./rules/ladder { Trial }
-import ./rules/session { scored_rounds }
+import ./rules/record { Answers, Game, Record }
 
-pub type Answers = List<Trial> where it.size == scored_rounds
-
-// A game, and the one before it to compare it with.
-pub data Report { trials: Answers, earlier: Answers? }
-pub Report is Json
+// The page used to keep just a game and the one before it. The record has a key of its own, so that
+// a tab that still has that page open can't write over it.
+data Report { trials: Answers, earlier: Answers? }
+Report is Json
 
 data History { latest: Report? = none }
 History is Json
 
-live saved = storage.slot("did-you-do-that", History {})
+live last_two = storage.slot("did-you-do-that", History {})
+live saved = storage.slot("did-you-do-that-record", Record())
 
-pub live latest: Report? = @saved.value.latest
+pub live record: Record = carried_on(@saved.value, @last_two.value)
 
-pub fn add(trials: Answers) -> Report {
-  @saved.change(history => {
-    report = Report { trials, earlier: history.latest?.trials }
-    history.latest = report
-    report
+// Until a record has been saved, it's made of the games that the page used to keep.
+fn carried_on(take found: Record, history: History) -> Record {
+  if not found.has_begun() and history.latest is some(report) {
+    if report.earlier is some(trials) { found.add(trials) }
+    found.add(report.trials)
+  }
+
+  found
+}
+
+pub fn add(trials: Answers) -> Game {
+  @last_two.read_again()
+  history = @last_two.value
+  @saved.change(newest => {
+    newest = carried_on(newest, history)
+    newest.add(trials)
   })
 }

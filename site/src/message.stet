@@ -24,7 +24,7 @@ view Welcome() {
   </p>
   <div class="row">
     <button class="primary" autofocus on.click={game.warm_up()}>"Start"</button>
-    if history.latest is not none {
+    if not history.record.games.is_empty() {
       <button on.click={game.show_results()}>"Your last chart"</button>
     }
   </div>

@@ -5,6 +5,7 @@ import random
 import test_tabs { BrowserTab, css, open_blank_tab, open_tab, wait }
 import ./pose { Spot }
 import ./rules/ladder { Ladder, Level, Trial, next_rung, trials_on }
+import ./rules/record { Record }
 import ./speaker { Speaker }
 
 // Where a box's fingertip is in its drawing.
@@ -46,9 +47,7 @@ pub const names: List<Text> = ["Mabel", "Otto", "Pip", "Wanda", "Gus"]
 // lets a test stay in the simulated browser, where it's much quicker.
 pub fn begin_game() -> BrowserTab {
   tab = open_tab("/")
-  tab.set_frame_rate(10)
-  tab.press_in("Start", "enter")
-  warm_up(tab)
+  start(tab)
   tab
 }
 
@@ -99,8 +98,12 @@ pub fn play(tab: BrowserTab, answers: Str) {
   }
 }
 
-// What the page would have saved after a game with these answers.
-pub fn saved_game(answers: Str) -> Text {
+// Gives the same six answers on all three ladders.
+pub fn on_each(answers: Str) -> Text {
+  answers.bytes.map(answer => if answer == 'y' { "yyy" } else { "nnn" }).join("")
+}
+
+fn trials_of(answers: Str) -> List<Trial> {
   var trials = List<Trial>()
   for i, answer in answers.bytes {
     ladder = Ladder.all[i % 3]
@@ -108,7 +111,45 @@ pub fn saved_game(answers: Str) -> Text {
     trials.push(Trial { level, is_right: answer == 'y' })
   }
 
-  `{"latest":{"trials":` + json.encode(trials) + `}}`
+  trials
+}
+
+// What the page saved before it kept a record, after a game with these answers.
+pub fn saved_game(answers: Str, earlier: Str? = none) -> Text {
+  json.fill(
+    `{"latest": {"trials": ?, "earlier": ?}}`,
+    trials_of(answers),
+    earlier.map(game => trials_of(game)),
+  )
+}
+
+pub const record_key = "did-you-do-that-record"
+
+// The record after these games, played one after another.
+pub fn record_of(games: [Text]) -> Record {
+  var record = Record()
+  for answers in games { record.add(trials_of(answers)) }
+  record
+}
+
+// The answers of each game that's in the browser's storage.
+pub fn saved_answers(tab: BrowserTab) -> List<Text> {
+  record = json.try_decode<Record>(tab.stored(:local, record_key) else "") else panic("no record")
+  record.games.map(game => game.trials.map(one => if one.is_right { "y" } else { "n" }).join(""))
+}
+
+pub fn open_with_record(games: [Text]) -> BrowserTab {
+  tab = open_blank_tab()
+  tab.store(:local, record_key, json.encode(record_of(games)))
+  tab.visit("/")
+  tab
+}
+
+// Presses the button that starts a game, and plays as far as the start of the first round.
+pub fn start(tab: BrowserTab, button: Str = "Start") {
+  tab.set_frame_rate(10)
+  tab.press_in(button, "enter")
+  warm_up(tab)
 }
 
 pub fn open_with_history(saved: Str) -> BrowserTab {

@@ -1,0 +1,53 @@
+// The player's last ten finished games.
+import json { Json }
+import ./ladder { Trial }
+import ./session { scored_rounds }
+
+const most_games = 10
+
+pub type Answers = List<Trial> where it.size == scored_rounds
+
+// The id tells apart games whose answers are the same, and doesn't change as others come and go.
+pub data Game { key id: Int, trials: Answers }
+pub Game is Json
+
+// The games are oldest first.
+pub type Record { pub readonly games: List<Game>, next_id: Size }
+  claim @games.size <= most_games
+  // No game is there twice, and no id is ever used again.
+  // allow(slow-guard): there are only ten games.
+  claim every later in 0..@games.size {
+    every earlier in 0..later { @games[earlier].id < @games[later].id }
+  }
+  claim every game in @games { game.id < @next_id }
+
+pub Record is Json
+
+pub fn Record.new() -> Record {
+  claim result.games.is_empty()
+
+  Record { games: [], next_id: 0 }
+}
+
+pub fn Record.has_begun(self) -> Bool { @next_id > 0 }
+
+pub fn Record.add(edit self, trials: Answers) -> ignorable Game {
+  claim result.trials == trials and not (old @games).has(result)
+
+  // Only the oldest game makes way, and only for an eleventh.
+  claim @games == (old @games)[max(0, (old @games).size - 9)..] + [result]
+
+  game = Game { id: @next_id, trials }
+  if @games.size == most_games { _ = @games.remove(0) }
+  @games.push(game)
+  @next_id += 1
+  game
+}
+
+pub fn Record.game_before(self, game: Game) -> Game? {
+  claim every i in 1..@games.size { @games[i] != game or result == @games[i - 1] }
+  claim (result is none) == (not @games.has(game) or @games.first() == game)
+
+  at = try @games.find(game)
+  if at == 0 { none } else { @games[at - 1] }
+}

@@ -46,7 +46,8 @@ pub fn warm_up() {
 pub fn begin() {
   :ready(recording) = @stage else return
   controls.center_hand()
-  enter(:playing(Session(recording, seed: Random.below(1 << 48))))
+  history.catch_up()
+  enter(:playing(Session(recording, seed: Random.below(1 << 48), past: history.record.answers())))
 }
 
 pub fn can_pick(box: BoxId) -> Bool {

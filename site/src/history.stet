@@ -26,8 +26,14 @@ fn carried_on(take found: Record, history: History) -> Record {
   found
 }
 
-pub fn add(trials: Answers) -> Game {
+// A tab that was frozen may not have heard what the others have saved.
+pub fn catch_up() {
   @last_two.read_again()
+  @saved.read_again()
+}
+
+pub fn add(trials: Answers) -> Game {
+  catch_up()
   history = @last_two.value
   @saved.change(newest => {
     newest = carried_on(newest, history)

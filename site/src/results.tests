@@ -43,7 +43,9 @@ test "a whole game ends in a chart of its answers" {
   expect tab.is_visible("Round 1 of 18")
   play(tab, "n".repeat(18))
   expect tab.texts(css("h2")) == ["Innocent bystander"]
-  expect tab.texts(css("dd")) == ["under 0.2s", "under 8%", "under 0.14s with 6%"]
+
+  // This game began on rungs 10, 3 and 4, and came down from there.
+  expect tab.texts(css("dd")) == ["under 1s", "under 8%", "under 0.14s with 6%"]
   expect tab.attribute(css("polyline.earlier"), "points") == "480.0 350.0 192.0 254.0 80.0 254.0"
 }
 

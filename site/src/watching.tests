@@ -4,7 +4,7 @@ import math { tau }
 import random
 import test_tabs { BrowserTab, css, open_blank_tab, open_tab, wait }
 import ./pose { Spot }
-import ./rules/ladder { Ladder, Level, Trial, next_rung, trials_on }
+import ./rules/ladder { Ladder, Level, Trial, next_rung, start_on, trials_on }
 import ./rules/record { Record }
 import ./speaker { Speaker }
 
@@ -103,11 +103,11 @@ pub fn on_each(answers: Str) -> Text {
   answers.bytes.map(answer => if answer == 'y' { "yyy" } else { "nnn" }).join("")
 }
 
-fn trials_of(answers: Str) -> List<Trial> {
+fn trials_of(answers: Str, past: [Trial] = []) -> List<Trial> {
   var trials = List<Trial>()
   for i, answer in answers.bytes {
     ladder = Ladder.all[i % 3]
-    level = Level { ladder, rung: next_rung(trials_on(ladder, trials)) }
+    level = Level { ladder, rung: next_rung(trials_on(ladder, trials), start_on(ladder, past)) }
     trials.push(Trial { level, is_right: answer == 'y' })
   }
 
@@ -128,7 +128,7 @@ pub const record_key = "did-you-do-that-record"
 // The record after these games, played one after another.
 pub fn record_of(games: [Text]) -> Record {
   var record = Record()
-  for answers in games { record.add(trials_of(answers)) }
+  for answers in games { record.add(trials_of(answers, past: record.answers())) }
   record
 }
 

@@ -33,7 +33,10 @@ pub fn amount(ladder: Ladder, rung: Limit) -> Text {
 }
 
 pub fn finding(found: Finding) -> Text {
-  if found.limit == 0 { return "under {amount(found.ladder, 1)}" }
+  if found.limit == 0 {
+    return "under {amount(found.ladder, found.lowest_played else 1)}"
+  }
+
   limit = amount(found.ladder, found.limit)
   if found.is_open { "at least {limit}" } else { limit }
 }
@@ -53,7 +56,10 @@ pub fn brag(trials: [Trial]) -> Text {
   text
 }
 
-expect finding(Finding { ladder: :both, limit: 0, is_open: false }) == "under 0.14s with 6%"
+expect finding(Finding { ladder: :both, limit: 0, is_open: false, lowest_played: 1 })
+  == "under 0.14s with 6%"
+
+expect finding(Finding { ladder: :delay, limit: 0, is_open: false, lowest_played: 5 }) == "under 1s"
 expect manner(Twist { interference: 8 }) == "turned by 8° and with 8% its own ideas"
 
 expect manner(Twist { delay_ticks: 42, interference: 18 })

@@ -1,8 +1,10 @@
 // What the final chart shows.
-import ./ladder { Ladder, Level, Limit, Trial, a_limit_is_earned, limit_of, top_rung, trials_on }
+import ./ladder {
+  Ladder, Level, Limit, Rung, Trial, a_limit_is_earned, limit_of, top_rung, trials_on,
+}
 
 // A limit is open if the player never missed at it or above it, so their real one may be higher.
-pub data Finding { ladder: Ladder, limit: Limit, is_open: Bool }
+pub data Finding { ladder: Ladder, limit: Limit, is_open: Bool, lowest_played: Rung? }
 
 pub fn finding_on(ladder: Ladder, trials: [Trial]) -> Finding {
   claim result.ladder == ladder
@@ -20,7 +22,12 @@ pub fn finding_on(ladder: Ladder, trials: [Trial]) -> Finding {
   climb = trials_on(ladder, trials)
   limit = limit_of(climb)
   proof a_limit_is_earned(climb)
-  Finding { ladder, limit, is_open: climb.all(trial => trial.is_right or trial.level.rung < limit) }
+  Finding {
+    ladder,
+    limit,
+    is_open: climb.all(trial => trial.is_right or trial.level.rung < limit),
+    lowest_played: climb.map(trial => trial.level.rung).min(),
+  }
 }
 
 // All the answers at one level, which share a spot on the chart.

@@ -49,8 +49,16 @@ pub fn trials_on(ladder: Ladder, trials: [Trial]) -> List<Trial> {
   trials.filter(trial => trial.level.ladder == ladder)
 }
 
-// Takes one ladder's trials. A miss drops a rung, and a hit climbs two, or one just after a miss.
-pub fn next_rung(trials: [Trial]) -> Rung {
+// A player who has a record takes up each ladder where they left off.
+pub type Start = afresh | resumed(Rung)
+
+// Takes one ladder's trials in this game. A miss drops a rung, and a hit climbs two after another
+// hit, or one after a miss. A first hit climbs two in a fresh game, and one in a resumed one.
+pub fn next_rung(trials: [Trial], start: Start = :afresh) -> Rung {
+  claim if trials.is_empty() {
+    result == if start is :resumed(rung) { rung } else { 1 }
+  }
+
   claim if trials.last() is some(last) {
     if last.is_right {
       result > last.level.rung or result == top_rung
@@ -59,10 +67,27 @@ pub fn next_rung(trials: [Trial]) -> Rung {
     }
   }
 
-  last = trials.last() else return 1
-  follows_a_miss = trials.size >= 2 and not trials[trials.size - 2].is_right
-  change = if not last.is_right { -1 } else if follows_a_miss { 1 } else { 2 }
+  last = trials.last() else return if start is :resumed(rung) { rung } else { 1 }
+  strides = if trials.size >= 2 { trials[trials.size - 2].is_right } else { start == :afresh }
+  change = if not last.is_right { -1 } else if strides { 2 } else { 1 }
   (last.level.rung + change).clamp(1, top_rung)
+}
+
+// `past` has the answers of all the kept games.
+pub fn start_on(ladder: Ladder, past: [Trial]) -> Start {
+  claim (result == :afresh) == past.is_empty()
+
+  // Nobody is started above the first rung on one where they never found the box.
+  claim if result is :resumed(rung) {
+    rung == max(1, limit_of(past.filter(trial => trial.level.ladder == ladder)))
+      and (rung == 1
+        or any trial in past { trial.is_right and trial.level == Level { ladder, rung } })
+  }
+
+  if past.is_empty() { return :afresh }
+  climb = trials_on(ladder, past)
+  proof a_limit_is_earned(climb)
+  :resumed(max(1, limit_of(climb)))
 }
 
 // How many answers would be as expected of someone who's right up to `limit`, and wrong beyond it.

@@ -1,20 +1,44 @@
 // Plays a ladder with these answers, where "y" is a hit and "n" is a miss.
-fn climb(answers: Str) -> List<Trial> {
+fn climb(answers: Str, start: Start = :afresh) -> List<Trial> {
   var trials = List<Trial>()
   for answer in answers.bytes {
-    level = Level { ladder: :delay, rung: next_rung(trials) }
+    level = Level { ladder: :delay, rung: next_rung(trials, start) }
     trials.push(Trial { level, is_right: answer == 'y' })
   }
 
   trials
 }
 
-fn rungs(answers: Str) -> List<Int> { climb(answers).map(trial => Int(trial.level.rung)) }
+fn rungs(answers: Str, start: Start = :afresh) -> List<Int> {
+  climb(answers, start).map(trial => Int(trial.level.rung))
+}
 
 expect rungs("yyyyyy") == [1, 3, 5, 7, 9, 10]
 expect rungs("yyynyy") == [1, 3, 5, 7, 6, 7]
 expect rungs("nyyyyy") == [1, 1, 2, 4, 6, 8]
 expect rungs("ynnnnn") == [1, 3, 2, 1, 1, 1]
+
+expect rungs("yyynny") == [1, 3, 5, 7, 6, 5]
+expect rungs("yynnyn", start: :resumed(5)) == [5, 6, 8, 7, 6, 7]
+expect rungs("nnnnnn", start: :resumed(10)) == [10, 9, 8, 7, 6, 5]
+expect rungs("yyyyyy", start: :resumed(1)) == [1, 2, 4, 6, 8, 10]
+
+test "every resumed game climbs as the rule says" {
+  (first, pattern) = (each(1..=10), each(0..64))
+  hits = List.filled_by(6, i => (pattern >> i) % 2 == 1)
+  played =
+    rungs(hits.map(is_hit => if is_hit { "y" } else { "n" }).join(""), start: :resumed(first))
+  var rung = first, run_of_hits = 0
+  for i, is_hit in hits {
+    expect played[i] == rung
+    run_of_hits = if is_hit { run_of_hits + 1 } else { 0 }
+    rung = if is_hit { min(10, rung + min(2, run_of_hits)) } else { max(1, rung - 1) }
+  }
+}
+
+expect start_on(:delay, []) == :afresh
+expect start_on(:delay, climb("yyynny")) == :resumed(5)
+expect start_on(:delay, climb("nnnnnn")) == :resumed(1)
 
 expect limit_of([]) == 0
 expect limit_of(climb("nnnnnn")) == 0

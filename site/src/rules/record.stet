@@ -51,3 +51,19 @@ pub fn Record.game_before(self, game: Game) -> Game? {
   at = try @games.find(game)
   if at == 0 { none } else { @games[at - 1] }
 }
+
+// The answers of all the games, pooled.
+pub fn Record.answers(self) -> List<Trial> {
+  claim result == @games.flat_map(game => game.trials)
+
+  // None is counted twice or left out, and nothing else is counted.
+  claim result.size == 18 * @games.size
+  claim every answer: Trial {
+    result.count(trial => trial == answer)
+      == @games.sum(game => game.trials.count(trial => trial == answer))
+  }
+
+  var pooled = List<Trial>()
+  for game in @games { pooled.extend(game.trials) }
+  pooled
+}

@@ -1,7 +1,7 @@
 // A whole game, from its first round to its last.
 import random { Rng }
 import ./habits { Habits }
-import ./ladder { Ladder, Level, Trial, next_rung, trials_on }
+import ./ladder { Ladder, Level, Trial, next_rung, start_on, trials_on }
 import ./point { Point }
 import ./round { BoxId, Outcome, Round }
 import ./track { Recording }
@@ -18,16 +18,22 @@ pub type Session {
   pub readonly round: Round,
   // This is none until the round has been decided.
   pub readonly verdict: Verdict?,
+  // The record's answers, as they stood when the first round began.
+  past: List<Trial>,
   habits: Habits,
   rng: Rng,
 }
+  // Which way a game goes, and where it starts, never change.
+  claim every method { @past == old @past }
   // A round is played at the level that it's scored at.
   claim @round.twist == @level.twist()
   // While it's being played, its decoys are matched to all that the boxes remember.
   claim if @verdict is none { @round.speed == @habits.usual_speed() }
   claim @trials.size < scored_rounds or (@trials.size == scored_rounds and @verdict is not none)
   // Only scored rounds move the ladders on, so an unscored level is dealt again.
-  claim if @verdict is none or @verdict?.outcome == :unscored { @level == level_after(@trials) }
+  claim if @verdict is none or @verdict?.outcome == :unscored {
+    @level == level_after(@trials, @past)
+  }
   // The ladders take turns, so a whole game has six rounds on each.
   claim every i, trial in @trials { trial.level.ladder == Ladder.all[i % 3] }
   // What the player is told is what goes on the chart.
@@ -41,12 +47,12 @@ pub type Session {
     }
   }
 
-fn level_after(trials: [Trial]) -> Level {
+fn level_after(trials: [Trial], past: [Trial]) -> Level {
   claim result.ladder == Ladder.all[trials.size % 3]
-  claim result.rung == next_rung(trials_on(result.ladder, trials))
+  claim result.rung == next_rung(trials_on(result.ladder, trials), start_on(result.ladder, past))
 
   ladder = Ladder.all[trials.size % Ladder.all.size]
-  Level { ladder, rung: next_rung(trials_on(ladder, trials)) }
+  Level { ladder, rung: next_rung(trials_on(ladder, trials), start_on(ladder, past)) }
 }
 
 // For claims: the round that `rng` deals, and the random numbers that are left for later rounds.
@@ -61,16 +67,16 @@ fn ticked(take round: Round, hand: Point) -> Round {
   round
 }
 
-pub fn Session.new(take warm_up: Recording, seed: Int) -> Session {
-  claim result.trials.is_empty() and result.verdict is none
+pub fn Session.new(take warm_up: Recording, seed: Int, past: [Trial] = []) -> Session {
+  claim result.trials.is_empty() and result.verdict is none and result.past == past
   claim result.habits.recordings == [warm_up]
   claim (result.round, result.rng) == dealt(result.level, result.habits, random.new(seed))
 
   var rng = random.new(seed)
   habits = Habits(warm_up)
-  level = level_after([])
+  level = level_after([], past)
   round = Round(level.twist(), habits, edit rng)
-  Session { trials: [], level, round, verdict: none, habits, rng }
+  Session { trials: [], level, round, verdict: none, past, habits, rng }
 }
 
 pub fn Session.is_finished(self) -> Bool { @trials.size == scored_rounds }
@@ -146,7 +152,7 @@ pub fn Session.deal_next(edit self) {
   claim if old @verdict is none { identical(self, old self) }
 
   if @verdict is none or @is_finished() { return }
-  @level = level_after(@trials)
+  @level = level_after(@trials, @past)
   @round = Round(@level.twist(), @habits, edit @rng)
   @verdict = none
 }

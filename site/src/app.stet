@@ -3,7 +3,6 @@ import icons { Icon }
 import ./bench { Bench }
 import ./controls
 import ./game
-import ./history
 import ./results { Results }
 import ./rules/round { BoxId }
 import ./shelf { Shelf }
@@ -57,8 +56,8 @@ view Page() {
           </button>
         }
       </header>
-      if game.stage is :results(shown) {
-        <Results trials={shown.trials} earlier={history.record.game_before(shown)?.trials}/>
+      if game.stage is :results(showing) {
+        <Results showing={showing}/>
       } else {
         <Shelf/>
       }

@@ -56,7 +56,7 @@ pub view Chart(trials: [Trial], earlier: List<Trial>?) {
       if label_spot(trials) is some(spot) {
         <text class="place-name self" x={spot.x} y={spot.y + 8.0}>"You"</text>
       }
-      for mark in marks_of(trials) { <Answers mark={mark}/> }
+      <g>for mark in marks_of(trials) { <Answers mark={mark}/> }</g>
     </svg>
     <figcaption>
       <Key label="Found it"><Symbol hits={1} misses={0}/></Key>

@@ -117,7 +117,7 @@ test "a touch still scrolls the chart" {
   tab = open_on_a_phone()
   tab.store(:local, "did-you-do-that", saved_game("y".repeat(18)))
   tab.resize(390, 500)
-  tab.press_in("Your last chart", "enter")
+  tab.press_in("Your record", "enter")
   before = tab.bounding_box(css("h2")).y
   tab.finger_down(css("main"), 10.0, 400.0)
   tab.finger_move(css("main"), 10.0, 200.0)

@@ -15,12 +15,15 @@ const longest_frame_ms = 125.0
 // Before the rounds begin, this is the box that follows the hand.
 pub const greeter = 3
 
+// What the last screen is about. A game stays on it even if another tab drops it from the record.
+pub type Showing = all_games | kept(Game)
+
 pub type Stage =
   | welcome
   | warming_up(WarmUp)
   | ready(Recording)
   | playing(Session)
-  | results(Game)
+  | results(Showing)
 
 pub var stage = Stage.welcome
 
@@ -31,7 +34,7 @@ pub var ticks = 0
 pub var dismissed = Map<Int, Int>()
 
 // The last game that was finished in this tab. The browser may have refused to save it.
-var finished: Game? = none
+var finished: Showing? = none
 
 fn enter(take next: Stage) {
   @stage = next
@@ -68,7 +71,7 @@ pub fn pick(box: BoxId) {
     if session.scored_pick() is not none { sound_verdict(box, session.round.obedient) }
 
     // It's saved now, so that a reload before the chart doesn't lose the game.
-    if Answers.of(session.trials) is some(trials) { @finished = history.add(trials) }
+    if Answers.of(session.trials) is some(trials) { @finished = :kept(history.add(trials)) }
   }
 }
 
@@ -98,8 +101,10 @@ pub fn deal_next() {
   }
 }
 
-pub fn show_results() {
-  if (@finished else history.record.games.last()) is some(shown) { enter(:results(shown)) }
+pub fn show(showing: Showing) { enter(:results(showing)) }
+
+pub fn show_finished() {
+  if @finished is some(showing) { show(showing) }
 }
 
 task run_clock {

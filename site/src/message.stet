@@ -25,7 +25,7 @@ view Welcome() {
   <div class="row">
     <button class="primary" autofocus on.click={game.warm_up()}>"Start"</button>
     if not history.record.games.is_empty() {
-      <button on.click={game.show_results()}>"Your last chart"</button>
+      <button on.click={game.show(:all_games)}>"Your record"</button>
     }
   </div>
 }
@@ -79,7 +79,7 @@ view RoundMessage(session: Session) {
 
 view NextButton(is_last: Bool) {
   if is_last {
-    <button class="primary" autofocus on.click={game.show_results()}>"See your chart"</button>
+    <button class="primary" autofocus on.click={game.show_finished()}>"See your chart"</button>
   } else {
     <button class="primary" autofocus on.click={game.deal_next()}>"Next round"</button>
   }

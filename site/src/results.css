@@ -20,6 +20,11 @@
   pointer-events: none;
 }
 
+.charts { display: grid; gap: 1.4rem }
+
+hgroup { display: grid; gap: 0.1rem }
+.showing { color: #c3d2d0; font-size: 0.95rem; font-weight: 700 }
+
 h2 { margin: 0; color: var(--gold); font: 700 clamp(2rem, 3.6vw, 2.9rem) / 1.05 var(--font-heading) }
 p { margin: 0; font-size: 1.05rem }
 small { color: #c3d2d0 }

@@ -1,16 +1,38 @@
 // The last screen.
+import widgets/tabs
 import ./chart { Chart }
-import ./game
+import ./chooser { Chooser }
+import ./game { Showing }
+import ./history
 import ./machine { Machine }
 import ./pose { shut }
 import ./rules/findings { finding_on, rank, total_rungs }
-import ./rules/ladder { Ladder, Trial }
+import ./rules/ladder { Ladder }
 import ./rules/point { Point }
 import ./rules/round { box_count }
 import ./wording
 
-pub view Results(trials: [Trial], earlier: List<Trial>?) {
+pub view Results(showing: Showing) {
   var notice = ""
+
+  live games = history.record.games
+  live trials = match showing {
+    :all_games => history.record.answers()
+    :kept(kept) => kept.trials
+  }
+
+  live earlier = if showing is :kept(kept) {
+    history.record.game_before(kept)?.trials
+  } else {
+    none
+  }
+
+  live pooled_games = if showing is :all_games { some(@games.size) } else { none }
+  live title = match showing {
+    :all_games => "All games"
+    :kept(kept) if @games.find(kept) is some(at) => "Game {at + 1} of {@games.size}"
+    :kept(_) => "No longer in your record"
+  }
 
   action copy_result(text: Text) {
     restart if running
@@ -25,24 +47,27 @@ pub view Results(trials: [Trial], earlier: List<Trial>?) {
       <div class="sleepers">
         for box in 0..box_count { <Machine box={box} pose={shut(Point {}, :asleep)}/> }
       </div>
-      <h2>{rank(total_rungs(trials))}</h2>
+      <hgroup><p class="showing">{@title}</p><h2>{rank(total_rungs(@trials))}</h2></hgroup>
       <p>
-        "{wording.score(trials)} This is how much you could take, and still know your own hand."
+        "{wording.score(@trials)} This is how much you could take, and still know your own hand."
       </p>
       <dl>
         for ladder in Ladder.all {
-          <div><dt>{ladder.title}</dt><dd>{wording.finding(finding_on(ladder, trials))}</dd></div>
+          <div><dt>{ladder.title}</dt><dd>{wording.finding(finding_on(ladder, @trials))}</dd></div>
         }
       </dl>
       <div class="row">
         <button class="primary" on.click={game.warm_up()}>"Play again"</button>
-        <button on.click={copy_result(wording.brag(trials))}>"Copy result"</button>
+        <button on.click={copy_result(wording.brag(@trials, @pooled_games))}>"Copy result"</button>
         <span role="status">{@notice}</span>
       </div>
-      <small>
-        "Each limit rests on six rounds, and one guess in five is lucky, so take it lightly."
-      </small>
+      <small>{wording.small_print(@trials)}</small>
     </section>
-    <Chart trials={trials} earlier={earlier}/>
+    <div class="charts">
+      <tabs.Panel id="record" tabindex="-1">
+        <Chart trials={@trials} earlier={@earlier}/>
+      </tabs.Panel>
+      <Chooser showing={showing}/>
+    </div>
   </div>
 }

@@ -1,6 +1,9 @@
 import test_tabs { BrowserTab, css, role, wait }
 import ./speaker { Speaker }
-import ./watching { SilentSpeaker, begin_game, open_with_history, play, saved_game, warm_up }
+import ./watching {
+  SilentSpeaker, begin_game, choose, on_each, open_with_history, open_with_record, showing, start,
+  tips, play, saved_game, warm_up,
+}
 
 with test_tabs, Speaker = SilentSpeaker {}
 
@@ -36,7 +39,7 @@ test "a whole game ends in a chart of its answers" {
 
   // The chart outlasts a reload, and the next game is drawn over it.
   tab.reload()
-  tab.press_in("Your last chart", "enter")
+  tab.press_in("Your record", "enter")
   expect tab.texts(css("h2")) == ["Prime suspect"]
   tab.press_in("Play again", "enter")
   warm_up(tab)
@@ -72,7 +75,8 @@ test "a game that another tab has just saved isn't lost, even if this tab hasn't
   tab.store(:local, "did-you-do-that", saved_game(answers), is_heard: false)
   play(tab, "n".repeat(18))
   tab.reload()
-  tab.press_in("Your last chart", "enter")
+  tab.press_in("Your record", "enter")
+  choose(tab, 2)
   expect tab.texts(css("h2")) == ["Innocent bystander"]
   expect tab.count(css("polyline.earlier")) == 1
   expect tab.attribute(css("polyline.earlier"), "points") == "480.0 350.0 192.0 254.0 80.0 254.0"
@@ -80,7 +84,7 @@ test "a game that another tab has just saved isn't lost, even if this tab hasn't
 
 test "the keyboard can find out what a mark stands for" {
   tab = open_with_history(saved_game(answers))
-  tab.press_in("Your last chart", "enter")
+  tab.press_in("Your record", "enter")
   tab.focus("Copy result")
   tab.press("tab")
   wait(500ms)
@@ -91,7 +95,7 @@ test "whatever the answers, the keyboard can read all that a mouse can" (hits: [
   set_time_limit(120s)
   drawn = List.filled_by(18, i => if hits.get(i) == true { "y" } else { "n" }).join("")
   tab = open_with_history(saved_game(drawn))
-  tab.press_in("Your last chart", "enter")
+  tab.press_in("Your record", "enter")
 
   // A browser shows these only under a resting mouse.
   expect tab.count(css("main title, main [title]")) == 0
@@ -114,7 +118,8 @@ test "whatever the answers, the keyboard can read all that a mouse can" (hits: [
 
 test "the result can be copied" {
   tab = open_with_history(saved_game(answers))
-  tab.press_in("Your last chart", "enter")
+  tab.press_in("Your record", "enter")
+  choose(tab, 1)
   tab.press_in("Copy result", "enter")
   expect tab.is_visible("Copied.")
   expect tab.copied() == """
@@ -125,10 +130,77 @@ test "the result can be copied" {
     """
 }
 
-test "there's no last chart if nothing usable was saved" {
+test "there's no record if nothing usable was saved" {
   saved = each(`{}`, "nonsense", saved_game("yyy"), saved_game(answers).replace(":10", ":11"))
   tab = open_with_history(saved)
-  expect tab.is_visible("Start") and not tab.is_visible("Your last chart")
+  expect tab.is_visible("Start") and not tab.is_visible("Your record")
+}
+
+test "a finished game opens on itself, and All games pools it with the one before" {
+  set_time_limit(240s)
+  tab = begin_game()
+  play(tab, on_each("yyynny"))
+  expect showing(tab) == "Game 1 of 1"
+  expect tab.texts(css("dd")) == ["1s", "40%", "0.7s with 30%"]
+  expect tips(tab)[..5] == [
+    "0.2s: found 1 of 1", "0.6s: found 1 of 1", "1s: found 2 of 2", "1.2s: found 0 of 1",
+    "1.4s: found 0 of 1",
+  ]
+
+  tab.reload()
+  start(tab)
+  play(tab, on_each("yynnyn"))
+  expect showing(tab) == "Game 2 of 2" and tab.texts(css("dd"))[0] == "1.2s"
+  expect tips(tab)[..4]
+    == ["1s: found 1 of 1", "1.2s: found 2 of 2", "1.4s: found 0 of 2", "1.6s: found 0 of 1"]
+  expect tab.has_text(css(".summary"), "in 9 of 18 rounds") and tab.is_visible("The game before")
+  expect tab.attribute(css("polyline.earlier"), "points") == "280.0 350.0 220.0 230.0 80.0 190.0"
+  expect tab.has_text(css("small"), "rests on six rounds")
+
+  tab.press_in("All games", "enter")
+  expect showing(tab) == "All games" and tab.texts(css("h2")) == ["Prime suspect"]
+  expect tab.has_text(css(".summary"), "in 21 of 36 rounds")
+  expect tab.texts(css("dd")) == ["1.2s", "48%", "0.84s with 36%"]
+  expect tips(tab).has("1.2s: found 2 of 3") and tab.has_text(css("small"), "rests on 12 rounds")
+  expect not tab.is_visible("The game before") and tab.count(css(".earlier")) == 0
+
+  choose(tab, 1)
+  expect tab.has_text(css(".summary"), "in 12 of 18 rounds") and tab.count(css(".earlier")) == 0
+}
+
+test "the games that the page used to keep are both in the record, in order" {
+  tab = open_with_history(saved_game(on_each("yyynny"), earlier: on_each("yyyyyy")))
+  tab.press_in("Your record", "enter")
+  expect showing(tab) == "All games" and tab.texts(css("dd"))[0] == "at least 2s"
+  expect tips(tab).has("1.4s: found 1 of 2")
+  choose(tab, 1)
+  expect showing(tab) == "Game 1 of 2" and tab.texts(css("h2")) == ["Ghost in the machine"]
+  choose(tab, 2)
+  expect showing(tab) == "Game 2 of 2" and tab.texts(css("dd"))[0] == "1s"
+}
+
+test "All games is copied with the number of games in place of the squares" {
+  tab = open_with_record([on_each("yyynny"), on_each("yynnyn")])
+  tab.press_in("Your record", "enter")
+  tab.press_in("Copy result", "enter")
+  expect tab.copied() == """
+    Did You Do That? Prime suspect
+    Over 2 games
+    Delay: 1.2s
+    Interference: 48%
+    Both at once: 0.84s with 36%
+    """
+}
+
+test "after an eleventh game, All games has ten" {
+  set_time_limit(120s)
+  tab = open_with_record(List.filled(10, on_each("nnnnnn")))
+  start(tab)
+  play(tab, on_each("nnnnnn"))
+  expect showing(tab) == "Game 10 of 10"
+  tab.press_in("All games", "enter")
+  expect tab.has_text(css(".summary"), "in 0 of 180 rounds")
+  expect tips(tab) == ["0.2s: found 0 of 60", "8%: found 0 of 60", "0.14s with 6%: found 0 of 60"]
 }
 
 // A mark's name, and the class of the shape that's drawn on its circle.

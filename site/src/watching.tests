@@ -152,6 +152,19 @@ pub fn start(tab: BrowserTab, button: Str = "Start") {
   warm_up(tab)
 }
 
+// What the last screen says that it's showing.
+pub fn showing(tab: BrowserTab) -> Text { tab.texts(css(".showing")).join(" ") }
+
+// Shows a kept game on the last screen. The oldest is number 1.
+pub fn choose(tab: BrowserTab, number: Int) {
+  tab.press_in(css(".chooser [role=tab]:nth-child({number + 1})"), "enter")
+}
+
+// What each of the chart's marks stands for.
+pub fn tips(tab: BrowserTab) -> List<Text> {
+  List.filled_by(tab.count(css(".mark")), i => tab.name_of(css(".mark:nth-child({i + 1})")))
+}
+
 pub fn open_with_history(saved: Str) -> BrowserTab {
   tab = open_blank_tab()
   tab.store(:local, "did-you-do-that", saved)

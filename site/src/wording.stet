@@ -45,12 +45,24 @@ pub fn score(trials: [Trial]) -> Text {
   "You found your box in {trials.count(trial => trial.is_right)} of {trials.size} rounds."
 }
 
-// The result, as text to send to a friend.
-pub fn brag(trials: [Trial]) -> Text {
+pub fn small_print(trials: [Trial]) -> Text {
+  rounds = trials.size / Ladder.all.size
+  count = if rounds == 6 { "six" } else { "{rounds}" }
+  "Each limit rests on {count} rounds, and one guess in five is lucky, so take it lightly."
+}
+
+// The result, as text to send to a friend. Games that are pooled have too many squares to send.
+pub fn brag(trials: [Trial], pooled_games: Int?) -> Text {
   var text = "Did You Do That? {rank(total_rungs(trials))}"
+  if pooled_games is some(count) { text.add("\nOver {count.with_noun("game", "games")}") }
   for ladder in Ladder.all {
-    squares = trials_on(ladder, trials).map(trial => if trial.is_right { "🟩" } else { "⬛" })
-    text.add("\n{squares.join("")} {ladder.title}: {finding(finding_on(ladder, trials))}")
+    text.add("\n")
+    if pooled_games is none {
+      squares = trials_on(ladder, trials).map(trial => if trial.is_right { "🟩" } else { "⬛" })
+      text.add("{squares.join("")} ")
+    }
+
+    text.add("{ladder.title}: {finding(finding_on(ladder, trials))}")
   }
 
   text

@@ -33,3 +33,10 @@ test "a saved record reads back, unless it has a game twice" {
   expect json.try_decode<Record>(text) == record
   expect json.try_decode<Record>(text.replace(`"id":1`, `"id":0`)) is none
 }
+
+test "the pooled answers are those of the kept games" {
+  var record = Record()
+  expect record.answers() == []
+  for hits in 1..=11 { record.add(answers(hits)) }
+  expect record.answers().size == 180 and record.answers().count(trial => trial.is_right) == 65
+}

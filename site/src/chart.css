@@ -17,6 +17,9 @@
 .region { fill: rgb(244 183 63 / 0.5) }
 .frontier { fill: none; stroke: #b9740c; stroke-width: 3; stroke-linejoin: round }
 
+.bands { stroke: #6b4fbb; stroke-width: 28; stroke-linecap: round; opacity: 0.28 }
+figcaption .bands { stroke-width: 16 }
+
 .earlier { fill: none; stroke: #4a6fa5; stroke-width: 2.5; stroke-dasharray: 6 3 }
 
 .place-name { font: italic 700 24px var(--font-heading) }

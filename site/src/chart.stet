@@ -46,11 +46,21 @@ fn label_spot(trials: [Trial]) -> Spot? {
 }
 
 pub view Chart(trials: [Trial], earlier: List<Trial>?) {
+  live doubts = Ladder.all
+    .map(ladder => finding_on(ladder, trials))
+    .filter(found => found.range.low < found.range.high)
+
   <figure class="chart">
     <svg viewBox="0 0 510 414" role="group" aria-label="Your answers, by delay and interference">
       <Axes/>
       <text class="place-name stranger" x={corner.x + width - 10.0} y="58">"Someone else"</text>
       <polygon class="region" points="{corner.written()} {outline(trials)}"/>
+      <g class="bands">
+        for found in @doubts key found.ladder {
+          (low, high) = (spot_of(found.ladder, found.range.low), spot_of(found.ladder, found.range.high))
+          <path class="band" d="M {low.written()} L {high.written()}"/>
+        }
+      </g>
       if earlier is some(game) { <polyline class="earlier" points={outline(game)}/> }
       <polyline class="frontier" points={outline(trials)}/>
       if label_spot(trials) is some(spot) {
@@ -65,6 +75,9 @@ pub view Chart(trials: [Trial], earlier: List<Trial>?) {
       <Key label="Still feels like you">
         <rect class="region" x="-11" y="-11" width="22" height="22"/>
       </Key>
+      if not @doubts.is_empty() {
+        <Key label="Could be"><path class="bands" d="M -4 0 h 8"/></Key>
+      }
       if earlier is not none {
         <Key label="The game before"><path class="earlier" d="M -12 0 h 24"/></Key>
       }

@@ -31,17 +31,20 @@ small { color: #c3d2d0 }
 
 dl { display: grid; gap: 0; margin: 0 }
 
+/* A row is as high with no range, so that nothing jumps from one game to the next. */
 dl > div {
-  display: flex;
+  display: grid;
+  grid-template: auto minmax(1.2rem, auto) / auto 1fr;
   align-items: baseline;
-  justify-content: space-between;
-  gap: 1rem;
-  padding-block: 0.6rem;
+  gap: 0 1rem;
+  padding-block: 0.4rem;
   border-bottom: 1px solid rgb(255 255 255 / 0.18);
 }
 
 dt { color: #c3d2d0; font-size: 1rem; white-space: nowrap }
-dd { margin: 0; font-size: 1.3rem; font-weight: 700; text-align: end }
+dd { margin: 0; text-align: end }
+.limit { font-size: 1.3rem; font-weight: 700; line-height: 1.25 }
+.doubt { grid-column: 1 / -1; color: #c3d2d0; font-size: 0.88rem; line-height: 1.2rem }
 button { min-height: 2.8rem; padding-inline: 1.4rem; font-size: 1.05rem; font-weight: 700 }
 
 @media (max-width: 800px) {

@@ -53,7 +53,12 @@ pub view Results(showing: Showing) {
       </p>
       <dl>
         for ladder in Ladder.all {
-          <div><dt>{ladder.title}</dt><dd>{wording.finding(finding_on(ladder, @trials))}</dd></div>
+          found = finding_on(ladder, @trials)
+          <div>
+            <dt>{ladder.title}</dt>
+            <dd class="limit">{wording.finding(found)}</dd>
+            if wording.doubt(found) is some(doubt) { <dd class="doubt">{doubt}</dd> }
+          </div>
         }
       </dl>
       <div class="row">

@@ -20,8 +20,11 @@ test "a whole game ends in a chart of its answers" {
 
   expect tab.texts(css("h2")) == ["Prime suspect"]
   expect tab.has_text(css(".summary"), "You found your box in 12 of 18 rounds.")
-  expect tab.texts(css("dl > div"))
-    == ["Delay at least 2s", "Interference 24%", "Both at once 0.56s with 24%"]
+  expect tab.texts(css("dl > div")) == [
+    "Delay at least 2s Could be 1.8s to 2s",
+    "Interference 24%",
+    "Both at once 0.56s with 24% Could be 0.28s with 12% to 0.7s with 30%",
+  ]
 
   // The chart's corner is at (80, 350). A second is 200 across, and a percent is 4 up.
   expect tab.attribute(css("polygon.region"), "points")
@@ -48,7 +51,7 @@ test "a whole game ends in a chart of its answers" {
   expect tab.texts(css("h2")) == ["Innocent bystander"]
 
   // This game began on rungs 10, 3 and 4, and came down from there.
-  expect tab.texts(css("dd")) == ["under 1s", "under 8%", "under 0.14s with 6%"]
+  expect tab.texts(css(".limit")) == ["under 1s", "under 8%", "under 0.14s with 6%"]
   expect tab.attribute(css("polyline.earlier"), "points") == "480.0 350.0 192.0 254.0 80.0 254.0"
 }
 
@@ -141,7 +144,11 @@ test "a finished game opens on itself, and All games pools it with the one befor
   tab = begin_game()
   play(tab, on_each("yyynny"))
   expect showing(tab) == "Game 1 of 1"
-  expect tab.texts(css("dd")) == ["1s", "40%", "0.7s with 30%"]
+  expect tab.texts(css(".limit")) == ["1s", "40%", "0.7s with 30%"]
+  expect tab.texts(css(".doubt"))
+    == ["Could be 1s to 1.2s", "Could be 40% to 48%", "Could be 0.7s with 30% to 0.84s with 36%"]
+  expect bands(tab)
+    == ["M 280.0 350.0 L 320.0 350.0", "M 80.0 190.0 L 80.0 158.0", "M 220.0 230.0 L 248.0 206.0"]
   expect tips(tab)[..5] == [
     "0.2s: found 1 of 1", "0.6s: found 1 of 1", "1s: found 2 of 2", "1.2s: found 0 of 1",
     "1.4s: found 0 of 1",
@@ -150,17 +157,19 @@ test "a finished game opens on itself, and All games pools it with the one befor
   tab.reload()
   start(tab)
   play(tab, on_each("yynnyn"))
-  expect showing(tab) == "Game 2 of 2" and tab.texts(css("dd"))[0] == "1.2s"
+  expect showing(tab) == "Game 2 of 2" and tab.texts(css(".limit"))[0] == "1.2s"
   expect tips(tab)[..4]
     == ["1s: found 1 of 1", "1.2s: found 2 of 2", "1.4s: found 0 of 2", "1.6s: found 0 of 1"]
   expect tab.has_text(css(".summary"), "in 9 of 18 rounds") and tab.is_visible("The game before")
   expect tab.attribute(css("polyline.earlier"), "points") == "280.0 350.0 220.0 230.0 80.0 190.0"
   expect tab.has_text(css("small"), "rests on six rounds")
+  expect tab.count(css(".doubt, .band")) == 0
 
   tab.press_in("All games", "enter")
   expect showing(tab) == "All games" and tab.texts(css("h2")) == ["Prime suspect"]
   expect tab.has_text(css(".summary"), "in 21 of 36 rounds")
-  expect tab.texts(css("dd")) == ["1.2s", "48%", "0.84s with 36%"]
+  expect tab.texts(css(".limit")) == ["1.2s", "48%", "0.84s with 36%"]
+  expect tab.texts(css(".doubt"))[0] == "Could be 1s to 1.2s"
   expect tips(tab).has("1.2s: found 2 of 3") and tab.has_text(css("small"), "rests on 12 rounds")
   expect not tab.is_visible("The game before") and tab.count(css(".earlier")) == 0
 
@@ -171,12 +180,28 @@ test "a finished game opens on itself, and All games pools it with the one befor
 test "the games that the page used to keep are both in the record, in order" {
   tab = open_with_history(saved_game(on_each("yyynny"), earlier: on_each("yyyyyy")))
   tab.press_in("Your record", "enter")
-  expect showing(tab) == "All games" and tab.texts(css("dd"))[0] == "at least 2s"
-  expect tips(tab).has("1.4s: found 1 of 2")
+  expect showing(tab) == "All games" and tab.texts(css(".limit"))[0] == "at least 2s"
+  expect tab.texts(css(".doubt"))[0] == "Could be 1s to 2s" and tips(tab).has("1.4s: found 1 of 2")
   choose(tab, 1)
   expect showing(tab) == "Game 1 of 2" and tab.texts(css("h2")) == ["Ghost in the machine"]
   choose(tab, 2)
-  expect showing(tab) == "Game 2 of 2" and tab.texts(css("dd"))[0] == "1s"
+  expect showing(tab) == "Game 2 of 2" and tab.texts(css(".limit"))[0] == "1s"
+}
+
+test "a game that starts at the top and misses everything is under the lowest rung played" {
+  set_time_limit(120s)
+  tab = open_with_record([on_each("yyyyyy")])
+  start(tab)
+  play(tab, on_each("nnnnnn"))
+  expect tips(tab)[..6]
+    == ["1s", "1.2s", "1.4s", "1.6s", "1.8s", "2s"].map(delay => "{delay}: found 0 of 1")
+  expect tab.texts(css(".limit")) == ["under 1s", "under 40%", "under 0.7s with 30%"]
+  expect tab.texts(css("h2")) == ["Innocent bystander"]
+  expect tab.texts(css(".doubt"))[0] == "Could be 0s to 1s"
+
+  tab.press_in("All games", "enter")
+  expect tab.texts(css(".limit"))[0] == "0.6s" and tab.texts(css("h2")) == ["Person of interest"]
+  expect tab.texts(css(".doubt"))[0] == "Could be 0.2s to 1.4s"
 }
 
 test "All games is copied with the number of games in place of the squares" {
@@ -201,6 +226,13 @@ test "after an eleventh game, All games has ten" {
   tab.press_in("All games", "enter")
   expect tab.has_text(css(".summary"), "in 0 of 180 rounds")
   expect tips(tab) == ["0.2s: found 0 of 60", "8%: found 0 of 60", "0.14s with 6%: found 0 of 60"]
+}
+
+fn bands(tab: BrowserTab) -> List<Text> {
+  List.filled_by(
+    tab.count(css(".band")),
+    i => tab.attribute(css(".band:nth-child({i + 1})"), "d") else "",
+  )
 }
 
 // A mark's name, and the class of the shape that's drawn on its circle.

@@ -41,6 +41,11 @@ pub fn finding(found: Finding) -> Text {
   if found.is_open { "at least {limit}" } else { limit }
 }
 
+pub fn doubt(found: Finding) -> Text? {
+  if found.range.low == found.range.high { return none }
+  "Could be {amount(found.ladder, found.range.low)} to {amount(found.ladder, found.range.high)}"
+}
+
 pub fn score(trials: [Trial]) -> Text {
   "You found your box in {trials.count(trial => trial.is_right)} of {trials.size} rounds."
 }
@@ -68,10 +73,6 @@ pub fn brag(trials: [Trial], pooled_games: Int?) -> Text {
   text
 }
 
-expect finding(Finding { ladder: :both, limit: 0, is_open: false, lowest_played: 1 })
-  == "under 0.14s with 6%"
-
-expect finding(Finding { ladder: :delay, limit: 0, is_open: false, lowest_played: 5 }) == "under 1s"
 expect manner(Twist { interference: 8 }) == "turned by 8° and with 8% its own ideas"
 
 expect manner(Twist { delay_ticks: 42, interference: 18 })

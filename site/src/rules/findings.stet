@@ -1,14 +1,17 @@
 // What the final chart shows.
 import ./ladder {
-  Ladder, Level, Limit, Rung, Trial, a_limit_is_earned, limit_of, top_rung, trials_on,
+  Ladder, Level, Limit, Range, Rung, Trial, a_limit_is_earned, limit_of, range_of, top_rung,
+  trials_on,
 }
 
 // A limit is open if the player never missed at it or above it, so their real one may be higher.
-pub data Finding { ladder: Ladder, limit: Limit, is_open: Bool, lowest_played: Rung? }
+pub data Finding { ladder: Ladder, limit: Limit, range: Range, is_open: Bool, lowest_played: Rung? }
 
 pub fn finding_on(ladder: Ladder, trials: [Trial]) -> Finding {
   claim result.ladder == ladder
   claim result.limit == limit_of(trials.filter(trial => trial.level.ladder == ladder))
+  claim result.range == range_of(trials.filter(trial => trial.level.ladder == ladder))
+  claim result.range.low <= result.limit <= result.range.high
 
   // Nobody is credited on one ladder for what they did on another.
   claim result.limit == 0 or any trial in trials {
@@ -25,6 +28,7 @@ pub fn finding_on(ladder: Ladder, trials: [Trial]) -> Finding {
   Finding {
     ladder,
     limit,
+    range: range_of(climb),
     is_open: climb.all(trial => trial.is_right or trial.level.rung < limit),
     lowest_played: climb.map(trial => trial.level.rung).min(),
   }

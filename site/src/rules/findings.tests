@@ -7,12 +7,30 @@ test "each ladder's finding comes from its own trials" {
     trial(:delay, 3, true), trial(:both, 5, true), trial(:both, 7, false),
     trial(:interference, 1, false),
   ]
-  expect finding_on(:delay, trials)
-    == Finding { ladder: :delay, limit: 3, is_open: true, lowest_played: 3 }
-  expect finding_on(:both, trials)
-    == Finding { ladder: :both, limit: 5, is_open: false, lowest_played: 5 }
-  expect finding_on(:interference, trials)
-    == Finding { ladder: :interference, limit: 0, is_open: false, lowest_played: 1 }
+  expect finding_on(:delay, trials) == Finding {
+    ladder: :delay,
+    limit: 3,
+    range: Range { low: 0, high: 10 },
+    is_open: true,
+    lowest_played: 3,
+  }
+
+  expect finding_on(:both, trials) == Finding {
+    ladder: :both,
+    limit: 5,
+    range: Range { low: 0, high: 10 },
+    is_open: false,
+    lowest_played: 5,
+  }
+
+  expect finding_on(:interference, trials) == Finding {
+    ladder: :interference,
+    limit: 0,
+    range: Range { low: 0, high: 10 },
+    is_open: false,
+    lowest_played: 1,
+  }
+
   expect total_rungs(trials) == 8
 }
 

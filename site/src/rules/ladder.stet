@@ -114,6 +114,34 @@ pub fn limit_of(trials: [Trial]) -> Limit {
   best
 }
 
+// The rungs that a limit could well be. Its ends are included.
+pub data Range { low: Limit, high: Limit }
+
+// Takes one ladder's trials, and finds the lowest and the highest rung that explain at most one
+// answer fewer than the limit does.
+pub fn range_of(trials: [Trial]) -> Range {
+  spec best = answers_explained(trials, limit_of(trials))
+  claim best - answers_explained(trials, result.low) <= 1
+  claim best - answers_explained(trials, result.high) <= 1
+  claim every rung in 0..=10 {
+    result.low <= rung <= result.high or best - answers_explained(trials, rung) >= 2
+  }
+
+  claim result.low <= limit_of(trials) <= result.high
+
+  limit = limit_of(trials)
+  enough = answers_explained(trials, limit) - 1
+  var low = limit, high = limit
+  for rung in 0..=top_rung {
+    if answers_explained(trials, rung) >= enough {
+      low = min(low, rung)
+      high = max(high, rung)
+    }
+  }
+
+  Range { low, high }
+}
+
 // Nobody is credited with a rung on which they never found the box.
 pub proof fn a_limit_is_earned(trials: [Trial]) {
   spec limit = limit_of(trials)

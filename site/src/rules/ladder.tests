@@ -44,6 +44,17 @@ expect limit_of([]) == 0
 expect limit_of(climb("nnnnnn")) == 0
 expect limit_of(climb("yyyyyy")) == 10
 
+expect range_of([]) == Range { low: 0, high: 10 }
+expect range_of(climb("yyynny")) == Range { low: 5, high: 6 }
+expect range_of(climb("yynnyn", start: :resumed(5))) == Range { low: 6, high: 6 }
+expect range_of(climb("nnnnnn", start: :resumed(10))) == Range { low: 0, high: 5 }
+
+test "a range spans any rungs between its ends that explain less" {
+  trials = climb("yyyyyy") + climb("yyynny")
+  expect answers_explained(trials, 10) == 10 and answers_explained(trials, 6) == 8
+  expect limit_of(trials) == 10 and range_of(trials) == Range { low: 5, high: 10 }
+}
+
 test "a rung that was both hit and missed isn't credited" { expect limit_of(climb("yyynyy")) == 6 }
 
 test "one early slip doesn't outweigh five hits" { expect limit_of(climb("nyyyyy")) == 8 }

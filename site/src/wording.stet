@@ -46,6 +46,12 @@ pub fn doubt(found: Finding) -> Text? {
   "Could be {amount(found.ladder, found.range.low)} to {amount(found.ladder, found.range.high)}"
 }
 
+fn limit_on(ladder: Ladder, trials: [Trial]) -> Text {
+  "{ladder.title}: {finding(finding_on(ladder, trials))}"
+}
+
+pub fn limits(trials: [Trial]) -> Text { Ladder.all.map(ladder => limit_on(ladder, trials)).join(", ") }
+
 pub fn score(trials: [Trial]) -> Text {
   "You found your box in {trials.count(trial => trial.is_right)} of {trials.size} rounds."
 }
@@ -67,7 +73,7 @@ pub fn brag(trials: [Trial], pooled_games: Int?) -> Text {
       text.add("{squares.join("")} ")
     }
 
-    text.add("{ladder.title}: {finding(finding_on(ladder, trials))}")
+    text.add(limit_on(ladder, trials))
   }
 
   text

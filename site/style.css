@@ -23,8 +23,8 @@ body {
   color: var(--cream);
 }
 
-button:not(.primary, .plain, .ghost) { background: rgb(255 255 255 / 0.12) }
-button:not(.primary, .plain, .ghost):hover { background: rgb(255 255 255 / 0.2) }
+button:not(.primary, .plain, .ghost, .danger) { background: rgb(255 255 255 / 0.12) }
+button:not(.primary, .plain, .ghost, .danger):hover { background: rgb(255 255 255 / 0.2) }
 
 /* The tips appear over the chart, which is pale. */
 [role="tooltip"] { background: var(--ink); color: var(--cream) }

@@ -1,8 +1,10 @@
 // Did You Do That? A game about finding the one machine that's obeying your hand.
 import icons { Icon }
+import widgets/dialog
 import ./bench { Bench }
 import ./controls
 import ./game
+import ./history
 import ./results { Results }
 import ./rules/round { BoxId }
 import ./shelf { Shelf }
@@ -11,6 +13,10 @@ import ./speaker { BrowserSpeaker, Speaker }
 import ./tally { Tally }
 
 with Speaker = BrowserSpeaker {}
+
+// Nothing writes to the record but adding a game and forgetting one, which is always asked about.
+claim never uses Storage.set except [history.add, history.forget, sound.toggle]
+claim before history.forget(_) { last dialog.confirm returned true }
 
 // The results are an ordinary page, which the arrow keys and a finger can scroll.
 live is_at_shelf = game.stage is not :results(_)

@@ -58,6 +58,8 @@ g line { stroke: currentColor; stroke-width: 1.5 }
 .ladder-interference { color: #ffa9d0; fill: currentColor }
 .ladder-both { color: var(--cream); fill: currentColor }
 
-.key { display: flex; flex-wrap: wrap; justify-content: center; gap: 0 0.8rem; color: #c3d2d0; font-size: 0.82rem }
+footer { display: flex; flex-wrap: wrap; align-items: center; gap: 0.4rem 1rem; min-height: 2.2rem }
+
+.key { display: flex; flex-wrap: wrap; gap: 0 0.6rem; color: #c3d2d0; font-size: 0.82rem }
 .key span { display: flex; align-items: center; gap: 0.2rem }
 .key svg { width: 0.9rem }

@@ -8,7 +8,7 @@ import ./rules/ladder { Ladder, Limit, top_rung }
 import ./rules/record { Game }
 import ./wording
 
-pub view Chooser(showing: Showing) {
+pub view Chooser(showing: Showing, children: view()) {
   live games = history.record.games
   live choices = [Showing.all_games].list() + @games.map(kept => Showing.kept(kept))
   live has_plot = @games.size >= 2
@@ -32,17 +32,22 @@ pub view Chooser(showing: Showing) {
         }
       }
     </tabs.Tabs>
-    if @has_plot {
-      <Plot games={@games}/>
-      <div class="key" aria-hidden="true">
-        <span>"Rungs reached:"</span>
-        for ladder in Ladder.all {
-          <span>
-            <svg class="ladder-{ladder.name}" viewBox="-6 -6 12 12"><Dot ladder={ladder}/></svg>
-            {ladder.title}
-          </span>
-        }
-      </div>
+    if @has_plot { <Plot games={@games}/> }
+    <footer>
+      if @has_plot { <Key/> }
+      children()
+    </footer>
+  </div>
+}
+
+view Key() {
+  <div class="key" aria-hidden="true">
+    <span>"Limits, in rungs:"</span>
+    for ladder in Ladder.all {
+      <span>
+        <svg class="ladder-{ladder.name}" viewBox="-6 -6 12 12"><Dot ladder={ladder}/></svg>
+        {ladder.title}
+      </span>
     }
   </div>
 }

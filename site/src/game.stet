@@ -107,6 +107,14 @@ pub fn show_finished() {
   if @finished is some(showing) { show(showing) }
 }
 
+task leave_an_empty_record {
+  run while @stage is :results(:all_games) and history.record.games.is_empty()
+
+  controls.center_hand()
+  @dismissed = Map<Int, Int>()
+  enter(:welcome)
+}
+
 task run_clock {
   run while @stage is not :results(_)
 

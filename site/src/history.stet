@@ -11,7 +11,9 @@ Report is Json
 data History { latest: Report? = none }
 History is Json
 
-live last_two = storage.slot("did-you-do-that", History {})
+const last_two_key = "did-you-do-that"
+
+live last_two = storage.slot(last_two_key, History {})
 live saved = storage.slot("did-you-do-that-record", Record())
 
 pub live record: Record = carried_on(@saved.value, @last_two.value)
@@ -39,4 +41,16 @@ pub fn add(trials: Answers) -> Game {
     newest = carried_on(newest, history)
     newest.add(trials)
   })
+}
+
+pub fn forget(game: Game) {
+  catch_up()
+  history = @last_two.value
+  @saved.change(newest => {
+    newest = carried_on(newest, history)
+    newest.forget(game)
+  })
+
+  // It may be one of the last two, which the saved record now stands in for.
+  if not @saved.has_failed { _ = Storage.set(:local, last_two_key, none) }
 }

@@ -1,8 +1,8 @@
-import test_tabs { BrowserTab, css, open_tab }
+import test_tabs { BrowserTab, css, open_tab, role, wait }
 import ./speaker { Speaker }
 import ./watching {
-  SilentSpeaker, on_each, open_with_history, open_with_record, play, record_key, record_of,
-  saved_answers, saved_game, start, wiggle,
+  SilentSpeaker, choose, heading, showing, on_each, open_with_history, open_with_record, play,
+  record_key, record_of, saved_answers, saved_game, start, wiggle,
 }
 
 with test_tabs, Speaker = SilentSpeaker {}
@@ -93,4 +93,126 @@ test "a game goes by the record as it was when round 1 began" {
   tab.press_in("Begin round 1", "enter")
   tab.store(:local, record_key, json.encode(record_of(later)))
   expect dials_through(tab, "ynnn") == readings.map(reading => "{reading}")
+}
+
+fn forget_shown(tab: BrowserTab) {
+  tab.press_in("Forget this game", "enter")
+  tab.press_in("Forget it", "enter")
+}
+
+test "a game is forgotten only after asking, and forgetting the last starts afresh" {
+  set_time_limit(120s)
+  tab = open_with_record([perfect, hopeless])
+  tab.press("1")
+  tab.press_in("Your record", "enter")
+  expect not tab.is_visible("Forget this game")
+  choose(tab, 2)
+  for key in ["enter", "escape"] {
+    tab.press_in("Forget this game", "enter")
+    tab.press_in("Keep it", key)
+    expect showing(tab) == "Game 2 of 2" and saved_answers(tab) == [perfect, hopeless]
+  }
+
+  forget_shown(tab)
+  expect showing(tab) == "All games" and tab.texts(css(".limit"))[0] == "at least 2s"
+  expect tab.is_focused(css(".summary"))
+
+  choose(tab, 1)
+  forget_shown(tab)
+  expect tab.is_focused("Start") and not tab.is_visible("Your record")
+  expect tab.count(css(".pick")) == 5 and saved_answers(tab) == []
+
+  start(tab)
+  readings = dials_through(tab, "ynnynny")
+  expect [readings[0], readings[3], readings[6]] == ["0.2s 0%", "0.6s 0%", "1s 0%"]
+}
+
+test "forgetting one of ten identical games leaves nine" {
+  tab = open_with_record(List.filled(11, hopeless))
+  tab.press_in("Your record", "enter")
+  choose(tab, 4)
+  forget_shown(tab)
+  expect tab.has_text(css(".summary"), "in 0 of 162 rounds") and saved_answers(tab).size == 9
+}
+
+test "the games that the page used to keep can be forgotten for good" {
+  tab = open_with_history(saved_game(hopeless, earlier: perfect))
+  for left in [[hopeless].list(), List<Text>()] {
+    tab.press_in("Your record", "enter")
+    choose(tab, 1)
+    forget_shown(tab)
+    tab.reload()
+    expect saved_answers(tab) == left and tab.is_visible("Your record") == (left.size > 0)
+  }
+
+  expect tab.stored_keys(:local) == [record_key]
+}
+
+test "if the browser won't save the record, forgetting a game doesn't lose the other old one" {
+  tab = open_with_history(saved_game(hopeless, earlier: perfect))
+  tab.set_storage_full(true)
+  tab.press_in("Your record", "enter")
+  choose(tab, 1)
+  forget_shown(tab)
+  expect tab.has_text(css(".summary"), "in 0 of 18 rounds")
+  tab.reload()
+  tab.press_in("Your record", "enter")
+  expect tab.has_text(css(".summary"), "in 18 of 36 rounds")
+}
+
+// Each has one more hit than the one before.
+const ten_games: List<Text> = List.filled_by(10, i => "y".repeat(i + 1) + "n".repeat(17 - i))
+
+test "after a second tab has finished a game, it's still the one showing that's forgotten" {
+  set_time_limit(240s)
+  number = each(3, 1)
+  tab = open_with_record(ten_games)
+  tab.press_in("Your record", "enter")
+  choose(tab, number)
+
+  other = open_tab("/")
+  start(other)
+  play(other, hopeless)
+  expect showing(tab) == if number == 3 { "Game 2 of 10" } else { "No longer in your record" }
+  expect tab.has_text(css(".summary"), "in {number} of 18 rounds")
+
+  // Tab still reaches the other games.
+  expect tab.count(css(`[role=tab][tabindex="0"]`)) == 1
+
+  forget_shown(tab)
+  expect showing(tab) == "All games"
+  expect saved_answers(other)
+    == ten_games[1..].filter(answers => answers != ten_games[number - 1]) + [hopeless]
+}
+
+test "nor does it matter if the record changes while the question is open, heard or not" {
+  (number, is_heard) = (each(3, 1), each(true, false))
+  tab = open_with_record(ten_games)
+  tab.press_in("Your record", "enter")
+  choose(tab, number)
+  tab.press_in("Forget this game", "enter")
+  tab.store(:local, record_key, json.encode(record_of(ten_games + [hopeless])), is_heard)
+  tab.press_in("Forget it", "enter")
+  expect saved_answers(tab)
+    == ten_games[1..].filter(answers => answers != ten_games[number - 1]) + [hopeless]
+}
+
+test "when two tabs forget the same one of two identical games, the other stays" {
+  tabs = [open_with_record([hopeless, hopeless]), open_tab("/")]
+  for tab in tabs {
+    tab.press_in("Your record", "enter")
+    choose(tab, 1)
+    tab.press_in("Forget this game", "enter")
+  }
+
+  for tab in tabs { tab.press_in("Forget it", "enter") }
+  expect saved_answers(tabs[0]) == [hopeless]
+}
+
+test "All games gives way to the first screen when another tab forgets the last game" {
+  (tab, other) = (open_with_record([hopeless]), open_tab("/"))
+  for each_tab in [tab, other] { each_tab.press_in("Your record", "enter") }
+  choose(other, 1)
+  forget_shown(other)
+  expect heading(tab) == "One of these boxes is obeying you"
 }

@@ -46,6 +46,7 @@ dd { margin: 0; text-align: end }
 .limit { font-size: 1.3rem; font-weight: 700; line-height: 1.25 }
 .doubt { grid-column: 1 / -1; color: #c3d2d0; font-size: 0.88rem; line-height: 1.2rem }
 button { min-height: 2.8rem; padding-inline: 1.4rem; font-size: 1.05rem; font-weight: 700 }
+.forget { height: 2.2rem; min-height: 0; margin-left: auto; padding-inline: 0.9rem; font-size: 0.9rem }
 
 @media (max-width: 800px) {
   .results { grid-template-columns: minmax(0, 1fr) }

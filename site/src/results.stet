@@ -1,4 +1,5 @@
 // The last screen.
+import widgets/dialog
 import widgets/tabs
 import ./chart { Chart }
 import ./chooser { Chooser }
@@ -9,6 +10,7 @@ import ./pose { shut }
 import ./rules/findings { finding_on, rank, total_rungs }
 import ./rules/ladder { Ladder }
 import ./rules/point { Point }
+import ./rules/record { Game }
 import ./rules/round { box_count }
 import ./wording
 
@@ -42,8 +44,25 @@ pub view Results(showing: Showing) {
     @notice = ""
   }
 
+  action ask_to_forget(kept: Game) {
+    skip if running
+
+    is_sure = await dialog.confirm(
+      "Forget this game?",
+      detail: "Its answers will leave your record for good.",
+      accept: "Forget it",
+      decline: "Keep it",
+      is_destructive: true,
+    )
+
+    if not is_sure { return }
+    history.forget(kept)
+    game.show(:all_games)
+    Window.focus("summary")
+  }
+
   <div class="results">
-    <section class="summary" tabindex="-1" autofocus aria-label="Your result">
+    <section id="summary" class="summary" tabindex="-1" autofocus aria-label="Your result">
       <div class="sleepers">
         for box in 0..box_count { <Machine box={box} pose={shut(Point {}, :asleep)}/> }
       </div>
@@ -72,7 +91,12 @@ pub view Results(showing: Showing) {
       <tabs.Panel id="record" tabindex="-1">
         <Chart trials={@trials} earlier={@earlier}/>
       </tabs.Panel>
-      <Chooser showing={showing}/>
+      <Chooser showing={showing}>
+        if showing is :kept(kept) {
+          <button class="forget" on.click={ask_to_forget(kept)}>"Forget this game"</button>
+        }
+      </Chooser>
     </div>
+    <dialog.ConfirmDialog/>
   </div>
 }

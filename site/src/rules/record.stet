@@ -44,6 +44,17 @@ pub fn Record.add(edit self, trials: Answers) -> ignorable Game {
   game
 }
 
+// Does nothing if the game has already gone.
+pub fn Record.forget(edit self, game: Game) {
+  claim @games == (old @games).filter(other => other != game)
+
+  // No other game goes with it, however alike they are.
+  claim @games.size == (old @games).size - (if (old @games).has(game) { 1 } else { 0 })
+  claim @has_begun() == old @has_begun()
+
+  if @games.find(game) is some(at) { _ = @games.remove(at) }
+}
+
 pub fn Record.game_before(self, game: Game) -> Game? {
   claim every i in 1..@games.size { @games[i] != game or result == @games[i - 1] }
   claim (result is none) == (not @games.has(game) or @games.first() == game)

@@ -40,3 +40,25 @@ test "the pooled answers are those of the kept games" {
   for hits in 1..=11 { record.add(answers(hits)) }
   expect record.answers().size == 180 and record.answers().count(trial => trial.is_right) == 65
 }
+
+// A tab may ask to forget any game that there has ever been.
+type Change = finish(Answers) | forget(which: u8)
+
+test "the record matches a plain list, however games come and go" (changes: [Change], full: Bool) {
+  var record = Record(), ever = List<Game>(), kept = List<Int>()
+  for change in List.filled(if full { 10 } else { 0 }, Change.finish(answers(0))) + changes {
+    match change {
+      :finish(trials) => {
+        kept.push(ever.size)
+        if kept.size == 11 { _ = kept.remove(0) }
+        ever.push(record.add(trials))
+      }
+      :forget(which) => if which < ever.size {
+        kept.retain(number => number != which)
+        record.forget(ever[which])
+      }
+    }
+
+    expect record.games == kept.map(number => ever[number])
+  }
+}

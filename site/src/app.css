@@ -41,6 +41,18 @@ h1 {
 
 h1 em { color: var(--gold) }
 
+.title { display: flex; flex-wrap: wrap; align-items: center; gap: 0 0.75rem }
+
+.guest {
+  padding-inline: 0.6em;
+  border-radius: 1rem;
+  background: var(--cream);
+  color: var(--ink);
+  font-size: clamp(0.72rem, 1.6vw, 0.95rem);
+  font-weight: 700;
+  white-space: nowrap;
+}
+
 @media (max-width: 640px), (max-height: 560px) {
   header { gap: 0.4rem; padding: 0.4rem 0.4rem 0 1rem }
   h1 { font-size: clamp(1rem, 5vw, 1.3rem) }

@@ -49,7 +49,10 @@ view Page() {
   >
     <div class="wall">
       <header>
-        <h1>"Did " <em>"You"</em> " Do That?"</h1>
+        <div class="title">
+          <h1>"Did " <em>"You"</em> " Do That?"</h1>
+          if game.is_guest { <span class="guest">"Playing as a guest"</span> }
+        </div>
         if game.stage is :playing(session) { <Tally session={session}/> }
         if @is_at_shelf {
           <button

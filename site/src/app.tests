@@ -91,7 +91,7 @@ test "the shelf and the bench fit the window" {
 
 // Everything at the shelf that's there to be read or pressed.
 const labels =
-  "h1, h2, p, button:not(.pick), figcaption, .tally > *, .name, .key, .tag, .trace span"
+  "h1, h2, p, button:not(.pick), figcaption, .tally > *, .name, .key, .tag, .trace span, .guest"
 
 fn expect_to_fit(tab: BrowserTab, width: Int, height: Int) {
   tab.resize(width, height)
@@ -138,11 +138,11 @@ fn expect_to_fit_anywhere(tab: BrowserTab) {
 test "at every stage and size, each label at the shelf is whole, and clear of the others"
     with Speaker = SilentSpeaker {} {
   set_time_limit(10m)
-  tab = open_with_history(saved_game("y".repeat(18)))
+  tab = open_with_history(saved_game("n".repeat(18)))
   tab.set_frame_rate(10)
   expect_to_fit_anywhere(tab)
 
-  tab.press_in("Start", "enter")
+  tab.press_in(each("Start", "Guest game"), "enter")
   tab.key_down("left")
   wait(500ms)
   expect tab.is_visible("You’re at the edge")
@@ -168,6 +168,14 @@ test "at every stage and size, each label at the shelf is whole, and clear of th
   play(tab, "y")
   pick_a_neighbor(tab, delay_ms: 140)
   expect_to_fit_anywhere(tab)
+}
+
+test "the first screen's three buttons also fit windows of middling size" {
+  set_time_limit(120s)
+  tab = open_with_history(saved_game("n".repeat(18)))
+  for (width, height) in [(650, 900), (820, 580), (1024, 600), (1110, 600)] {
+    expect_to_fit(tab, width, height)
+  }
 }
 
 test "random use never breaks the page" {

@@ -2,6 +2,7 @@
 import ./controls
 import ./history
 import ./pose { stagger_ticks, switch_off_ticks }
+import ./rules/ladder { Trial }
 import ./rules/record { Answers, Game }
 import ./rules/round { BoxId, box_count }
 import ./rules/session { Session }
@@ -16,7 +17,7 @@ const longest_frame_ms = 125.0
 pub const greeter = 3
 
 // What the last screen is about. A game stays on it even if another tab drops it from the record.
-pub type Showing = all_games | kept(Game)
+pub type Showing = all_games | kept(Game) | guest(Answers)
 
 pub type Stage =
   | welcome
@@ -26,6 +27,9 @@ pub type Stage =
   | results(Showing)
 
 pub var stage = Stage.welcome
+
+// This holds from a guest's warm-up until their chart is left.
+pub var is_guest = false
 
 // The time since the stage began, or since the last pick, for animations.
 pub var ticks = 0
@@ -41,7 +45,8 @@ fn enter(take next: Stage) {
   @ticks = 0
 }
 
-pub fn warm_up() {
+pub fn warm_up(for_guest: Bool = false) {
+  @is_guest = for_guest
   controls.center_hand()
   enter(:warming_up(WarmUp()))
 }
@@ -50,7 +55,8 @@ pub fn begin() {
   :ready(recording) = @stage else return
   controls.center_hand()
   history.catch_up()
-  enter(:playing(Session(recording, seed: Random.below(1 << 48), past: history.record.answers())))
+  past = if @is_guest { List<Trial>() } else { history.record.answers() }
+  enter(:playing(Session(recording, seed: Random.below(1 << 48), past)))
 }
 
 pub fn can_pick(box: BoxId) -> Bool {
@@ -71,7 +77,9 @@ pub fn pick(box: BoxId) {
     if session.scored_pick() is not none { sound_verdict(box, session.round.obedient) }
 
     // It's saved now, so that a reload before the chart doesn't lose the game.
-    if Answers.of(session.trials) is some(trials) { @finished = :kept(history.add(trials)) }
+    if Answers.of(session.trials) is some(trials) {
+      @finished = if @is_guest { :guest(trials) } else { :kept(history.add(trials)) }
+    }
   }
 }
 
@@ -101,7 +109,10 @@ pub fn deal_next() {
   }
 }
 
-pub fn show(showing: Showing) { enter(:results(showing)) }
+pub fn show(showing: Showing) {
+  @is_guest = showing is :guest(_)
+  enter(:results(showing))
+}
 
 pub fn show_finished() {
   if @finished is some(showing) { show(showing) }

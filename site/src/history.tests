@@ -120,6 +120,7 @@ test "a game is forgotten only after asking, and forgetting the last starts afre
   choose(tab, 1)
   forget_shown(tab)
   expect tab.is_focused("Start") and not tab.is_visible("Your record")
+  expect not tab.is_visible("Guest game")
   expect tab.count(css(".pick")) == 5 and saved_answers(tab) == []
 
   start(tab)
@@ -215,4 +216,60 @@ test "All games gives way to the first screen when another tab forgets the last 
   choose(other, 1)
   forget_shown(other)
   expect heading(tab) == "One of these boxes is obeying you"
+}
+
+const two_games: List<Text> = [on_each("yyynny"), on_each("yynnyn")]
+
+test "a guest's game starts from nothing, is marked throughout, and leaves the record alone" {
+  set_time_limit(240s)
+  tab = open_with_record(two_games)
+  tab.set_frame_rate(10)
+  tab.press_in("Your record", "enter")
+  (screen, stored) = (tab.screen(), tab.stored(:local, record_key))
+
+  tab.press_in("Guest game", "enter")
+  always(
+    () => tab.is_visible("Playing as a guest"),
+    () => {
+      wiggle(tab, 4)
+      tab.press_in("Begin round 1", "enter")
+      expect Set.of(dials_through(tab, hopeless)).size == 3
+    },
+  )
+
+  expect showing(tab) == "A guest’s game, which isn’t saved"
+  expect tab.texts(css(".limit")) == ["under 0.2s", "under 8%", "under 0.14s with 6%"]
+  expect tab.has_text(css(".summary"), "in 0 of 18 rounds")
+  expect tab.count(css(".earlier, .chooser, .forget")) == 0
+
+  tab.press_in("Your record", "enter")
+  expect tab.screen() == screen and tab.is_focused(css(".summary"))
+  tab.reload()
+  tab.press_in("Your record", "enter")
+  expect tab.screen() == screen and tab.stored(:local, record_key) == stored
+}
+
+test "Play again starts another guest's game, and the owner's comes after Your record" {
+  set_time_limit(240s)
+  tab = open_with_record(two_games)
+  start(tab, button: "Guest game")
+  play(tab, hopeless)
+  start(tab, button: "Play again")
+  readings = dials_through(tab, on_each("ynnnnn"))
+  expect [readings[0], readings[3]] == ["0.2s 0%", "0.6s 0%"]
+  expect tab.is_visible("Playing as a guest") and saved_answers(tab) == two_games
+
+  tab.press_in("Your record", "enter")
+  start(tab, button: "Play again")
+  expect tab.texts(css(".dial b"))[0] == "1.2s" and not tab.is_visible("Playing as a guest")
+}
+
+test "a game that's abandoned with a round to go leaves the record alone" {
+  set_time_limit(120s)
+  tab = open_with_record(two_games)
+  stored = tab.stored(:local, record_key)
+  start(tab)
+  play(tab, hopeless[..17])
+  tab.reload()
+  expect tab.stored(:local, record_key) == stored and tab.is_visible("Guest game")
 }

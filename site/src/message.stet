@@ -22,10 +22,11 @@ view Welcome() {
   <p>
     "Wiggle your pointer, and pick it out. Then see how long you can keep finding it, as it lags, veers and gets ideas of its own."
   </p>
-  <div class="row">
+  <div class="row" class.crowded={not history.record.games.is_empty()}>
     <button class="primary" autofocus on.click={game.warm_up()}>"Start"</button>
     if not history.record.games.is_empty() {
       <button on.click={game.show(:all_games)}>"Your record"</button>
+      <button on.click={game.warm_up(for_guest: true)}>"Guest game"</button>
     }
   </div>
 }

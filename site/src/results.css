@@ -45,7 +45,7 @@ dt { color: #c3d2d0; font-size: 1rem; white-space: nowrap }
 dd { margin: 0; text-align: end }
 .limit { font-size: 1.3rem; font-weight: 700; line-height: 1.25 }
 .doubt { grid-column: 1 / -1; color: #c3d2d0; font-size: 0.88rem; line-height: 1.2rem }
-button { min-height: 2.8rem; padding-inline: 1.4rem; font-size: 1.05rem; font-weight: 700 }
+button { min-height: 2.8rem; padding-inline: 1rem; font-size: 1.05rem; font-weight: 700 }
 .forget { height: 2.2rem; min-height: 0; margin-left: auto; padding-inline: 0.9rem; font-size: 0.9rem }
 
 @media (max-width: 800px) {

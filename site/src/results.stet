@@ -21,6 +21,7 @@ pub view Results(showing: Showing) {
   live trials = match showing {
     :all_games => history.record.answers()
     :kept(kept) => kept.trials
+    :guest(answers) => answers
   }
 
   live earlier = if showing is :kept(kept) {
@@ -34,6 +35,7 @@ pub view Results(showing: Showing) {
     :all_games => "All games"
     :kept(kept) if @games.find(kept) is some(at) => "Game {at + 1} of {@games.size}"
     :kept(_) => "No longer in your record"
+    :guest(_) => "A guest’s game, which isn’t saved"
   }
 
   action copy_result(text: Text) {
@@ -42,6 +44,12 @@ pub view Results(showing: Showing) {
     @notice = if await Clipboard.write(text) { "Copied." } else { "This browser wouldn’t copy it." }
     await sleep(4s)
     @notice = ""
+  }
+
+  // The button that leads here goes, so the focus needs a new place.
+  fn show_record() {
+    game.show(:all_games)
+    Window.focus("summary")
   }
 
   action ask_to_forget(kept: Game) {
@@ -57,8 +65,7 @@ pub view Results(showing: Showing) {
 
     if not is_sure { return }
     history.forget(kept)
-    game.show(:all_games)
-    Window.focus("summary")
+    show_record()
   }
 
   <div class="results">
@@ -81,21 +88,28 @@ pub view Results(showing: Showing) {
         }
       </dl>
       <div class="row">
-        <button class="primary" on.click={game.warm_up()}>"Play again"</button>
+        <button class="primary" on.click={game.warm_up(for_guest: game.is_guest)}>"Play again"</button>
+        if game.is_guest {
+          <button on.click={show_record()}>"Your record"</button>
+        } else if not @games.is_empty() {
+          <button on.click={game.warm_up(for_guest: true)}>"Guest game"</button>
+        }
         <button on.click={copy_result(wording.brag(@trials, @pooled_games))}>"Copy result"</button>
         <span role="status">{@notice}</span>
       </div>
       <small>{wording.small_print(@trials)}</small>
     </section>
     <div class="charts">
-      <tabs.Panel id="record" tabindex="-1">
-        <Chart trials={@trials} earlier={@earlier}/>
-      </tabs.Panel>
-      <Chooser showing={showing}>
-        if showing is :kept(kept) {
-          <button class="forget" on.click={ask_to_forget(kept)}>"Forget this game"</button>
-        }
-      </Chooser>
+      if game.is_guest {
+        <Chart trials={@trials} earlier={none}/>
+      } else {
+        <tabs.Panel id="record" tabindex="-1"><Chart trials={@trials} earlier={@earlier}/></tabs.Panel>
+        <Chooser showing={showing}>
+          if showing is :kept(kept) {
+            <button class="forget" on.click={ask_to_forget(kept)}>"Forget this game"</button>
+          }
+        </Chooser>
+      }
     </div>
     <dialog.ConfirmDialog/>
   </div>

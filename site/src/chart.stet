@@ -3,37 +3,45 @@
 // theirs.
 import widgets/tooltips
 import ./pose { Spot }
-import ./rules/findings { Mark, finding_on, marks_of }
-import ./rules/ladder { Ladder, Limit, Trial, longest_delay_ms, top_rung }
-import ./rules/twist { most_interference }
+import ./rules/findings { Finding, Mark, chart_top, finding_on, marks_of }
+import ./rules/ladder { Ladder, Limit, Rung, Trial }
 import ./wording
 
 const corner = Spot { x: 80.0, y: 350.0 }
 const width = 400.0
 const height = 320.0
 
-fn across(delay_ms: Int) -> F64 { corner.x + width * F64(delay_ms) / F64(longest_delay_ms) }
-
-fn up(interference: Int) -> F64 {
-  corner.y - height * F64(interference) / F64(most_interference)
+// The axes end where the delay and interference ladders reach the rung `top`.
+fn across(delay_ms: Int, top: Rung) -> F64 {
+  corner.x + width * F64(delay_ms) / F64(Ladder.delay.delay_ms_at(top))
 }
 
-fn spot_of(ladder: Ladder, rung: Limit) -> Spot {
-  Spot { x: across(ladder.delay_ms_at(rung)), y: up(ladder.interference_at(rung)) }
+fn up(interference: Int, top: Rung) -> F64 {
+  corner.y - height * F64(interference) / F64(Ladder.interference.interference_at(top))
 }
 
-fn limit_spot(ladder: Ladder, trials: [Trial]) -> Spot {
-  spot_of(ladder, finding_on(ladder, trials).limit)
+fn spot_of(ladder: Ladder, rung: Limit, top: Rung) -> Spot {
+  Spot { x: across(ladder.delay_ms_at(rung), top), y: up(ladder.interference_at(rung), top) }
 }
 
-fn outline(trials: [Trial]) -> Text {
+fn limit_spot(ladder: Ladder, trials: [Trial], top: Rung) -> Spot {
+  spot_of(ladder, finding_on(ladder, trials).limit, top)
+}
+
+fn outline(trials: [Trial], top: Rung) -> Text {
   ladders: List<Ladder> = [:delay, :both, :interference]
-  ladders.map(ladder => limit_spot(ladder, trials).written()).join(" ")
+  ladders.map(ladder => limit_spot(ladder, trials, top).written()).join(" ")
+}
+
+fn band(found: Finding, top: Rung) -> Text {
+  low = spot_of(found.ladder, found.range.low, top)
+  high = spot_of(found.ladder, min(found.range.high, top), top)
+  "M {low.written()} L {high.written()}"
 }
 
 // The region is two triangles, one on each side of the diagonal. Its label goes in the middle of
 // the larger, if there's room.
-fn label_spot(trials: [Trial]) -> Spot? {
+fn label_spot(trials: [Trial], top: Rung) -> Spot? {
   limit = finding_on(:both, trials).limit
   side = if finding_on(:delay, trials).limit >= finding_on(:interference, trials).limit {
     Ladder.delay
@@ -41,32 +49,30 @@ fn label_spot(trials: [Trial]) -> Spot? {
     Ladder.interference
   }
 
-  if min(limit, finding_on(side, trials).limit) < 4 { return none }
-  (corner + limit_spot(:both, trials) + limit_spot(side, trials)) / 3.0
+  if 10 * min(limit, finding_on(side, trials).limit) < 4 * top { return none }
+  (corner + limit_spot(:both, trials, top) + limit_spot(side, trials, top)) / 3.0
 }
 
 pub view Chart(trials: [Trial], earlier: List<Trial>?) {
+  live top = chart_top(trials, earlier else [])
   live doubts = Ladder.all
     .map(ladder => finding_on(ladder, trials))
     .filter(found => found.range.low < found.range.high)
 
   <figure class="chart">
     <svg viewBox="0 0 510 414" role="group" aria-label="Your answers, by delay and interference">
-      <Axes/>
+      <Axes top={@top}/>
       <text class="place-name stranger" x={corner.x + width - 10.0} y="58">"Someone else"</text>
-      <polygon class="region" points="{corner.written()} {outline(trials)}"/>
+      <polygon class="region" points="{corner.written()} {outline(trials, @top)}"/>
       <g class="bands">
-        for found in @doubts key found.ladder {
-          (low, high) = (spot_of(found.ladder, found.range.low), spot_of(found.ladder, found.range.high))
-          <path class="band" d="M {low.written()} L {high.written()}"/>
-        }
+        for found in @doubts key found.ladder { <path class="band" d={band(found, @top)}/> }
       </g>
-      if earlier is some(game) { <polyline class="earlier" points={outline(game)}/> }
-      <polyline class="frontier" points={outline(trials)}/>
-      if label_spot(trials) is some(spot) {
+      if earlier is some(game) { <polyline class="earlier" points={outline(game, @top)}/> }
+      <polyline class="frontier" points={outline(trials, @top)}/>
+      if label_spot(trials, @top) is some(spot) {
         <text class="place-name self" x={spot.x} y={spot.y + 8.0}>"You"</text>
       }
-      <g>for mark in marks_of(trials) { <Answers mark={mark}/> }</g>
+      <g>for mark in marks_of(trials) { <Answers mark={mark} top={@top}/> }</g>
     </svg>
     <figcaption>
       <Key label="Found it"><Symbol hits={1} misses={0}/></Key>
@@ -86,21 +92,23 @@ pub view Chart(trials: [Trial], earlier: List<Trial>?) {
   </figure>
 }
 
-view Axes() {
-  for delay_ms in 0..=longest_delay_ms by 400 {
-    <path class="grid" d="M {across(delay_ms)} {corner.y} v {-height}"/>
-    <text class="delay-label" x={across(delay_ms)} y={corner.y + 31.0}>
+view Axes(top: Rung) {
+  for line in 0..=5 {
+    delay_ms = Ladder.delay.delay_ms_at(top) * line / 5
+    <path class="grid" d="M {across(delay_ms, top)} {corner.y} v {-height}"/>
+    <text class="delay-label" x={across(delay_ms, top)} y={corner.y + 31.0}>
       {wording.seconds(delay_ms)}
     </text>
   }
-  for interference in 0..=most_interference by 20 {
-    <path class="grid" d="M {corner.x} {up(interference)} h {width}"/>
-    <text class="interference-label" x={corner.x - 17.0} y={up(interference) + 5.0}>
+  for line in 0..=4 {
+    interference = Ladder.interference.interference_at(top) * line / 4
+    <path class="grid" d="M {corner.x} {up(interference, top)} h {width}"/>
+    <text class="interference-label" x={corner.x - 17.0} y={up(interference, top) + 5.0}>
       "{interference}%"
     </text>
   }
   for ladder in Ladder.all {
-    <path class="ray" d="M {corner.written()} L {spot_of(ladder, top_rung).written()}"/>
+    <path class="ray" d="M {corner.written()} L {spot_of(ladder, top, top).written()}"/>
   }
   <text class="axis-name" x={corner.x + width / 2.0} y="407">"Delay"</text>
   <text class="axis-name" transform="translate(15 {corner.y - height / 2.0}) rotate(-90)">
@@ -108,7 +116,7 @@ view Axes() {
   </text>
 }
 
-view Answers(mark: Mark) {
+view Answers(mark: Mark, top: Rung) {
   live level = mark.level
   live count = mark.hits + mark.misses
   live tip = "{wording.amount(@level.ladder, @level.rung)}: found {mark.hits} of {@count}"
@@ -119,7 +127,7 @@ view Answers(mark: Mark) {
     tabindex="0"
     aria-label={@tip}
     data-tip={@tip}
-    transform="translate({spot_of(@level.ladder, @level.rung).written()})"
+    transform="translate({spot_of(@level.ladder, @level.rung, top).written()})"
   >
     <Symbol hits={mark.hits} misses={mark.misses}/>
     if @count > 1 {

@@ -240,6 +240,8 @@ test "a guest's game starts from nothing, is marked throughout, and leaves the r
   expect showing(tab) == "A guest’s game, which isn’t saved"
   expect tab.texts(css(".limit")) == ["under 0.2s", "under 8%", "under 0.14s with 6%"]
   expect tab.has_text(css(".summary"), "in 0 of 18 rounds")
+  expect tab.texts(css(".delay-label")).last() == "1s"
+  expect tab.texts(css(".interference-label")).last() == "40%"
   expect tab.count(css(".earlier, .chooser, .forget")) == 0
 
   tab.press_in("Your record", "enter")

@@ -88,7 +88,9 @@ pub view Results(showing: Showing) {
         }
       </dl>
       <div class="row">
-        <button class="primary" on.click={game.warm_up(for_guest: game.is_guest)}>"Play again"</button>
+        <button class="primary" on.click={game.warm_up(for_guest: game.is_guest)}>
+          "Play again"
+        </button>
         if game.is_guest {
           <button on.click={show_record()}>"Your record"</button>
         } else if not @games.is_empty() {
@@ -103,7 +105,9 @@ pub view Results(showing: Showing) {
       if game.is_guest {
         <Chart trials={@trials} earlier={none}/>
       } else {
-        <tabs.Panel id="record" tabindex="-1"><Chart trials={@trials} earlier={@earlier}/></tabs.Panel>
+        <tabs.Panel id="record" tabindex="-1">
+          <Chart trials={@trials} earlier={@earlier}/>
+        </tabs.Panel>
         <Chooser showing={showing}>
           if showing is :kept(kept) {
             <button class="forget" on.click={ask_to_forget(kept)}>"Forget this game"</button>

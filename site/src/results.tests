@@ -228,6 +228,41 @@ test "after an eleventh game, All games has ten" {
   expect tips(tab) == ["0.2s: found 0 of 60", "8%: found 0 of 60", "0.14s with 6%: found 0 of 60"]
 }
 
+fn axes(tab: BrowserTab) -> Text {
+  tab.texts(css(".delay-label, .interference-label")).join(" ")
+}
+
+const close_axes = "0s 0.2s 0.4s 0.6s 0.8s 1s 0% 10% 20% 30% 40%"
+const full_axes = "0s 0.4s 0.8s 1.2s 1.6s 2s 0% 20% 40% 60% 80%"
+
+// These climb as follows, so the first two ladders' limits are 1, and could be anything up to 10.
+//   Delay and interference: 1y 3n 2n 1y 2y 4y
+//   Both:                   1y 3y 5n 4n 3n 2n
+const low_answers = "yyy" + "nny" + "nnn" + "yyn" + "yyn" + "yyn"
+
+test "with nothing above rung 5, the axes and the bands end there, though the words don't" {
+  tab = open_with_record([low_answers])
+  tab.press_in("Your record", "enter")
+  expect axes(tab) == close_axes
+
+  // Now a second is 400 across, and a percent is 8 up.
+  expect tab.attribute(css(".delay-label", text: "0.6s"), "x") == "320"
+  expect tab.attribute(css(".interference-label", text: "30%"), "y") == "115"
+  expect tab.attribute(css(".frontier"), "points") == "160.0 350.0 136.0 302.0 80.0 286.0"
+  expect mark_at(tab, "360.0 110.0") == ("0.7s with 30%: found 0 of 1", "cross")
+  expect bands(tab)[..2] == ["M 160.0 350.0 L 480.0 350.0", "M 80.0 286.0 L 80.0 30.0"]
+  expect tab.texts(css(".doubt"))[0] == "Could be 0.2s to 2s"
+}
+
+test "one mark above rung 5 keeps the full axes, and so does the outline of the game before" {
+  (earlier, expected) = each((on_each("yyynny"), close_axes), (on_each("yyynyy"), full_axes))
+  tab = open_with_history(saved_game(low_answers, earlier))
+  tab.press_in("Your record", "enter")
+  expect axes(tab) == full_axes
+  choose(tab, 2)
+  expect axes(tab) == expected
+}
+
 fn bands(tab: BrowserTab) -> List<Text> {
   List.filled_by(
     tab.count(css(".band")),

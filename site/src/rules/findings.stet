@@ -67,6 +67,25 @@ pub fn marks_of(trials: [Trial]) -> List<Mark> {
   marks
 }
 
+const close_up_rung = 5
+
+// The rung at which the chart's axes end. Low limits would crowd into the corner of a full chart.
+pub fn chart_top(trials: [Trial], earlier: [Trial]) -> Rung {
+  spec is_low = (every trial in trials { trial.level.rung <= 5 })
+    and every ladder in Ladder.all { finding_on(ladder, earlier).limit <= 5 }
+  claim result == if is_low { 5 } else { 10 }
+
+  // No mark or outline is ever off the chart.
+  claim every trial in trials { trial.level.rung <= result }
+  claim every ladder: Ladder {
+    finding_on(ladder, trials).limit <= result and finding_on(ladder, earlier).limit <= result
+  }
+
+  fits = trials.all(trial => trial.level.rung <= close_up_rung)
+    and Ladder.all.all(ladder => finding_on(ladder, earlier).limit <= close_up_rung)
+  if fits { close_up_rung } else { top_rung }
+}
+
 // The three limits added up, from 0 to 30.
 pub fn total_rungs(trials: [Trial]) -> Int {
   Ladder.all.sum(ladder => Int(finding_on(ladder, trials).limit))

@@ -33,7 +33,7 @@ figcaption .bands { stroke-width: 16 }
 .cross { stroke: #c8402d }
 .mark:focus-visible { outline-color: var(--ink) }
 .count-badge { stroke: var(--cream) }
-.count { fill: white; font-size: 9.5px; font-weight: 700 }
+.count { fill: white; font-size: 14px; font-weight: 700 }
 
 figcaption {
   display: flex;
@@ -47,6 +47,11 @@ figcaption {
 
 figcaption span { display: flex; align-items: center; gap: 0.35rem }
 figcaption svg { width: 1.2rem }
+
+/* This leaves room for the plot of games beneath it. */
+@media (min-width: 801px) {
+  .chart > svg { max-height: max(22rem, 100dvh - 22.5rem) }
+}
 
 @media (max-width: 640px) {
   .chart > svg { font-size: 16px }

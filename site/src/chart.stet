@@ -72,7 +72,9 @@ pub view Chart(trials: [Trial], earlier: List<Trial>?) {
       if label_spot(trials, @top) is some(spot) {
         <text class="place-name self" x={spot.x} y={spot.y + 8.0}>"You"</text>
       }
-      <g>for mark in marks_of(trials) { <Answers mark={mark} top={@top}/> }</g>
+      <g>
+        for mark in marks_of(trials) { <Answers mark={mark} top={@top}/> }
+      </g>
     </svg>
     <figcaption>
       <Key label="Found it"><Symbol hits={1} misses={0}/></Key>
@@ -96,7 +98,7 @@ view Axes(top: Rung) {
   for line in 0..=5 {
     delay_ms = Ladder.delay.delay_ms_at(top) * line / 5
     <path class="grid" d="M {across(delay_ms, top)} {corner.y} v {-height}"/>
-    <text class="delay-label" x={across(delay_ms, top)} y={corner.y + 31.0}>
+    <text class="delay-label" x={across(delay_ms, top)} y={corner.y + 35.0}>
       {wording.seconds(delay_ms)}
     </text>
   }
@@ -116,6 +118,13 @@ view Axes(top: Rung) {
   </text>
 }
 
+// Each ladder has its counts on a side where they can't cover a neighboring mark.
+table badge_offset(ladder: Ladder) -> Spot {
+  :delay        => Spot { x: 15.0, y: 11.0 }
+  :interference => Spot { x: 15.0, y: -11.0 }
+  :both         => Spot { x: 18.0, y: 3.0 }
+}
+
 view Answers(mark: Mark, top: Rung) {
   live level = mark.level
   live count = mark.hits + mark.misses
@@ -131,8 +140,18 @@ view Answers(mark: Mark, top: Rung) {
   >
     <Symbol hits={mark.hits} misses={mark.misses}/>
     if @count > 1 {
-      <circle class="count-badge" cx="9" cy="-9" r="6.5"/>
-      <text class="count" x="9" y="-5.6">{@count}</text>
+      half_width = if @count < 10 { 8.5 } else { 12.0 }
+      <g transform="translate({badge_offset(@level.ladder).written()})">
+        <rect
+          class="count-badge"
+          x={-half_width}
+          y="-8.5"
+          width={2.0 * half_width}
+          height="17"
+          rx="8.5"
+        />
+        <text class="count" y="5">{@count}</text>
+      </g>
     }
   </g>
 }

@@ -1,15 +1,16 @@
 .results {
   display: grid;
-  grid-template-columns: minmax(0, 1fr) minmax(0, 1.55fr);
+  grid-template: "summary charts" "limits charts" / minmax(0, 1fr) minmax(0, 1.55fr);
   align-content: center;
-  align-items: center;
-  gap: 1.75rem clamp(1.5rem, 4vw, 4rem);
+  gap: 0.75rem clamp(1.5rem, 4vw, 4rem);
   width: min(100%, 76rem);
   margin-inline: auto;
-  padding: 1rem clamp(1rem, 3vw, 2.5rem) 2rem;
+  padding: 1rem clamp(1rem, 3vw, 2.5rem) 1.25rem;
 }
 
-.summary { display: grid; gap: 1rem; outline: none }
+.summary { grid-area: summary; display: grid; align-self: end; gap: 1rem; outline: none }
+.limits { grid-area: limits; display: grid; align-self: start; gap: 1rem }
+.charts { grid-area: charts; display: grid; align-self: center; gap: 1.4rem }
 
 .sleepers {
   display: grid;
@@ -19,8 +20,6 @@
   border-bottom: 6px solid #a86a3a;
   pointer-events: none;
 }
-
-.charts { display: grid; gap: 1.4rem }
 
 hgroup { display: grid; gap: 0.1rem }
 .showing { color: #c3d2d0; font-size: 0.95rem; font-weight: 700 }
@@ -48,6 +47,12 @@ dd { margin: 0; text-align: end }
 button { min-height: 2.8rem; padding-inline: 1rem; font-size: 1.05rem; font-weight: 700 }
 .forget { height: 2.2rem; min-height: 0; margin-left: auto; padding-inline: 0.9rem; font-size: 0.9rem }
 
+/* On a phone, the rank and the whole chart come first, so that they show without scrolling. */
 @media (max-width: 800px) {
-  .results { grid-template-columns: minmax(0, 1fr) }
+  .results { grid-template: "summary" "charts" "limits" / minmax(0, 1fr); align-content: start; padding-top: 0.6rem }
+  .summary { gap: 0.4rem; scroll-margin-top: 6rem }
+  .sleepers { display: none }
+  h2 { font-size: clamp(1.6rem, 8vw, 2rem) }
+  p { font-size: 0.92rem; line-height: 1.35 }
+  .limits button { padding-inline: 0.7rem; font-size: 0.98rem }
 }

@@ -77,6 +77,8 @@ pub view Results(showing: Showing) {
       <p>
         "{wording.score(@trials)} This is how much you could take, and still know your own hand."
       </p>
+    </section>
+    <div class="limits">
       <dl>
         for ladder in Ladder.all {
           found = finding_on(ladder, @trials)
@@ -100,7 +102,7 @@ pub view Results(showing: Showing) {
         <span role="status">{@notice}</span>
       </div>
       <small>{wording.small_print(@trials)}</small>
-    </section>
+    </div>
     <div class="charts">
       if game.is_guest {
         <Chart trials={@trials} earlier={none}/>

@@ -1,0 +1,60 @@
+import test_tabs { BoundingBox, BrowserTab, css, role, wait }
+import ./watching { choose, on_each, open_with_record }
+
+with test_tabs
+
+// Between them, these have two-digit counts on the lowest rungs, and marks up to the highest.
+const full_record: List<Text> = List.filled(3, on_each("nnnnnn"))
+  + List.filled(5, on_each("ynynyn"))
+  + [on_each("yyyyyy"), on_each("yyyyyn")].list()
+
+fn open_at(wide: Int, high: Int, games: [Text]) -> BrowserTab {
+  tab = open_with_record(games)
+  tab.resize(wide, high)
+  tab.press_in("Your record", "enter")
+  tab
+}
+
+fn is_in_window(box: BoundingBox, wide: Int, high: Int) -> Bool {
+  0.0 <= box.x <= F64(wide) - box.width and 0.0 <= box.y <= F64(high) - box.height
+}
+
+test "at 390 by 760, the rank and the whole chart show without scrolling" {
+  set_time_limit(120s)
+  tab = open_at(390, 760, each(full_record, List.filled(2, on_each("yyyyyy"))))
+  for number in 0..=2 {
+    choose(tab, number)
+    expect not tab.overflows_horizontally(css("html"))
+    expect tab.bounding_box(css("main")).y == 0.0
+    expect tab.bounding_boxes(css("h2, .chart")).all(box => is_in_window(box, 390, 760))
+  }
+
+  // They come back into view after a game is forgotten, from farther down the page.
+  tab.scroll_by(css("main"), 0.0, 500.0)
+  tab.click("Forget this game")
+  tab.click("Forget it")
+  expect tab.bounding_boxes(css("h2, .chart")).all(box => is_in_window(box, 390, 760))
+}
+
+test "the last screen is never wider than the window" {
+  set_time_limit(120s)
+  tab = open_at(320, 560, full_record)
+  choose(tab, 10)
+  for (wide, high) in [(320, 560), (568, 270), (810, 600), (1366, 620)] {
+    tab.resize(wide, high)
+    expect tab.bounding_boxes(css("button, dd, h2")).all(box => box.x + box.width <= F64(wide))
+  }
+}
+
+test "on a phone, each count is big enough to read, fits its badge, and is clear of other marks" {
+  set_time_limit(120s)
+  tab = open_at(390, 760, full_record)
+  expect tab.texts(css(".count")).count(count => count.size == 2) >= 6
+  (counts, badges) = (tab.bounding_boxes(css(".count")), tab.bounding_boxes(css(".count-badge")))
+  for i, badge in badges {
+    expect counts[i].height >= 10.0 and counts[i].width <= badge.width - 3.0
+    expect badges.count(other => other.overlaps(badge)) == 1
+    expect tab.bounding_boxes(css(".mark > circle")).count(mark => mark.overlaps(badge)) == 1
+    expect not tab.bounding_boxes(css(".delay-label")).any(label => label.overlaps(badge))
+  }
+}

@@ -1,6 +1,7 @@
 // The final chart. Delay runs across it and interference up it, so each ladder is a ray from the
 // corner, and the player's three limits outline the region in which a finger still feels like
 // theirs.
+import widgets/floating
 import widgets/tooltips
 import ./pose { Spot }
 import ./rules/findings { Finding, Mark, chart_top, finding_on, marks_of }
@@ -54,12 +55,34 @@ fn label_spot(trials: [Trial], top: Rung) -> Spot? {
 }
 
 pub view Chart(trials: [Trial], earlier: List<Trial>?) {
+  var lost_tip: Text? = none
+
   live top = chart_top(trials, earlier else [])
   live doubts = Ladder.all
     .map(ladder => finding_on(ladder, trials))
     .filter(found => found.range.low < found.range.high)
 
-  <figure class="chart">
+  // Tooltips gives up at any scroll, even the one that brings a focused mark into view. So if its
+  // tip hasn't come after its usual delay, this shows one in its place.
+  action stand_in_for_tip() {
+    restart if running
+
+    await sleep(400ms)
+    (tip, _) = Window.find(".mark:focus", "data-tip").first() else return
+    is_showing = Window.find("[role=tooltip]", "").any(((text, _)) => text == tip)
+    if is_showing or Window.find(".mark:focus-visible", "").is_empty() { return }
+
+    @lost_tip = tip
+    _ = await Window.wait_for_input(takes_escape: true)
+    @lost_tip = none
+  }
+
+  fn hide_lost_tip() {
+    stand_in_for_tip.stop()
+    @lost_tip = none
+  }
+
+  <figure class="chart" on.focusin={stand_in_for_tip()} on.focusout={hide_lost_tip()}>
     <svg viewBox="0 0 510 414" role="group" aria-label="Your answers, by delay and interference">
       <Axes top={@top}/>
       <text class="place-name stranger" x={corner.x + width - 10.0} y="58">"Someone else"</text>
@@ -91,6 +114,15 @@ pub view Chart(trials: [Trial], earlier: List<Trial>?) {
       }
     </figcaption>
     <tooltips.Tooltips/>
+    if @lost_tip is some(tip) {
+      <floating.Panel
+        id="lost-tip"
+        anchor={:element(".mark:focus")}
+        placement={floating.Placement { align: :center }}
+      >
+        <div role="tooltip">{tip}</div>
+      </floating.Panel>
+    }
   </figure>
 }
 

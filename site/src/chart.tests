@@ -58,3 +58,43 @@ test "on a phone, each count is big enough to read, fits its badge, and is clear
     expect not tab.bounding_boxes(css(".delay-label")).any(label => label.overlaps(badge))
   }
 }
+
+test "a mark's tip shows even when Tab scrolls to it" {
+  set_time_limit(240s)
+  tab = open_at(568, 270, [on_each("yyyyyy")])
+  tab.focus("Copy result")
+  var places = Set<Text>()
+  for _ in 0..18 {
+    tab.press("tab")
+    wait(500ms)
+    expect tab.texts(role(:tooltip)) == [tab.name_of(css(".mark:focus"))]
+    expect is_in_window(tab.bounding_box(role(:tooltip)), 568, 270)
+    places.add("{tab.bounding_box(css("main")).y}")
+  }
+
+  expect places.size > 1
+}
+
+test "a focused mark's tip goes at Escape, at the wheel, or with the focus" {
+  set_time_limit(120s)
+  tab = open_at(568, 270, [on_each("yyyyyy")])
+  tab.focus("Copy result")
+  tab.press("tab")
+  wait(500ms)
+  expect tab.is_visible(role(:tooltip))
+  match each(0..3) {
+    0 => tab.press("escape")
+    1 => tab.scroll_by(css(".chart"), 0.0, 50.0)
+    else => tab.focus("Copy result")
+  }
+
+  wait(500ms)
+  expect not tab.is_visible(role(:tooltip))
+}
+
+test "a resting pointer gets a mark's tip too" {
+  tab = open_at(1_280, 760, [on_each("yyyyyy")])
+  tab.hover(css(".mark:nth-child(2)"))
+  wait(500ms)
+  expect tab.texts(role(:tooltip)) == ["0.6s: found 1 of 1"]
+}

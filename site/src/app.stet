@@ -16,7 +16,7 @@ with Speaker = BrowserSpeaker {}
 
 // Nothing writes to the record but adding a game and forgetting one, which is always asked about.
 claim never uses Storage.set except [history.add, history.forget, sound.toggle]
-claim before history.forget(_) { last dialog.confirm returned true }
+claim before history.forget(_) { dialog.confirm returned true }
 
 // The results are an ordinary page, which the arrow keys and a finger can scroll.
 live is_at_shelf = game.stage is not :results(_)

@@ -50,7 +50,9 @@ fn limit_on(ladder: Ladder, trials: [Trial]) -> Text {
   "{ladder.title}: {finding(finding_on(ladder, trials))}"
 }
 
-pub fn limits(trials: [Trial]) -> Text { Ladder.all.map(ladder => limit_on(ladder, trials)).join(", ") }
+pub fn limits(trials: [Trial]) -> Text {
+  Ladder.all.map(ladder => limit_on(ladder, trials)).join(", ")
+}
 
 pub fn score(trials: [Trial]) -> Text {
   "You found your box in {trials.count(trial => trial.is_right)} of {trials.size} rounds."

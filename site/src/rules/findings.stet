@@ -49,6 +49,11 @@ pub fn marks_of(trials: [Trial]) -> List<Mark> {
     any mark in result { mark.level == trial.level }
   }
 
+  // No level has two marks, so no answer is on the chart twice.
+  claim every later in 0..result.size {
+    every earlier in 0..later { result[earlier].level != result[later].level }
+  }
+
   var marks = List<Mark>()
   for done, ladder in Ladder.all {
     for rung in 1..=top_rung {
@@ -56,6 +61,8 @@ pub fn marks_of(trials: [Trial]) -> List<Mark> {
         (Int(trial.level.ladder), trial.level.rung) >= (done, rung)
           or any mark in marks { mark.level == trial.level }
       }
+
+      invariant every mark in marks { (Int(mark.level.ladder), mark.level.rung) < (done, rung) }
 
       level = Level { ladder, rung }
       hits = trials.count(trial => trial.level == level and trial.is_right)

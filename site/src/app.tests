@@ -182,3 +182,10 @@ test "random use never breaks the page" {
   set_time_limit(120s)
   open_tab("/").run_random_steps(40)
 }
+
+test "nor does random use of the record" {
+  set_time_limit(120s)
+  tab = open_with_history(saved_game("y".repeat(18), earlier: "n".repeat(18)))
+  tab.press_in("Your record", "enter")
+  tab.run_random_steps(40)
+}

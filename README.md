@@ -65,28 +65,29 @@ It's written in Stet, whose pages are experimental. It has been tried only in Ch
   guide, and your real limit may well be outside it.
 - Each mark on the chart has a tip with its level and its score, for the pointer or for Tab.
 - When no mark or outline is above rung 5, the axes end at 1s and 40%, and the bands at rung 5.
+- At 390 by 760, the rank and the whole chart show without scrolling.
 - The browser keeps your last ten finished games, from all its tabs, beginning with the two that
-  the page used to keep. A reload loses a game that's in progress.
+  the page used to keep. A reload loses a game that's in progress. Once a record has been saved, a
+  tab that still has the old page open can't add to it, or harm it.
 - The last screen shows one kept game, with the kept one before it, or "All games", which pools
   their answers. A finished game opens on itself, and "Your record" on All games. The score, the
-  rank, the small print and "Copy result" follow what's shown.
-- With two or more games, a plot shows each one's own limits, oldest first. Choose a game there.
-- "Forget this game" asks, and then removes the game that's showing, and never another.
-- A guest game goes as if there were no record, is marked throughout, and is never saved.
-
-These must always hold:
-- All games counts every answer of every kept game exactly once, and nothing else.
-- Only finishing a game of your own, or forgetting one, changes the record.
-- In every view, a limit lies within its range, and nobody is credited with a rung on which they
-  never found the box.
+  rank, the small print and "Copy result" follow what's shown. All games is copied with a line such
+  as "Over 2 games", and no squares.
+- With two or more games, a plot shows each one's own limits, oldest first. Choose a game there with
+  a click, a tap or the arrow keys.
+- "Forget this game" asks, removes the game that's showing, and leads to All games, or to the first
+  screen if none is left. If another tab removes a game while it's showing, it stays on the screen
+  as "No longer in your record", and forgetting it then removes nothing.
+- A guest game goes as if there were no record, is marked from its warm-up to its chart, and is
+  never saved. On that chart, "Play again" is another guest game, and "Your record" leads back.
 
 ## The rules that it keeps
 
 The rules are in site/src/rules, which knows nothing about the page, and site/src/staging.stet says
-how each box is posed in a round. The proofs are about that code, for calls that return, and start
-from the hand's position at each 10 ms tick. How the pointer and the keys move the hand, the clock,
-the warm-up, what's saved and what's drawn are only tested. So is the absence of panics. No rule
-here depends on a check at run time.
+how each box is posed in a round. Nearly all the proofs are about that code, for calls that return,
+and start from the hand's position at each 10 ms tick. How the pointer and the keys move the hand,
+the clock, the warm-up, what's saved and what's drawn are only tested. So is the absence of panics.
+No rule here depends on a check at run time, except that a saved record is checked as it's read.
 
 **Exactly one box responds to movement made during the current round.**
 - Proved: a tick of a round changes neither which box is obedient nor any routine, and two rounds
@@ -150,16 +151,42 @@ got through the delay, and that strays from the middle by at least 40% of the wa
   ladders take turns. A ladder's limit comes from its own answers alone. Hits outnumber misses on
   the way up to it from any lower rung, and don't on the way from it to any higher one. Nobody is
   credited with a rung on which they never found the box, and someone who never missed is credited
-  with their hardest rung. Every answer's level gets a mark, with the right numbers of hits and
-  misses.
-- Only tested: how far each answer moves its ladder, that no mark is repeated, where the marks and
-  the outline are drawn, and the words. A page test plays a whole game by watching the fingers, and
-  reads the chart back.
+  with their hardest rung. Every answer's level gets just one mark, with the right numbers of hits
+  and misses. The axes' top rung is never below a mark or a limit.
+- Only tested: how far each answer moves its ladder, where the marks and the outline are drawn, and
+  the words. A page test plays a whole game by watching the fingers, and reads the chart back.
+
+**In every view, a limit lies within its range, and nobody is credited with a rung on which they
+never found the box.**
+- Proved: both hold for any list of answers, whether it's one game's or several games'. A range's
+  ends explain at most one answer fewer than the limit, and every rung beyond them explains less.
+- Only tested: that each view is given the right answers, and the bands and the words.
+
+**All games counts every answer of every kept game exactly once, and nothing else.**
+- Proved: the pooled answers are the kept games' answers, one game after another, and no game is in
+  the record twice.
+- Only tested: that those are what All games shows, and that the two games that the page used to
+  keep are taken in just once.
+
+**Only finishing a game of your own, or forgetting one, changes the record.**
+- Proved: adding a game keeps all the others, except the oldest of ten. Forgetting one removes that
+  game and no other, however alike they are, or nothing if it has already gone.
+- Proved, on Stet's experimental model of a page: nothing writes to the browser's storage but adding
+  a game, forgetting one and the Mute button, and a game is forgotten only after a yes.
+- Only tested: that a game is added when its owner finishes it, and never for a guest, that the one
+  that's forgotten is the one showing, and that tabs keep each other's changes. A browser has no
+  lock on this storage, so of two saves within a few milliseconds, one could be lost.
+
+**A game starts where the record left off.**
+- Proved: given some earlier answers, each ladder starts on its limit over them, or on rung 1 if
+  that's 0. Those answers don't change during the game.
+- Only tested: that they're the record's as round 1 begins, and that a guest's game has none.
 
 ## The page's parts
 
-game.stet has the state and the clock, controls.stet has the input, and the other files in site/src
-are mostly views, each beside its style sheet. The page uses Stet's look and icons, and
-widgets/tooltips for the chart's marks. It leaves out widgets/shortcuts, since the arrow keys are
-held and not pressed, and the only other keys are the numbers that are shown on the boxes. It has no
-table or dialog.
+game.stet has the state and the clock, controls.stet has the input, history.stet has what's saved,
+and the other files in site/src are mostly views, each beside its style sheet. The page uses Stet's
+look and icons, widgets/tabs to choose a game, widgets/dialog to ask before forgetting one, and
+widgets/tooltips for the chart's marks. That hides its tip at any scroll, so widgets/floating stands
+in when Tab scrolls to a mark. It leaves out widgets/shortcuts, since the arrow keys are held and
+not pressed, and the only other keys are the numbers that are shown on the boxes. It has no table.

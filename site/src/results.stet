@@ -49,7 +49,7 @@ pub view Results(showing: Showing) {
   // The button that leads here goes, so the focus needs a new place.
   fn show_record() {
     game.show(:all_games)
-    Window.focus("summary")
+    if not @games.is_empty() { Window.focus("summary") }
   }
 
   action ask_to_forget(kept: Game) {

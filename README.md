@@ -4,10 +4,10 @@ Five useless machines wave mechanical fingers at their own off switches. One fin
 your hand. The other four are replaying things that you did earlier. Which one is you?
 
 Wiggle anywhere on the page, with a mouse, a thumb or the arrow keys. Watch, and then click a box or
-press 1 to 5. As you get better, your finger lags by up to two seconds, turns aside, and mixes in
-ideas of its own. After 18 rounds, which take about three minutes, a chart shows how much of that
-you could take before your own movement looked like someone else's. The browser keeps
-your last ten games, so the chart sharpens as you play.
+press 1 to 5. If you can't tell, click "No idea" or press 0. As you get better, your finger lags by
+up to two seconds, turns aside, and mixes in ideas of its own. After 18 rounds, which take about
+three minutes, a chart shows how much of that you could take before your own movement looked like
+someone else's. The browser keeps your last ten games, so the chart sharpens as you play.
 
     stet run --watch    # serves it at http://127.0.0.1:8080
     stet test           # needs Node 22.15 or later, and Chromium
@@ -38,6 +38,9 @@ It's written in Stet, whose pages are experimental. It has been tried only in Ch
 - A replay that has jiggled on one spot for a second skips the rest of the jiggle, and dashes off.
 - The fingers wave for ten seconds. You can pick at any time, or afterward. A press that strays by
   more than 16 pixels is a wiggle, and picks nothing.
+- "No idea" is a pick too, and is there from the start of a round until its verdict. It counts as a
+  miss everywhere, and the record doesn't tell it from a wrong box. The page then shows which box
+  was yours, with no groan or chime. Like any pick, it's unscored until the ring is green.
 - Rounds take turns on three ladders of ten rungs: delay (up to 2s), interference (up to 80%), and
   both at once (up to 1.4s with 60%). With no record, each starts on rung 1. A hit climbs two rungs,
   or one just after a miss, and a miss drops one.
@@ -64,6 +67,8 @@ It's written in Stet, whose pages are experimental. It has been tried only in Ch
   It's drawn as a band and said beneath the limit, unless it's a single rung. A range is a rough
   guide, and your real limit may well be outside it.
 - Each mark on the chart has a tip with its level and its score, for the pointer or for Tab.
+- A mark with both hits and misses is a pie, which is green in proportion to its hits. Neither
+  slice is ever less than a twelfth of it.
 - When no mark or outline is above rung 5, the axes end at 1s and 40%, and the bands at rung 5.
 - At 390 by 760, the rank and the whole chart show without scrolling.
 - The browser keeps your last ten finished games, from all its tabs, beginning with the two that

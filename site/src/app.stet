@@ -28,9 +28,9 @@ fn press_key(event: KeyEvent) {
     controls.hold_key(event.key)
   }
 
-  if event.key.to_int() is some(number) and BoxId.of(number - 1) is some(box) and not event.repeat {
-    game.pick(box)
-  }
+  if event.repeat { return }
+  if event.key == "0" { game.say_no_idea() }
+  if event.key.to_int() is some(number) and BoxId.of(number - 1) is some(box) { game.pick(box) }
 }
 
 view Page() {

@@ -17,8 +17,8 @@ pub view Bench() {
         <Pad progress={session.round.evidence().progress(telling_ticks)}/>
         <Fuse ticks_left={round_ticks - session.round.ticks()}/>
       }
-      :playing(session) if session.scored_pick() is some(pick) => {
-        <Traces round={session.round} pick={pick}/>
+      :playing(session) if session.scored_verdict() is some(verdict) => {
+        <Traces round={session.round} pick={verdict.pick}/>
       }
       else => <Pad/>
     }

@@ -1,4 +1,4 @@
-import test_tabs { BrowserTab, css, role, wait }
+import test_tabs { BrowserTab, css, open_tab, role, wait }
 import ./pose { Spot }
 import ./speaker { Speaker }
 import ./watching {
@@ -40,6 +40,79 @@ test "picking a replay is wrong, and shows which box it should have been" {
   tab.press("{ranked[0] + 1}")
   expect heading(tab) == "No, that was an old you"
   expect tab.is_visible(role(:img, "0 right and 1 wrong"))
+}
+
+test "having no idea is a miss, and shows which box it was" {
+  tab = begin_game()
+  name = names[suspects(tab, 200)[0]]
+  tab.press("0")
+  expect heading(tab) == "Fair enough"
+  expect tab.texts(css(".message p")) == ["{name} was following you, 0.2s late."]
+  expect tab.texts(css(".tag")) == ["This was you"]
+  expect tab.texts(css(".place:has(.tag) .name")) == [name]
+  expect tab.texts(css(".trace span")) == ["You", name]
+  expect tab.is_visible("Round 1 of 18") and tab.count(css(".lamps .miss:first-child")) == 1
+
+  wait(2s)
+  expect tab.texts(css(".machine:not(.off) .name")) == [name]
+
+  tab.press_in("Next round", "enter")
+  expect tab.is_visible("Round 2 of 18") and tab.texts(css(".dial b")) == ["0s", "8%"]
+}
+
+test "it can be said after time's up, and then stands" {
+  tab = begin_game()
+  box = suspects(tab, 200)[0]
+  wiggle(tab, 6)
+  expect tab.is_visible("Pick a box, or press its number. If you can’t tell, say so.")
+  tab.press("0")
+  expect heading(tab) == "Fair enough" and tab.is_visible(role(:img, "0 right and 1 wrong"))
+
+  wait(2s)
+  screen = tab.screen()
+  for key in [0, box + 1] {
+    tab.press("{key}")
+    expect tab.screen() == screen and tab.count(css(".machine.off")) == 4
+  }
+}
+
+fn expect_0_to_do_nothing(tab: BrowserTab, at: Str) {
+  screen = tab.screen()
+  tab.press("0")
+  expect heading(tab) == at and tab.screen() == screen
+}
+
+test "0 does nothing before round 1, or after a hit" {
+  tab = open_tab("/")
+  tab.set_frame_rate(10)
+  expect_0_to_do_nothing(tab, at: "One of these boxes is obeying you")
+  tab.press_in("Start", "enter")
+  expect_0_to_do_nothing(tab, at: "Show them how you move")
+  wiggle(tab, 4)
+  expect_0_to_do_nothing(tab, at: "They’ve got your moves")
+  tab.press_in("Begin round 1", "enter")
+  tab.press("{suspects(tab, 200)[0] + 1}")
+  expect_0_to_do_nothing(tab, at: "Yes, you did that")
+}
+
+test "a 0 that's held down doesn't answer the next round too" {
+  tab = begin_game()
+  wiggle(tab, 2)
+  tab.key_down("0")
+  tab.press_in("Next round", "enter")
+  tab.key_repeat("0")
+  expect heading(tab) == "Which one is you?"
+}
+
+test "having no idea after too little movement is unscored, and gives nothing away" {
+  tab = begin_game()
+  wiggle(tab, 1)
+  tab.press("0")
+  expect heading(tab) == "Too little to go on" and tab.count(css(".tag, .trace")) == 0
+  expect tab.count(css(".machine.puzzled")) == 5
+
+  tab.press_in("Try it again", "enter")
+  expect tab.is_visible("Round 1 of 18") and tab.is_visible(role(:img, "0 right and 0 wrong"))
 }
 
 test "when the hand stops, four fingers keep moving" {
@@ -126,10 +199,10 @@ test "the round's clock stops while the tab is hidden" {
   expect tab.is_visible(role(:timer, "8 seconds left"))
 }
 
-test "keys that aren't a box's number pick nothing" {
+test "keys that aren't 0 or a box's number pick nothing" {
   tab = begin_game()
   wiggle(tab, 2)
-  for key in ["0", "6", "a", "enter", "ctrl+1"] { tab.press(key) }
+  for key in ["6", "a", "enter", "ctrl+1", "ctrl+0"] { tab.press(key) }
   expect heading(tab) == "Which one is you?"
 }
 

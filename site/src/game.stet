@@ -5,7 +5,7 @@ import ./pose { stagger_ticks, switch_off_ticks }
 import ./rules/ladder { Trial }
 import ./rules/record { Answers, Game }
 import ./rules/round { BoxId, box_count }
-import ./rules/session { Session }
+import ./rules/session { Session, Verdict }
 import ./rules/track { Recording, tick_ms }
 import ./rules/warming { WarmUp }
 import ./sound
@@ -69,12 +69,16 @@ pub fn can_pick(box: BoxId) -> Bool {
 
 pub fn pick(box: BoxId) {
   if not can_pick(box) { return }
-  if @stage is :welcome { pick_greeter(box) }
+  if @stage is :welcome { pick_greeter(box) } else { answer(box) }
+}
 
-  if edit @stage is :playing(session) {
+pub fn say_no_idea() { answer(none) }
+
+fn answer(box: BoxId?) {
+  if edit @stage is :playing(session) and session.verdict is none {
     session.pick(box)
     @ticks = 0
-    if session.scored_pick() is not none { sound_verdict(box, session.round.obedient) }
+    if session.scored_verdict() is some(verdict) { sound_verdict(verdict, session.round.obedient) }
 
     // It's saved now, so that a reload before the chart doesn't lose the game.
     if Answers.of(session.trials) is some(trials) {
@@ -93,8 +97,9 @@ fn pick_greeter(box: BoxId) {
   }
 }
 
-fn sound_verdict(picked: BoxId, obedient: BoxId) {
-  if picked == obedient { sound.chime() } else { sound.groan() }
+fn sound_verdict(verdict: Verdict, obedient: BoxId) {
+  if verdict.outcome == :right { sound.chime() }
+  if verdict.outcome == :wrong { sound.groan() }
   for box in 0..box_count {
     if box != obedient {
       sound.clack(after_ms: (switch_off_ticks + stagger_ticks * box) * tick_ms)

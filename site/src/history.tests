@@ -275,3 +275,32 @@ test "a game that's abandoned with a round to go leaves the record alone" {
   tab.reload()
   expect tab.stored(:local, record_key) == stored and tab.is_visible("Guest game")
 }
+
+test "a game that ends on no idea is saved at once, and just once" {
+  set_time_limit(240s)
+  tab = open_tab("/")
+  start(tab)
+  play(tab, on_each("yyyyy?")[..17])
+  wiggle(tab, 4)
+  for key in ["0", "0", "1"] { tab.press(key) }
+  expect heading(tab) == "Fair enough" and tab.is_focused("See your chart")
+
+  tab.reload()
+  expect saved_answers(tab) == [on_each("yyyyyn")]
+  tab.press_in("Your record", "enter")
+  expect tab.has_text(css(".summary"), "in 15 of 18 rounds")
+  expect tab.texts(css(".limit"))[0] == "1.8s"
+  start(tab, button: "Play again")
+  expect tab.texts(css(".dial b"))[0] == "1.8s"
+}
+
+test "a guest who never has any idea stays on rung 1, and leaves the record alone" {
+  set_time_limit(240s)
+  tab = open_with_record([on_each("yyyyyn")])
+  stored = tab.stored(:local, record_key)
+  start(tab, button: "Guest game")
+  expect Set.of(dials_through(tab, on_each("??????"))).size == 3
+  expect tab.has_text(css(".summary"), "in 0 of 18 rounds")
+  expect tab.texts(css(".limit")) == ["under 0.2s", "under 8%", "under 0.14s with 6%"]
+  expect tab.stored(:local, record_key) == stored
+}

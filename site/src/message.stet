@@ -52,7 +52,7 @@ view RoundMessage(session: Session) {
   match session.verdict?.outcome {
     none if session.round.is_over() => {
       <h2>"Time’s up. Which one was you?"</h2>
-      <p>"Pick a box, or press its number. A hunch will do."</p>
+      <p>"Pick a box, or press its number. If you can’t tell, say so."</p>
     }
     none => {
       <h2>"Which one is you?"</h2>
@@ -68,6 +68,11 @@ view RoundMessage(session: Session) {
       <p>
         "You picked a replay. {@name} was following you, {wording.manner(session.round.twist)}."
       </p>
+      <NextButton is_last={session.is_finished()}/>
+    }
+    some(:no_idea) => {
+      <h2>"Fair enough"</h2>
+      <p>"{@name} was following you, {wording.manner(session.round.twist)}."</p>
       <NextButton is_last={session.is_finished()}/>
     }
     some(:unscored) => {

@@ -55,6 +55,26 @@ test "a whole game ends in a chart of its answers" {
   expect tab.attribute(css("polyline.earlier"), "points") == "480.0 350.0 192.0 254.0 80.0 254.0"
 }
 
+test "having no idea is a miss on the ladder, on the chart and in the copied result" {
+  set_time_limit(240s)
+  tab = begin_game()
+  play(tab, on_each("yyy??y"))
+  expect tab.has_text(css(".summary"), "in 12 of 18 rounds")
+  expect tab.texts(css(".limit")) == ["1s", "40%", "0.7s with 30%"]
+  expect tips(tab)[..5] == [
+    "0.2s: found 1 of 1", "0.6s: found 1 of 1", "1s: found 2 of 2", "1.2s: found 0 of 1",
+    "1.4s: found 0 of 1",
+  ]
+
+  tab.press_in("Copy result", "enter")
+  expect tab.copied() == """
+    Did You Do That? Prime suspect
+    🟩🟩🟩⬛⬛🟩 Delay: 1s
+    🟩🟩🟩⬛⬛🟩 Interference: 40%
+    🟩🟩🟩⬛⬛🟩 Both at once: 0.7s with 30%
+    """
+}
+
 test "a game that the browser won't save still gets its own chart" {
   set_time_limit(240s)
   tab = open_with_history(saved_game(answers))

@@ -31,8 +31,8 @@ pub view Shelf() {
       <div class="place">
         <Machine box={box} pose={pose_of(box)}/>
         if game.can_pick(box) { <PickButton box={box}/> }
-        if game.stage is :playing(session) and session.scored_pick() is some(pick) {
-          <Tag is_obedient={box == session.round.obedient} is_picked={box == pick}/>
+        if game.stage is :playing(session) and session.scored_verdict() is some(verdict) {
+          <Tag is_obedient={box == session.round.obedient} is_picked={box == verdict.pick}/>
         }
       </div>
     }

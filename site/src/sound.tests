@@ -23,6 +23,15 @@ test "an unscored pick makes no sound, and a wrong one groans" {
   expect Speaker.play.calls[0].args.pitch == 233.0
 }
 
+test "having no idea gets the four clacks, and no groan or chime" {
+  tab = begin_game()
+  _ = suspects(tab, 200)
+  tab.press("0")
+  tab.press("0")
+  expect Speaker.play.calls.size == 8
+  expect Speaker.play.calls.all(call => call.args.pitch == 1_900.0 or call.args.pitch == 170.0)
+}
+
 test "muting silences it, even after a reload" {
   tab = open_tab("/")
   tab.press_in("Mute", "enter")

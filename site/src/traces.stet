@@ -43,9 +43,12 @@ fn line_for(path: [Point], direction: Direction) -> Text {
   line.join(" ")
 }
 
-pub view Traces(round: Round, pick: BoxId) {
+pub view Traces(round: Round, pick: BoxId?) {
   live direction = busier_direction(round.hand)
-  live boxes: List<BoxId> = if pick == round.obedient { [pick] } else { [round.obedient, pick] }
+  live boxes: List<BoxId> = match pick {
+    some(box) if box != round.obedient => [round.obedient, box]
+    else => [round.obedient]
+  }
 
   <figure class="traces">
     <Trace label="You" color="#fbf2dc" line={line_for(round.hand, @direction)}/>

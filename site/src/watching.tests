@@ -61,7 +61,11 @@ pub fn warm_up(tab: BrowserTab) {
 pub fn suspects(tab: BrowserTab, delay_ms: Int, seed: Int = 0) -> List<Int> {
   var rng = random.new(seed), hands = List<Spot>(), fingers = List<List<Spot>>()
   lag = (delay_ms + 100) / 200
-  for _ in 0..lag + 24 {
+
+  // A finger that's mostly its own ideas has to be watched for longer.
+  interference = (tab.texts(css(".dial b"))[1].strip_suffix("%") else "").to_int() else 0
+  looks = if interference > 64 { 48 } else { 24 }
+  for _ in 0..lag + looks {
     key = ["left", "right", "up", "down"][rng.below(4)]
     tab.key_down(key)
     wait(200ms)
@@ -71,7 +75,7 @@ pub fn suspects(tab: BrowserTab, delay_ms: Int, seed: Int = 0) -> List<Int> {
   }
 
   boxes = List.filled_by(5, box => box)
-  boxes.sorted_by(box => -likeness(hands[..24], fingers[lag..].map(tips => tips[box])))
+  boxes.sorted_by(box => -likeness(hands[..looks], fingers[lag..].map(tips => tips[box])))
 }
 
 // The correlation between two paths' steps, whatever the angle between them.
@@ -87,20 +91,27 @@ fn likeness(one: [Spot], other: [Spot]) -> F64 {
   along.hypot(across) / energy.sqrt()
 }
 
-// Plays the rounds that are left, and finds the box in those that have a "y" in `answers`.
+// Plays the rounds that are left. In `answers`, "y" finds the box, "n" picks a replay and "?" has
+// no idea.
 pub fn play(tab: BrowserTab, answers: Str) {
   for i, answer in answers.bytes {
     delay = (tab.texts(css(".dial b"))[0].strip_suffix("s") else "").to_float() else 0.0
     ranked = suspects(tab, (delay * 1_000.0).to_int_clamped(), seed: i)
-    tab.press("{ranked[if answer == 'y' { 0 } else { 4 }] + 1}")
-    expect (heading(tab) == "Yes, you did that") == (answer == 'y')
+    (key, verdict) = match answer {
+      'y' => (ranked[0] + 1, "Yes, you did that")
+      '?' => (0, "Fair enough")
+      else => (ranked[4] + 1, "No, that was an old you")
+    }
+
+    tab.press("{key}")
+    expect heading(tab) == verdict
     tab.press("enter")
   }
 }
 
 // Gives the same six answers on all three ladders.
 pub fn on_each(answers: Str) -> Text {
-  answers.bytes.map(answer => if answer == 'y' { "yyy" } else { "nnn" }).join("")
+  answers.bytes.map(answer => "{Char(answer)}".repeat(3)).join("")
 }
 
 fn trials_of(answers: Str, past: [Trial] = []) -> List<Trial> {

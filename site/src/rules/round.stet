@@ -17,7 +17,7 @@ pub type BoxId = Int where 0 <= it < box_count
 // The fingers wave for ten seconds.
 pub const round_ticks = 1_000
 
-pub type Outcome = right | wrong | unscored
+pub type Outcome = right | wrong | no_idea | unscored
 
 pub type Round {
   pub readonly twist: Twist,
@@ -166,10 +166,13 @@ pub fn Round.path_of(self, box: BoxId) -> List<Point> {
 // The movement that the obedient finger has acted on.
 pub fn Round.evidence(self) -> read Track { @follower.heard }
 
-pub fn Round.judge(self, pick: BoxId) -> Outcome {
+// `pick` is none for "No idea".
+pub fn Round.judge(self, pick: BoxId?) -> Outcome {
   claim (result == :unscored) == not @evidence().is_telling()
   claim (result == :right) == (@evidence().is_telling() and pick == @obedient)
+  claim (result == :no_idea) == (@evidence().is_telling() and pick is none)
 
   if not @evidence().is_telling() { return :unscored }
+  if pick is none { return :no_idea }
   if pick == @obedient { :right } else { :wrong }
 }

@@ -84,13 +84,13 @@ proof fn an_average_is_at_most_the_top(average: Int, total: Int, count: Int, top
 }
 
 // Nobody is marked right or wrong for a hand that stayed near where it began.
-pub proof fn a_jiggle_is_never_scored(round: Round, pick: BoxId) {
+pub proof fn a_jiggle_is_never_scored(round: Round, pick: BoxId?) {
   require every place in round.hand { not place.is_away_from(round.hand[0], 4_000) }
   claim round.judge(pick) == :unscored
 }
 
 // Nobody is marked right or wrong before the finger has had time to show them anything.
-pub proof fn a_hasty_pick_is_never_scored(round: Round, pick: BoxId) {
+pub proof fn a_hasty_pick_is_never_scored(round: Round, pick: BoxId?) {
   require (round.ticks() - round.twist.delay_ticks) * tick_ms < 1_200
   claim round.judge(pick) == :unscored
 }
@@ -99,7 +99,7 @@ pub proof fn a_hasty_pick_is_never_scored(round: Round, pick: BoxId) {
 spec fn Round.arrived(self) -> [Point] { @hand[..max(1, @hand.size - @twist.delay_ticks)] }
 
 // Nobody is marked right or wrong for under 1.2 seconds of movement, however long they then wait.
-pub proof fn a_brief_wiggle_is_never_scored(round: Round, pick: BoxId) {
+pub proof fn a_brief_wiggle_is_never_scored(round: Round, pick: BoxId?) {
   require moves(round.arrived(), 1) * tick_ms < 1_200
   claim round.judge(pick) == :unscored
 }
@@ -109,6 +109,7 @@ pub proof fn a_real_wiggle_is_always_scored(round: Round, pick: BoxId, farthest:
   require moves(round.arrived(), 60) * tick_ms >= 1_200
   require round.arrived().has(farthest) and farthest.is_away_from(Point {}, 4_030)
   claim round.judge(pick) == if pick == round.obedient { :right } else { :wrong }
+  claim round.judge(none) == :no_idea
 
   prove every point in round.evidence().points {
     squared_distance(farthest, point) >= 30 * 30

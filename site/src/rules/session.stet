@@ -9,7 +9,7 @@ import ./track { Recording }
 // That's six for each ladder.
 pub const scored_rounds = 18
 
-// There's no pick if the time ran out on too little movement.
+// No box is picked if the player had no idea, or if the time ran out on too little movement.
 pub data Verdict { outcome: Outcome, pick: BoxId? }
 
 pub type Session {
@@ -41,8 +41,7 @@ pub type Session {
     if verdict.outcome == :unscored {
       not @round.evidence().is_telling()
     } else {
-      verdict.pick is some(pick)
-        and verdict.outcome == @round.judge(pick)
+      verdict.outcome == @round.judge(verdict.pick)
         and @trials.last() == Trial { level: @level, is_right: verdict.outcome == :right }
     }
   }
@@ -81,15 +80,15 @@ pub fn Session.new(take warm_up: Recording, seed: Int, past: [Trial] = []) -> Se
 
 pub fn Session.is_finished(self) -> Bool { @trials.size == scored_rounds }
 
-// The box that was picked, if this round has been scored.
-pub fn Session.scored_pick(self) -> BoxId? {
+// This round's verdict, if it has been scored.
+pub fn Session.scored_verdict(self) -> Verdict? {
   verdict = try @verdict
-  if verdict.outcome == :unscored { none } else { verdict.pick }
+  if verdict.outcome == :unscored { none } else { verdict }
 }
 
 // This counts from 1, and an unscored round has the same number as the one that replaces it.
 pub fn Session.round_number(self) -> Int {
-  if @scored_pick() is none { @trials.size + 1 } else { @trials.size }
+  if @scored_verdict() is none { @trials.size + 1 } else { @trials.size }
 }
 
 pub fn Session.tick(edit self, hand: Point) {
@@ -113,8 +112,9 @@ pub fn Session.tick(edit self, hand: Point) {
   }
 }
 
-// Only a round's first pick counts, and only if there was enough movement.
-pub fn Session.pick(edit self, box: BoxId) {
+// Only a round's first pick counts, and only if there was enough movement. `box` is none for
+// "No idea".
+pub fn Session.pick(edit self, box: BoxId?) {
   spec counts = old @verdict is none and old @round.evidence().is_telling()
   spec trial = Trial { level: old @level, is_right: box == old @round.obedient }
   claim @trials == if counts { old @trials + [trial] } else { old @trials }
@@ -126,7 +126,16 @@ pub fn Session.pick(edit self, box: BoxId) {
   }
 
   claim @round == old @round and @rng == old @rng
-  claim if old @verdict is none { @verdict?.pick == box } else { @verdict == old @verdict }
+  claim if old @verdict is none {
+    @verdict is some(verdict) and verdict.pick == box
+  } else {
+    identical(self, old self)
+  }
+
+  // Nobody gains a hit by saying that they have no idea.
+  claim if box is none {
+    @trials.count(one => one.is_right) == (old @trials).count(one => one.is_right)
+  }
 
   if @verdict is not none { return }
   outcome = @round.judge(box)

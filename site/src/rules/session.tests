@@ -64,6 +64,21 @@ test "the boxes learn from a round only once it has been scored" {
   expect session.habits.usual_speed() > usual * 3 / 2
 }
 
+test "having no idea is a miss, and leads to the same next round as a wrong pick" {
+  var unsure = begin()
+  wiggle(edit unsure, how: Wiggle { style: :circles, period: 30 })
+  var mistaken = copy unsure
+  unsure.pick(none)
+  mistaken.pick((mistaken.round.obedient + 1) % box_count)
+  expect unsure.verdict == Verdict { outcome: :no_idea, pick: none } and unsure.round_number() == 1
+  expect unsure.trials == [Trial { level: Level { ladder: :delay, rung: 1 }, is_right: false }]
+
+  unsure.deal_next()
+  mistaken.deal_next()
+  expect unsure.habits.recordings == mistaken.habits.recordings
+  expect unsure.habits.recordings.size == 2 and unsure.round == mistaken.round
+}
+
 test "a trick from one round turns up among the next round's decoys" {
   var session = begin()
   wiggle(edit session, how: Wiggle { style: :circles, breadth: 9_000 })
@@ -122,7 +137,7 @@ test "the last round's box says nothing about the next round's" {
 type Spell = Int where 1 <= it <= 200
 
 // The pointer goes this many pixels in each tick, and turns back after each `leg` of ticks.
-type Play = shake(across: i8, down: i8, leg: Spell) | rest(Spell) | pick(BoxId) | next
+type Play = shake(across: i8, down: i8, leg: Spell) | rest(Spell) | pick(BoxId?) | next
 
 test "however a game is played, it goes on, and every finger stays within reach" (
   plays: [Play],

@@ -1,4 +1,4 @@
-import test_tabs { BrowserTab, css, open_tab, role, wait }
+import test_tabs { BoundingBox, BrowserTab, css, open_tab, role, wait }
 import ./pose { Spot }
 import ./speaker { Speaker }
 import ./watching {
@@ -168,6 +168,42 @@ test "at every stage and size, each label at the shelf is whole, and clear of th
   play(tab, "y")
   pick_a_neighbor(tab, delay_ms: 140)
   expect_to_fit_anywhere(tab)
+}
+
+// Where the shelf is in windows of many sizes, in all of which the message's button has to be
+// whole, and clear of all else.
+fn shelf_places(tab: BrowserTab) -> List<BoundingBox> {
+  sizes = [(1366, 620), (650, 900), (600, 570), (375, 660), (320, 560), (600, 340), (568, 270)]
+  sizes.map(((width, height)) => {
+    tab.resize(width, height)
+    expect tab.bounding_box(css("main")).height == F64(height)
+    expect not tab.overflows_horizontally(css("html, .message button"))
+    button = tab.bounding_box(css(".message button"))
+    others = tab.bounding_boxes(css(".wall, h2, p, figure, svg"))
+    expect button.y + button.height <= F64(height) and not others.any(box => box.overlaps(button))
+    tab.bounding_box(css(".place:first-child"))
+  })
+}
+
+test "No idea covers nothing, and the shelf stays put as it comes and goes"
+    with Speaker = SilentSpeaker {} {
+  set_time_limit(10m)
+  tab = open_tab("/")
+  tab.set_frame_rate(10)
+  tab.press_in("Start", "enter")
+  wiggle(tab, 4)
+  places = shelf_places(tab)
+
+  tab.press_in("Begin round 1", "enter")
+  expect tab.is_visible("No idea") and shelf_places(tab) == places
+  play(tab, "y?")
+  wiggle(tab, 11)
+  expect heading(tab) == "Time’s up. Which one was you?" and shelf_places(tab) == places
+  tab.press("0")
+  wait(500ms)
+  expect heading(tab) == "Fair enough" and shelf_places(tab) == places
+  tab.press("enter")
+  expect tab.has_text(css(".message"), "yours will bluff") and shelf_places(tab) == places
 }
 
 test "the first screen's three buttons also fit windows of middling size" {

@@ -1,17 +1,11 @@
 import random
-import test_tabs { BrowserTab, css, open_blank_tab, open_tab, wait }
+import test_tabs { BrowserTab, css, open_tab, wait }
 import ./pose { Spot }
-import ./watching { begin_game, circle, fingertip, heading, position_of, saved_game }
+import ./watching {
+  begin_game, circle, fingertip, heading, open_on_a_phone, position_of, saved_game,
+}
 
 with test_tabs
-
-fn open_on_a_phone() -> BrowserTab {
-  tab = open_blank_tab()
-  tab.add_touch_screen()
-  tab.resize(390, 740)
-  tab.visit("/")
-  tab
-}
 
 // At rest, Wanda's fingertip is at (140, 98), and a pixel moves it by 0.448.
 test "a touch moves the hand by its travel, and not by where it lands" {

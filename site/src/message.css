@@ -16,6 +16,16 @@ p {
 .row { justify-content: center }
 button { min-width: 8rem; min-height: 2.8rem; font-size: 1.05rem; font-weight: 700 }
 
+/* It looks like the numbers on the boxes. */
+.shortcut {
+  width: 1.5em;
+  border-radius: 50%;
+  background: var(--cream);
+  color: var(--ink);
+  font-size: 0.85em;
+  line-height: 1.5;
+}
+
 @media (max-width: 640px) and (orientation: portrait) {
   .message { gap: 0.55rem }
   p { font-size: 0.88rem; line-height: 1.35 }

@@ -3,6 +3,7 @@ import ./game
 import ./history
 import ./machine { character }
 import ./rules/session { Session }
+import ./steady_button { SteadyButton }
 import ./wording
 
 pub view Message() {
@@ -80,6 +81,13 @@ view RoundMessage(session: Session) {
       <p>"That round isn’t scored. Wiggle until the ring turns green, and then pick."</p>
       <button class="primary" autofocus on.click={game.deal_next()}>"Try it again"</button>
     }
+  }
+
+  // It's outside the match, so that it keeps a press or the focus when the time runs out.
+  if session.verdict is none {
+    <SteadyButton aria-keyshortcuts="0" on.press={game.say_no_idea()}>
+      "No idea" <span class="shortcut" aria-hidden="true">"0"</span>
+    </SteadyButton>
   }
 }
 

@@ -3,9 +3,10 @@ import ./controls
 import ./doodle { doodle }
 import ./game { greeter }
 import ./machine { Machine, character }
-import ./pose { Pose, Spot, shut, switching_off, waving }
+import ./pose { Pose, shut, switching_off, waving }
 import ./rules/round { BoxId, box_count }
 import ./staging { pose_in }
+import ./steady_button { SteadyButton }
 
 fn pose_of(box: BoxId) -> Pose {
   hand = controls.hand.at
@@ -39,35 +40,15 @@ pub view Shelf() {
   </div>
 }
 
-// A press that ever strays farther than this many pixels is a wiggle with the button held, and not
-// a pick.
-const click_slack = 16.0
-
-type Press = unseen | began_at(Spot) | strayed
-
 view PickButton(box: BoxId) {
-  var press = Press.unseen
-
-  fn follow(event: PointerEvent) {
-    :began_at(start) = @press else return
-    if (Spot { x: event.x, y: event.y } - start).length() > click_slack { @press = :strayed }
-  }
-
-  fn click(event: PointerEvent) {
-    is_by_key = event.click_count == 0
-    if is_by_key or @press is not :strayed { game.pick(box) }
-  }
-
-  <button
+  <SteadyButton
     class="plain pick"
     aria-label="Pick {character(box).title}"
     aria-keyshortcuts="{box + 1}"
-    on.pointerdown={@press = :began_at(Spot { x: event.x, y: event.y })}
-    on.pointermove={follow(event)}
-    on.click={click(event)}
+    on.press={game.pick(box)}
   >
     <span class="key">"{box + 1}"</span>
-  </button>
+  </SteadyButton>
 }
 
 view Tag(is_obedient: Bool, is_picked: Bool) {

@@ -156,6 +156,14 @@ pub fn open_with_record(games: [Text]) -> BrowserTab {
   tab
 }
 
+pub fn open_on_a_phone() -> BrowserTab {
+  tab = open_blank_tab()
+  tab.add_touch_screen()
+  tab.resize(390, 740)
+  tab.visit("/")
+  tab
+}
+
 // Presses the button that starts a game, and plays as far as the start of the first round.
 pub fn start(tab: BrowserTab, button: Str = "Start") {
   tab.set_frame_rate(10)

@@ -1,0 +1,74 @@
+import test_tabs { css }
+import ./speaker { Speaker }
+import ./watching {
+  SilentSpeaker, begin_game, heading, on_each, open_on_a_phone, open_with_record, start, wiggle,
+}
+
+with test_tabs, Speaker = SilentSpeaker {}
+
+test "No idea is there from the start of a round until its verdict, for a guest too" {
+  tab = open_with_record([on_each("nnnnnn")])
+  tab.set_frame_rate(10)
+  expect not tab.is_visible("No idea")
+  tab.press_in(each("Start", "Guest game"), "enter")
+  expect not tab.is_visible("No idea")
+  wiggle(tab, 4)
+  expect not tab.is_visible("No idea")
+
+  tab.press_in("Begin round 1", "enter")
+  always(() => tab.is_visible("No idea") and not tab.is_focused("No idea"), () => wiggle(tab, 11))
+  expect heading(tab) == "Time’s up. Which one was you?"
+  tab.click("No idea")
+  expect heading(tab) == "Fair enough" and not tab.is_visible("No idea")
+  expect tab.is_focused("Next round") and tab.count(css(".lamps .miss")) == 1
+}
+
+test "a second Enter at Next round doesn't press it" {
+  tab = begin_game()
+  wiggle(tab, 2)
+  tab.press_in("No idea", "enter")
+  expect heading(tab) == "Fair enough"
+  tab.press("enter")
+  tab.press("enter")
+  expect heading(tab) == "Which one is you?" and tab.is_visible("Round 2 of 18")
+}
+
+test "it keeps the focus when the time runs out" {
+  tab = begin_game()
+  tab.focus("No idea")
+  wiggle(tab, 11)
+  expect heading(tab) == "Time’s up. Which one was you?" and tab.is_focused("No idea")
+}
+
+test "a press on it that strays is a wiggle, even if it leaves the button and comes back" {
+  set_time_limit(120s)
+  tab = begin_game()
+  wiggle(tab, 2)
+  for (x, y) in [(50.0, 5.0), (10.0, -35.0)] {
+    tab.point_at("No idea", 10.0, 5.0)
+    tab.pointer_down()
+    tab.point_at("No idea", x, y)
+    tab.point_at("No idea", 10.0, 5.0)
+    tab.pointer_up()
+    expect heading(tab) == "Which one is you?"
+  }
+
+  tab.pointer_down()
+  tab.point_at("No idea", 20.0, 5.0)
+  tab.pointer_up()
+  expect heading(tab) == "Fair enough"
+}
+
+test "so is a thumb's drag, but not its tap" {
+  set_time_limit(120s)
+  tab = open_on_a_phone()
+  start(tab)
+  wiggle(tab, 2)
+  tab.finger_down("No idea", 20.0, 20.0)
+  tab.finger_move("No idea", 60.0, 20.0)
+  tab.finger_move("No idea", 20.0, 20.0)
+  tab.finger_up()
+  expect heading(tab) == "Which one is you?"
+  tab.tap("No idea")
+  expect heading(tab) == "Fair enough"
+}

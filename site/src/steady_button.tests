@@ -1,4 +1,4 @@
-import test_tabs { css }
+import test_tabs { css, open_tab }
 import ./speaker { Speaker }
 import ./watching {
   SilentSpeaker, begin_game, heading, on_each, open_on_a_phone, open_with_record, start, wiggle,
@@ -71,4 +71,27 @@ test "so is a thumb's drag, but not its tap" {
   expect heading(tab) == "Which one is you?"
   tab.tap("No idea")
   expect heading(tab) == "Fair enough"
+}
+
+// No idea takes turns in one spot with the buttons that lead on. Stet itself drops the second
+// press.
+test "a double click doesn't go on to press the button that takes the first one's place" {
+  set_time_limit(120s)
+  tab = open_tab("/")
+  tab.set_frame_rate(10)
+  tab.press_in("Start", "enter")
+  wiggle(tab, 4)
+  tab.double_click("Begin round 1")
+  expect heading(tab) == "Which one is you?"
+  tab.double_click("No idea")
+  expect heading(tab) == "Too little to go on"
+  tab.double_click("Try it again")
+  expect heading(tab) == "Which one is you?"
+
+  wiggle(tab, 2)
+  spot = tab.bounding_box("No idea")
+  tab.double_click("No idea")
+  expect heading(tab) == "Fair enough" and tab.bounding_box("Next round").overlaps(spot)
+  tab.double_click("Next round")
+  expect heading(tab) == "Which one is you?" and tab.is_visible("Round 2 of 18")
 }

@@ -27,6 +27,10 @@ figcaption .bands { stroke-width: 16 }
 .self { fill: #7c4a00 }
 
 .hit { fill: #1c7a4d; stroke: #1c7a4d; stroke-width: 2 }
+
+/* An outline would make a slice look bigger than it is. */
+path.hit { stroke: none }
+
 .miss { fill: white; stroke: #c8402d; stroke-width: 2 }
 .check, .cross { fill: none; stroke-width: 2.4; stroke-linecap: round; stroke-linejoin: round }
 .check { stroke: white }

@@ -4,7 +4,7 @@
 import widgets/floating
 import widgets/tooltips
 import ./pose { Spot }
-import ./rules/findings { Finding, Mark, chart_top, finding_on, marks_of }
+import ./rules/findings { Finding, Mark, chart_top, finding_on, green_degrees, marks_of }
 import ./rules/ladder { Ladder, Limit, Rung, Trial }
 import ./wording
 
@@ -197,8 +197,16 @@ view Symbol(hits: Int, misses: Int) {
     <path class="cross" d="M -3.5 -3.5 l 7 7 m 0 -7 l -7 7"/>
   } else {
     <circle class="miss" r="10"/>
-    <path class="hit" d="M 0 10 a 10 10 0 0 1 0 -20 z"/>
+    <path class="hit" d={slice(green_degrees(hits, misses))}/>
   }
+}
+
+// A slice of a mark, out to the edge of its outline. It goes clockwise from the left, so that a
+// sliver of either kind is on that side, where the count can't cover it.
+fn slice(degrees: Int) -> Text {
+  angle = F64(180 + degrees).to_radians()
+  end = Spot { x: angle.cos(), y: angle.sin() } * 11.0
+  "M 0 0 H -11 A 11 11 0 {if degrees > 180 { 1 } else { 0 }} 1 {end.written()} z"
 }
 
 view Key(label: Str, children: view()) {

@@ -98,3 +98,24 @@ test "a resting pointer gets a mark's tip too" {
   wait(500ms)
   expect tab.texts(role(:tooltip)) == ["0.6s: found 1 of 1"]
 }
+
+// The first mark's name, and the shape that's drawn on its circle.
+fn first_mark(tab: BrowserTab) -> (Text, Text) {
+  (tab.name_of(css(".mark:first-child")), tab.attribute(css(".mark:first-child path"), "d") else "")
+}
+
+test "a mark with both kinds of answer is green in proportion, and keeps a sliver of green" {
+  tab = open_with_record([on_each("ynnnnn")] + List.filled(9, on_each("nnnnnn")))
+  tab.press_in("Your record", "enter")
+  expect first_mark(tab) == ("0.2s: found 1 of 58", "M 0 0 H -11 A 11 11 0 0 1 -9.5 -5.5 z")
+  choose(tab, 1)
+  expect first_mark(tab) == ("0.2s: found 1 of 4", "M 0 0 H -11 A 11 11 0 0 1 -0.0 -11.0 z")
+}
+
+test "one that's nearly all hits keeps a sliver for its miss" {
+  tab = open_with_record(List.filled(9, on_each("yyyyyy")) + [on_each("yyyyyn")])
+  tab.press_in("Your record", "enter")
+  expect tab.name_of(css(".mark:has(path.hit):nth-child(6)")) == "2s: found 54 of 55"
+  expect tab.attribute(css(".mark:nth-child(6) path"), "d")
+    == "M 0 0 H -11 A 11 11 0 1 1 -9.5 5.5 z"
+}

@@ -74,6 +74,30 @@ pub fn marks_of(trials: [Trial]) -> List<Mark> {
   marks
 }
 
+// A thinner slice would be hard to see on a phone.
+const sliver_degrees = 30
+
+// How much of a mark is green, if it has both hits and misses.
+pub fn green_degrees(hits: Int, misses: Int) -> Int {
+  require hits > 0 and misses > 0
+
+  // It's the hits' share to within a degree, unless that would leave either kind under a twelfth.
+  spec count = hits + misses
+  claim if 12 * hits < count {
+    result == 30
+  } else if 12 * misses < count {
+    result == 330
+  } else {
+    (result * count - 360 * hits).abs() < count
+  }
+
+  // Neither kind is ever hidden, and a mark that's mostly misses is never mostly green.
+  claim 30 <= result <= 330
+  claim if hits < misses { result < 180 } else { result >= 180 }
+
+  (360 * hits / (hits + misses)).clamp(sliver_degrees, 360 - sliver_degrees)
+}
+
 const close_up_rung = 5
 
 // The rung at which the chart's axes end. Low limits would crowd into the corner of a full chart.

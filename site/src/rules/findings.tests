@@ -47,6 +47,9 @@ test "every answer is in exactly one mark" (trials: [Trial]) {
   for one in trials { expect marks.count(mark => mark.level == one.level) == 1 }
 }
 
+expect green_degrees(1, 1) == 180 and green_degrees(1, 7) == 45 and green_degrees(15, 2) == 317
+expect green_degrees(1, 59) == 30 and green_degrees(59, 1) == 330
+
 test rank {
   0  => "Innocent bystander"
   5  => "Innocent bystander"

@@ -151,6 +151,14 @@ got through the delay, and that strays from the middle by at least 40% of the wa
 - Only tested: which side a hand falls on between those two, and that the ring turns green just when
   a pick would be scored.
 
+**"No idea" never counts as a hit. A round gives at most one answer, and the first one stands.**
+- Proved: "No idea" is scored just when a box would be. It then adds one miss at the round's level,
+  and the decoys learn from the round. It never adds a hit.
+- Proved: once a round has its verdict, no further pick of either kind changes anything, and the
+  passing of time changes neither the verdict nor the answers.
+- Only tested: that the button and the key 0 say it, what's then shown and heard, and that a game
+  which ends on it is saved once. It's saved as any other miss is, so kept games read as before.
+
 **The chart is fair to the answers.**
 - Proved: the verdict on a pick is the answer that's recorded, at the level that was played, and the
   ladders take turns. A ladder's limit comes from its own answers alone. Hits outnumber misses on
@@ -158,8 +166,11 @@ got through the delay, and that strays from the middle by at least 40% of the wa
   credited with a rung on which they never found the box, and someone who never missed is credited
   with their hardest rung. Every answer's level gets just one mark, with the right numbers of hits
   and misses. The axes' top rung is never below a mark or a limit.
-- Only tested: how far each answer moves its ladder, where the marks and the outline are drawn, and
-  the words. A page test plays a whole game by watching the fingers, and reads the chart back.
+- Proved: the angle that's worked out for a green slice is the hits' share to within a degree,
+  except that it leaves each kind at least a twelfth of the mark.
+- Only tested: how far each answer moves its ladder, how the marks, their slices and the outline are
+  drawn, and the words. A page test plays a whole game by watching the fingers, and reads the chart
+  back.
 
 **In every view, a limit lies within its range, and nobody is credited with a rung on which they
 never found the box.**
@@ -194,4 +205,5 @@ and the other files in site/src are mostly views, each beside its style sheet. T
 look and icons, widgets/tabs to choose a game, widgets/dialog to ask before forgetting one, and
 widgets/tooltips for the chart's marks. That hides its tip at any scroll, so widgets/floating stands
 in when Tab scrolls to a mark. It leaves out widgets/shortcuts, since the arrow keys are held and
-not pressed, and the only other keys are the numbers that are shown on the boxes. It has no table.
+not pressed, and the only other keys are the numbers that are shown on the boxes and on "No idea".
+It has no table.

@@ -89,109 +89,108 @@ It's written in Stet, whose pages are experimental. It has been tried only in Ch
 ## The rules that it keeps
 
 The rules are in site/src/rules, which knows nothing about the page, and site/src/staging.stet says
-how each box is posed in a round. Nearly all the proofs are about that code, for calls that return,
-and start from the hand's position at each 10 ms tick. How the pointer and the keys move the hand,
-the clock, the warm-up, what's saved and what's drawn are only tested. So is the absence of panics.
-No rule here depends on a check at run time, except that a saved record is checked as it's read.
+how each box is posed in a round. Nearly all the proofs are about that code. For every rule below,
+these are only tested: how the pointer and the keys move the hand, which answer a button or a key
+gives, the clock, the warm-up, what's saved, all that's drawn, said or heard, and that nothing
+panics. No rule depends on a check at run time, except that a saved record is checked as it's read.
+
+A *tick* is 10 ms of the game. A box's *routine* is the replay that it performs if left alone, and a
+*deal* is a round's five routines and the choice of which box obeys. The other four are *decoys*.
 
 **Exactly one box responds to movement made during the current round.**
-- Proved: a tick of a round changes neither which box is obedient nor any routine, and two rounds
-  with the same deal show the same four decoys, however differently the hand moves. A decoy's pose
-  takes nothing from the hand. Until a pick is scored, no pose says which box is obedient, except by
-  where its finger is.
-- Proved: the obedient finger is worked out from the hand, late by exactly the delay, and from its
-  own box's routine and no other. What the hand has done since then only warns it of a rest.
-- Proved: its attention fades only on the third rung and up, and only during a rest or the 0.1
-  seconds before one. If it's at least 0.15 seconds late, which on those rungs is whenever it has a
-  delay, its attention is already fading in the tick before the rest reaches it.
-- Only tested: that the finger visibly responds and drifts, and is turned and mixed by the stated
-  amounts. A plain model checks its whole path. A drift can begin slowly, if the routine happens to
-  be coming to meet the finger. A page test plays one deal with two different hands, and sees that
-  just one box is drawn differently.
+- Proved: the deal doesn't change during a round, and nothing that the hand does in it affects a
+  decoy. Until a pick is scored, the obedient box is posed like any other, apart from where its
+  finger is.
+- Proved: the obedient finger depends only on the hand, late by exactly the delay, and on its own
+  routine. It uses the hand's newer movement only to see a rest coming.
+- Proved: it decides to bluff only on the third rung and up, and only during a rest or the 0.1
+  seconds before one. If it has a delay, it decides before the rest reaches it.
+- Only tested: that the finger really does follow the hand, is turned and mixed by the stated
+  amounts, and drifts off when it bluffs. A drift can begin slowly, if the routine happens to be
+  coming to meet the finger.
 
 **The reach never changes once round 1 has begun.**
-- Proved: neither a tick of the hand nor putting it back in the middle changes its reach.
+- Proved: neither moving the hand nor putting it back in the middle changes its reach.
 - Only tested: that the warm-up fits the reach as described, and that nothing else replaces it.
 
 **Each round is a fresh deal of altered recordings.**
-- Proved: each deal takes up the game's random numbers where the last left off. Each routine is
-  performed from one of the last four recordings, and is given a turn within 20° of the round's
-  interference.
+- Proved: each deal uses the game's next random numbers. For each routine it chooses one of the last
+  four recordings, and an angle within 20° of the round's own turn.
 - Only tested: that deals do differ, that every box has its turn at obeying, and that the paths
   really are turned, mirrored and shaped like their recordings, and stay within reach.
 
 **Decoys keep moving when the hand stops.**
-- Proved: a decoy moves in every tick of a round, by at least the distance that counts as a movement
-  of the hand, which is about half a pixel of the pointer's travel at the narrowest reach.
+- Proved: a decoy moves in every tick of a round, by at least as much as counts as a movement of the
+  hand. At the narrowest reach, that's about half a pixel of the pointer's travel.
 - Proved: whatever was recorded, in every two seconds of a round a decoy gets a tenth of the reach's
   radius away from where it was at their start.
 
 **Decoys are matched to the player's usual speed,** which is the hand's average while it's moving.
 A hand that's slower than about 45 pixels a second, or faster than about 2,850, is taken to go at
 that speed. These and the other speeds here are for the narrowest reach, and grow in step with it.
-- Proved: the usual speed is how far the hand went in a tick, on average, over the ticks that the
-  last four recordings kept. A scored round's movement becomes the newest of them, and is never
-  timed as faster than the hand's fastest tick.
+- Proved: the usual speed is the average over the last four recordings, which leave out pauses. Each
+  scored round becomes the newest recording, and is never timed as faster than the hand's top speed.
 - Proved: at every tick of a round, each decoy's finger has gone as far as the usual speed would
   take it, give or take a quarter of a second's worth. Over ten seconds, that's 2.5%. Each step is
   measured to the nearest ten-thousandth of the reach's radius.
-- Only tested: that a steady hand is matched at just its own speed, that the warm-up records the
-  hand, and that the fingers are drawn at that speed. After a wide, straight sweep, decoys go as far
-  as the pointer, give or take 10%. They can be about 12% from the obedient finger, since three
-  seconds is a small sample, and a first stroke from one end of a sweep is cut short at the edge.
+- Only tested: that a steady hand is matched at just its own speed. After a wide, straight sweep,
+  decoys go as far as the pointer, give or take 10%. They can be about 12% faster or slower than the
+  obedient finger, since three seconds is a small sample, and a sweep's first stroke can be cut
+  short at the edge.
 
 **A round with too little movement is left unscored.** Enough is 1.2 seconds of movement that has
 got through the delay, and that strays from the middle by at least 40% of the way to the edge.
 - Proved: a pick is scored exactly when it's the round's first and enough movement has been counted,
   and it's then right exactly when it's the obedient box. An unscored pick changes neither the
   results nor what the decoys remember, and the same level is dealt again.
-- Proved: a hand that doesn't stray that far is never scored, and nor is one with under 1.2 seconds
-  of movement through the delay. One that clearly does both, at 86 pixels a second or more and out
-  to 40.3%, is always scored.
-- Only tested: which side a hand falls on between those two, and that the ring turns green just when
-  a pick would be scored.
+- Proved: a round with under 1.2 seconds of movement, or that strays under 40%, is never scored. A
+  pick is always scored once 1.2 seconds of movement at 86 pixels a second or more has got through
+  the delay, and has strayed 40.3%.
+- Only tested: what happens between those two, as with a slower hand, and that the ring turns green
+  just when a pick would be scored.
 
 **"No idea" never counts as a hit. A round gives at most one answer, and the first one stands.**
 - Proved: "No idea" is scored just when a box would be. It then adds one miss at the round's level,
   and the decoys learn from the round. It never adds a hit.
 - Proved: once a round has its verdict, no further pick of either kind changes anything, and the
   passing of time changes neither the verdict nor the answers.
-- Only tested: that the button and the key 0 say it, what's then shown and heard, and that a game
-  which ends on it is saved once. It's saved as any other miss is, so kept games read as before.
+- Only tested: that it's saved as any other miss is, so that kept games read as before.
 
 **The chart is fair to the answers.**
 - Proved: the verdict on a pick is the answer that's recorded, at the level that was played, and the
-  ladders take turns. A ladder's limit comes from its own answers alone. Hits outnumber misses on
-  the way up to it from any lower rung, and don't on the way from it to any higher one. Nobody is
-  credited with a rung on which they never found the box, and someone who never missed is credited
-  with their hardest rung. Every answer's level gets just one mark, with the right numbers of hits
-  and misses. The axes' top rung is never below a mark or a limit.
+  ladders take turns.
+- Proved: a ladder's limit is the rung that explains the most of its own answers, and the lowest
+  such rung if there's a tie. Someone who never missed is credited with their hardest rung.
+- Proved: each level that was played gets just one mark, with the right numbers of hits and misses.
+  The axes reach every mark and limit.
 - Proved: the angle that's worked out for a green slice is the hits' share to within a degree,
   except that it leaves each kind at least a twelfth of the mark.
-- Only tested: how far each answer moves its ladder, how the marks, their slices and the outline are
-  drawn, and the words. A page test plays a whole game by watching the fingers, and reads the chart
-  back.
+- Only tested: how far each answer moves its ladder, the score, the rank and the copied result. A
+  page test plays a whole game by watching the fingers, and reads the chart back.
 
 **In every view, a limit lies within its range, and nobody is credited with a rung on which they
 never found the box.**
 - Proved: both hold for any list of answers, whether it's one game's or several games'. A range's
   ends explain at most one answer fewer than the limit, and every rung beyond them explains less.
-- Only tested: that each view is given the right answers, and the bands and the words.
+- Only tested: that each view is given the right answers.
 
 **All games counts every answer of every kept game exactly once, and nothing else.**
-- Proved: the pooled answers are the kept games' answers, one game after another, and no game is in
-  the record twice.
-- Only tested: that those are what All games shows, and that the two games that the page used to
-  keep are taken in just once.
+- Proved: the pooled answers are the kept games' answers, one game after another.
+- Only tested: that those are what All games shows, and that no game joins the record twice, whether
+  it has just been finished or is one of the two that the page used to keep.
 
 **Only finishing a game of your own, or forgetting one, changes the record.**
-- Proved: adding a game keeps all the others, except the oldest of ten. Forgetting one removes that
-  game and no other, however alike they are, or nothing if it has already gone.
+- Proved, of the list of games in memory: adding one keeps all the others, except the oldest of ten.
+  Forgetting one removes that game and no other, however alike they are, or nothing if it has
+  already gone.
 - Proved, on Stet's experimental model of a page: nothing writes to the browser's storage but adding
   a game, forgetting one and the Mute button, and a game is forgotten only after a yes.
-- Only tested: that a game is added when its owner finishes it, and never for a guest, that the one
-  that's forgotten is the one showing, and that tabs keep each other's changes. A browser has no
-  lock on this storage, so of two saves within a few milliseconds, one could be lost.
+- Only tested: that your other games survive each save, including those from other tabs, that a game
+  is added when you finish it and never for a guest, and that the one that's forgotten is the one
+  showing.
+- Games can still be lost. A saved record that can't be read is taken as no record, with no warning,
+  and your next game starts a new one. And of two saves within a few milliseconds, one could be
+  lost, since a browser has no lock on this storage.
 
 **A game starts where the record left off.**
 - Proved: given some earlier answers, each ladder starts on its limit over them, or on rung 1 if

@@ -50,3 +50,67 @@ emulated, and no real phone was used.
   decoys that go 1.5 times as far. README.md gives both rules.
 - **The chart's key calls "No idea" "Fooled".** After 18 rounds of "No idea", every mark is "Fooled",
   and the small print still says that one guess in five is lucky.
+
+## 2027-01-09, second review, at 1378d41
+
+Three bugs, each of which needs an unusual action or browser setting. I found no wrong limit, no
+panic, and no saved game lost. The code hasn't changed since the review above, so its bug is open.
+
+### What I tried
+
+All of it was on the built page in headless Chromium. Touch, the pen and high contrast were emulated.
+
+- The real clock, with the processor up to 20 times slower. A round still took ten seconds, and a 2s
+  delay measured 2.0s.
+- Rounds by keyboard alone, keys held between rounds, Back and Forward, a pen, a cancelled touch, a
+  phone turned during a round, and "Copy result" on the browser's clipboard.
+- Nine kinds of hand, such as flicks, shakes and tapped arrow keys, starting each ladder on rungs 1,
+  6 and 10. The decoys kept moving, stayed in reach, and went within 10% of the hand's speed.
+- All 704 ways that a ladder can go, as stored games, singly and pooled in tens. The delay limit and
+  its range always matched my own working of README.md's rules.
+- Blocked storage, and a failed save followed by games and Forget in another tab.
+- High contrast, reduced motion, larger fonts, and about 2,000 random actions in two tabs.
+
+### Bugs
+
+**1. An arrow key sticks if it's down when you leave by Back, and the mouse then hardly works.**
+- Input: open the game from another page. In round 1, hold the left arrow, go Back, let go of the
+  key, and go Forward. The game is where it was. Press 0 and then Enter, and touch nothing.
+- Right answer: the hand rests in the middle, since nothing is moving it. It does so if the key is
+  let go before Back.
+- What it did: in round 2 the hand went to the left edge by itself, and the pad said "You’re at the
+  edge". A 180-pixel wiggle then moved the dot across 8% of the pad, in place of 63%. It lasts until
+  that key is pressed again, and nothing says so.
+
+**2. In a dark high-contrast theme, the chart's axes can't be read.**
+- Input: with forced colors and a dark scheme, as in Windows' contrast themes, open "Your record".
+- Right answer: the axes can be read, since the chart is how the spec has the result shown.
+- What it did: the axes' numbers, "Delay" and "Interference" are #1b1720 on black. The limits in
+  words are fine.
+- With forced colors of either scheme, the bar that shows a round's time is gone too. In the light
+  scheme, the plot's "Both at once" line is cream on white.
+
+**3. With a larger font, the fingers can be off the screen, and a thumb can't scroll to them.**
+- Input: set the browser's default font size to 24 pixels. On a touch screen of 568 by 270, start a
+  game and begin round 1.
+- Right answer: the shelf shows, or can be reached. README.md says that this window fits.
+- What it did: the page is 484 pixels tall and scrolled to the bottom, with all five boxes above the
+  screen. Dragging doesn't scroll, so the round can't be played.
+- At 844 by 340 the fingers wave in and out of sight, and at 390 by 760 the bottom 94 pixels are
+  lost. With a 20-pixel font, the two sideways windows are 79 and 45 pixels too tall.
+
+### For the owner to decide
+
+- **A good player's uneven game gets the lowest rank.** Starting on rung 9, yyynnn finds the box at
+  1.8s, 2s and 2s, and then misses at 2s, 1.8s and 1.6s. That reads "under 1.6s" and "Could be 0s to
+  2s". On all three ladders it's "Innocent bystander", as for someone who never found the box. It
+  follows README.md, since a tie goes to the lowest rung, even one that wasn't played.
+- **A limit's words can disagree with its range.** A perfect first game reads "at least 2s", and
+  under that, "Could be 1.8s to 2s". A first game of ynynnn reads "under 0.2s" and "Could be 0s to
+  0.4s". Of the 704 ways that a ladder can go, 103 are like these.
+- **After a failed save, a tab can stay unable to save.** I finished a game with storage full, made
+  room, and played two games in another tab. The first tab never showed those, and couldn't save its
+  next game either. The other tab's games were safe. The page does warn that it couldn't save, but
+  it lists the unsaved games as part of the record, and doesn't say that it needs a reload.
+- **A touch can't get a mark's tip,** by a tap or a long press. README.md promises it only "for the
+  pointer or for Tab", so on a phone there's no way to read "found 2 of 5".

@@ -46,6 +46,12 @@ test "the plot has each game's own limits, oldest first" {
     == "Game 1. Delay: at least 2s, Interference: 40%, Both at once: under 0.14s with 6%"
 }
 
+test "the plot doesn't dive to 0 for a game that found the box on the top rungs" {
+  tab = open_with_record([on_each("yyyyyn"), on_each("yyynnn")])
+  tab.press_in("Your record", "enter")
+  for ladder in ["delay", "interference", "both"] { expect plotted(tab, ladder) == [9, 10] }
+}
+
 test "the arrow keys choose a game" {
   tab = open_with_record(two_games)
   tab.press_in("Your record", "enter")

@@ -224,6 +224,51 @@ test "a game that starts at the top and misses everything is under the lowest ru
   expect tab.texts(css(".doubt"))[0] == "Could be 0.2s to 1.4s"
 }
 
+test "a game that starts high and finds the box half the time is credited with its hits" {
+  set_time_limit(240s)
+  tab = open_with_record([on_each("yyyyyn")])
+  start(tab)
+  play(tab, on_each("yyynnn"))
+  expect tips(tab)[..3] == ["1.6s: found 0 of 1", "1.8s: found 1 of 2", "2s: found 2 of 3"]
+  expect tab.texts(css(".limit")) == ["2s", "80%", "1.4s with 60%"]
+  expect tab.texts(css(".doubt"))[0] == "Could be 0s to 2s"
+  expect tab.texts(css("h2")) == ["Ghost in the machine"] and tab.texts(css(".self")) == ["You"]
+
+  tab.press_in("All games", "enter")
+  expect tab.texts(css(".limit"))[0] == "1.4s"
+    and tab.texts(css(".doubt"))[0] == "Could be 1s to 2s"
+}
+
+test "if 0 ties with two rungs, the lower is the limit, in All games too, and the next game's start" {
+  tab = open_with_record([on_each("yyynny"), on_each("yynnnn")])
+  tab.press_in("Your record", "enter")
+  choose(tab, 2)
+  expect tab.texts(css(".limit")) == ["1s", "40%", "0.7s with 30%"]
+  expect tab.texts(css(".doubt"))[0] == "Could be 0s to 1.4s"
+  expect tab.texts(css("h2")) == ["Prime suspect"]
+
+  choose(tab, 1)
+  tab.press_in("Forget this game", "enter")
+  tab.press_in("Forget it", "enter")
+  expect showing(tab) == "All games" and tab.has_text(css(".summary"), "in 6 of 18 rounds")
+  expect tab.texts(css(".limit")) == ["1s", "40%", "0.7s with 30%"]
+  start(tab, button: "Play again")
+  expect tab.texts(css(".dial b")) == ["1s", "0%"]
+}
+
+test "the limit is still 0 if rung 1 was played, or if no rung with a hit ties with it" {
+  (games, limit) = each(
+    ([on_each("ynynnn")].list(), "under 0.2s"),
+    ([on_each("yyynny"), on_each("ynnnnn")].list(), "under 0.4s"),
+    ([on_each("yyyyyy"), on_each("nnnnnn")].list(), "under 1s"),
+  )
+
+  tab = open_with_record(games)
+  tab.press_in("Your record", "enter")
+  choose(tab, games.size)
+  expect tab.texts(css(".limit"))[0] == limit and tab.texts(css("h2")) == ["Innocent bystander"]
+}
+
 test "All games is copied with the number of games in place of the squares" {
   tab = open_with_record([on_each("yyynny"), on_each("yynnyn")])
   tab.press_in("Your record", "enter")

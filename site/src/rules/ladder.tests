@@ -22,6 +22,8 @@ expect rungs("yyynny") == [1, 3, 5, 7, 6, 5]
 expect rungs("yynnyn", start: :resumed(5)) == [5, 6, 8, 7, 6, 7]
 expect rungs("nnnnnn", start: :resumed(10)) == [10, 9, 8, 7, 6, 5]
 expect rungs("yyyyyy", start: :resumed(1)) == [1, 2, 4, 6, 8, 10]
+expect rungs("yyynnn", start: :resumed(9)) == [9, 10, 10, 10, 9, 8]
+expect rungs("yynnnn", start: :resumed(5)) == [5, 6, 8, 7, 6, 5]
 
 test "every resumed game climbs as the rule says" {
   (first, pattern) = (each(1..=10), each(0..64))
@@ -43,6 +45,10 @@ expect start_on(:delay, climb("nnnnnn")) == :resumed(1)
 expect limit_of([]) == 0
 expect limit_of(climb("nnnnnn")) == 0
 expect limit_of(climb("yyyyyy")) == 10
+expect limit_of(climb("yyynnn", start: :resumed(9))) == 10
+expect limit_of(climb("yynnnn", start: :resumed(5))) == 5
+expect limit_of(climb("ynnnnn", start: :resumed(5))) == 0
+expect limit_of(climb("ynynnn")) == 0
 
 expect range_of([]) == Range { low: 0, high: 10 }
 expect range_of(climb("yyynny")) == Range { low: 5, high: 6 }

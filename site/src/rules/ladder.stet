@@ -164,6 +164,16 @@ pub proof fn a_limit_weighs_hits_against_misses(trials: [Trial], other: Limit) {
   raising_a_limit_gains_the_lead(trials, min(limit, other), max(limit, other))
 }
 
+// Nobody is told that they can't manage the first rung without having played it, unless they missed
+// more often than they hit on the way up to every rung where they found the box.
+pub proof fn a_limit_of_0_is_deserved(trials: [Trial], hit: Trial) {
+  require trials.has(hit) and hit.is_right
+  require every trial in trials { trial.level.rung > 1 }
+  claim limit_of(trials) > 0 or lead_between(trials, 0, hit.level.rung) < 0
+
+  raising_a_limit_gains_the_lead(trials, 0, hit.level.rung)
+}
+
 proof fn raising_a_limit_gains_the_lead(trials: [Trial], low: Limit, high: Limit) {
   require low <= high
   claim answers_explained(trials, high) - answers_explained(trials, low)

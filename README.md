@@ -61,11 +61,16 @@ It's written in Stet, whose pages are experimental. It has been tried only in Ch
 
 - Your limit on a ladder is the rung that best separates your hits from your misses. A game gives it
   just six answers, so it's a toy and not a measurement. The stated delay leaves out your screen's
-  own, and about 30 ms of smoothing. A limit of 0 reads "under" the lowest rung that was played.
-- A rung explains the hits at or below it and the misses above it. A limit's range runs from the
-  lowest to the highest rung, 0 to 10, that explains at most one answer fewer than the limit does.
-  It's drawn as a band and said beneath the limit, unless it's a single rung. A range is a rough
-  guide, and your real limit may well be outside it.
+  own, and about 30 ms of smoothing.
+- A rung explains the hits at or below it and the misses above it. The limit is the rung, 0 to 10,
+  that explains the most, and a tie goes to the lowest. But if a ladder's answers include none on
+  rung 1, and 0 ties with a rung on which you found the box, the limit is the lowest such rung. That
+  goes for each kept game, for All games, and for where a game starts.
+- A limit of 0 reads "under" the lowest rung that was played. Whatever it reads, even "under 1.6s",
+  it still counts as 0 for the rank, the chart, the plot and where a game starts.
+- A limit's range runs from the lowest to the highest rung, 0 to 10, that explains at most one
+  answer fewer than the limit does. It's drawn as a band and said beneath the limit, unless it's a
+  single rung. A range is a rough guide, and your real limit may well be outside it.
 - Each mark on the chart has a tip with its level and its score, for the pointer or for Tab.
 - A mark with both hits and misses is a pie, which is green in proportion to its hits. Neither
   slice is ever less than a twelfth of it.
@@ -159,8 +164,10 @@ got through the delay, and that strays from the middle by at least 40% of the wa
 **The chart is fair to the answers.**
 - Proved: the verdict on a pick is the answer that's recorded, at the level that was played, and the
   ladders take turns.
-- Proved: a ladder's limit is the rung that explains the most of its own answers, and the lowest
-  such rung if there's a tie. Someone who never missed is credited with their hardest rung.
+- Proved: no rung explains more of a ladder's own answers than its limit, and a tie goes as is said
+  above. Someone who never missed is credited with their hardest rung.
+- Proved: someone who didn't play rung 1 gets a limit of 0 only if, up to and including each rung on
+  which they found the box, they have more misses than hits.
 - Proved: each level that was played gets just one mark, with the right numbers of hits and misses.
   The axes reach every mark and limit.
 - Proved: the angle that's worked out for a green slice is the hits' share to within a degree,

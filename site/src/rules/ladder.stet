@@ -95,20 +95,35 @@ fn answers_explained(trials: [Trial], limit: Int) -> Int {
   trials.count(trial => trial.is_right == (trial.level.rung <= limit))
 }
 
+fn is_found_on(trials: [Trial], rung: Int) -> Bool {
+  trials.any(trial => trial.is_right and trial.level.rung == rung)
+}
+
 // Takes one ladder's trials, and finds the limit that explains the most answers. A tie goes to the
-// lower limit, since a right answer may be a lucky guess.
+// lower limit, since a right answer may be a lucky guess. But if rung 1 wasn't played, 0 gives way
+// to the lowest rung that ties with it and on which the box was found.
 pub fn limit_of(trials: [Trial]) -> Limit {
   claim every other in 0..=top_rung {
     answers_explained(trials, other) <= answers_explained(trials, result)
   }
 
-  claim every lower in 0..result {
-    answers_explained(trials, lower) < answers_explained(trials, result)
+  spec most = answers_explained(trials, result)
+  claim if answers_explained(trials, 0) == most and every trial in trials { trial.level.rung > 1 } {
+    (result == 0 or is_found_on(trials, result)) and every trial in trials {
+      not trial.is_right
+        or answers_explained(trials, trial.level.rung) < most
+        or 0 < result <= trial.level.rung
+    }
+  } else {
+    every lower in 0..result { answers_explained(trials, lower) < most }
   }
 
+  skips_rung_1 = trials.all(trial => trial.level.rung > 1)
   var best: Limit = 0
   for limit in 1..=top_rung {
-    if answers_explained(trials, limit) > answers_explained(trials, best) { best = limit }
+    gain = answers_explained(trials, limit) - answers_explained(trials, best)
+    wins_a_tie = best == 0 and skips_rung_1 and is_found_on(trials, limit)
+    if gain > 0 or (gain == 0 and wins_a_tie) { best = limit }
   }
 
   best
@@ -155,12 +170,17 @@ spec fn lead_between(trials: [Trial], low: Int, high: Int) -> Int {
 }
 
 // Luck doesn't carry anyone past rungs where they missed as often as they hit, and a slip doesn't
-// hold them below rungs where they mostly hit.
+// hold them below rungs where they mostly hit. The one exception is a tie with 0, for someone who
+// didn't play rung 1.
 pub proof fn a_limit_weighs_hits_against_misses(trials: [Trial], other: Limit) {
   spec limit = limit_of(trials)
-  claim if other < limit { lead_between(trials, other, limit) > 0 }
+  spec is_spared_0 = lead_between(trials, 0, limit) == 0
+    and every trial in trials { trial.level.rung > 1 }
+  spec least_lead = if is_spared_0 { 0 } else { 1 }
+  claim if other < limit { lead_between(trials, other, limit) >= least_lead }
   claim if other > limit { lead_between(trials, limit, other) <= 0 }
 
+  raising_a_limit_gains_the_lead(trials, 0, limit)
   raising_a_limit_gains_the_lead(trials, min(limit, other), max(limit, other))
 }
 

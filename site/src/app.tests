@@ -1,9 +1,9 @@
-import test_tabs { BoundingBox, BrowserTab, css, open_tab, role, wait }
+import test_tabs { BoundingBox, BrowserTab, css, open_blank_tab, open_tab, role, wait }
 import ./pose { Spot }
 import ./speaker { Speaker }
 import ./watching {
   SilentSpeaker, begin_game, fingertip, fingertips, heading, open_with_history, play, saved_game,
-  suspects, wiggle,
+  suspects, warm_up, wiggle,
 }
 
 with test_tabs
@@ -168,6 +168,48 @@ test "at every stage and size, each label at the shelf is whole, and clear of th
   play(tab, "y")
   pick_a_neighbor(tab, delay_ms: 140)
   expect_to_fit_anywhere(tab)
+}
+
+const tight_windows = [(540, 720), (540, 680), (480, 660), (412, 664), (640, 800), (568, 270)]
+
+fn open_with_a_game(has_touch: Bool) -> BrowserTab {
+  tab = open_blank_tab()
+  if has_touch { tab.add_touch_screen() }
+  tab.store(:local, "did-you-do-that", saved_game("n".repeat(18)))
+  tab.visit("/")
+  tab.set_frame_rate(10)
+  tab
+}
+
+fn expect_to_fit_tight_windows(tab: BrowserTab) {
+  for (width, height) in tight_windows { expect_to_fit(tab, width, height) }
+}
+
+test "upright windows that are wide for their height fit too, with touch or a mouse"
+    with Speaker = SilentSpeaker {} {
+  set_time_limit(5m)
+  tab = open_with_a_game(has_touch: each(true, false))
+  expect_to_fit_tight_windows(tab)
+  tab.press_in("Start", "enter")
+  expect_to_fit_tight_windows(tab)
+  warm_up(tab)
+  expect_to_fit_tight_windows(tab)
+  pick_a_neighbor(tab, delay_ms: 200)
+  expect_to_fit_tight_windows(tab)
+}
+
+test "the title and the pad's caption both show after Play again, from far down the chart" {
+  set_time_limit(5m)
+  tab = open_with_a_game(has_touch: each(true, false))
+  (width, height) = tight_windows[each(0..tight_windows.size)]
+  tab.resize(width, height)
+  tab.press_in("Your record", "enter")
+  tab.scroll_by(css("h2"), 0.0, 1_000.0)
+  expect tab.bounding_box(css("h1")).y < 0.0
+  tab.click("Play again")
+  for box in tab.bounding_boxes(css("h1, .pad figcaption")) {
+    expect 0.0 <= box.y <= F64(height) - box.height
+  }
 }
 
 // Where the shelf is in windows of many sizes, in all of which the message's button has to be

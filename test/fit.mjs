@@ -1,0 +1,140 @@
+#!/usr/bin/env node
+// In any window that's large enough, nothing at the shelf is cut off or covered, at any stage.
+// WINDOWS says how many sizes to draw, beside those at the style sheets' breakpoints.
+import assert from "node:assert/strict"
+import { withBrowser } from "./browser.mjs"
+
+const drawnCount = Number(process.env.WINDOWS ?? 40)
+
+const isLargeEnough = ([width, height]) =>
+  (width >= 568 && height >= 270) || (width >= 320 && height >= 560)
+
+let seed = 1
+function draw(choices) {
+  seed = (seed * 48271) % 2147483647
+  return choices[seed % choices.length]
+}
+
+// A layout is tightest just to one side of a breakpoint, so half of the lengths are there.
+function drawWindow(breakpoints) {
+  const small = Array.from({ length: 700 }, (_, i) => 270 + i)
+  const length = () => draw(draw([breakpoints, breakpoints, small, small.map(n => 2 * n)]))
+  const [width, height] = [length(), length()]
+  const size = draw([[width, height], [width, height], [Math.round(0.8 * height), height]])
+  return isLargeEnough(size) ? size : drawWindow(breakpoints)
+}
+
+function breakpointsOf(page) {
+  const styles = [...page.document.querySelectorAll("style")].map(style => style.textContent).join()
+  const lengths = [...styles.matchAll(/\((?:min|max)-(?:width|height): ?(\d+)px\)/g)]
+  const sides = lengths.flatMap(([, length]) => [-1, 0, 1].map(step => Number(length) + step))
+  return [...new Set([270, 320, 560, 568, ...sides])]
+}
+
+// Runs in the browser, and says what's wrong in a window of this size.
+function faultsAt(page, [width, height]) {
+  Object.assign(page.frameElement, { width, height })
+  const all = selector => [...page.document.querySelectorAll(selector)]
+  const name = element => element.textContent || element.getAttribute("class") || element.tagName
+  const box = element => element.getBoundingClientRect()
+  const slack = 0.5, faults = []
+
+  const { scrollWidth, scrollHeight } = page.document.documentElement
+  if (scrollWidth > width || scrollHeight > height) {
+    faults.push(`the page is ${scrollWidth} by ${scrollHeight}`)
+  }
+
+  const words = "h1, h2, p, button:not(.pick), figcaption, .tally > *, .key, .tag, .trace > *, .guest"
+  const parts = all(`${words}, .machine, .pad svg, .dial svg`)
+  for (const part of [...parts, ...all(".arm, .name")]) {
+    const inner = box(part), outer = box(part.closest(".wall, .bench"))
+    const margins = [
+      inner.left - outer.left, outer.right - inner.right,
+      inner.top - outer.top, outer.bottom - inner.bottom,
+    ]
+    if (Math.min(...margins) < -slack) faults.push(`"${name(part)}" is cut off`)
+  }
+
+  for (const part of all(words)) {
+    if (part.scrollWidth > part.clientWidth) faults.push(`"${name(part)}" spills out`)
+  }
+
+  // A box's number and its tag hang in front of the row below, so they just have to miss the glove.
+  const covers = (one, other) => {
+    const [a, b] = [box(one), box(other)]
+    const across = Math.min(a.right, b.right) - Math.max(a.left, b.left)
+    const down = Math.min(a.bottom, b.bottom) - Math.max(a.top, b.top)
+    const hangs = one.matches(".key, .tag") && other.matches(".machine")
+    return across > slack && down > slack && (!hangs || covers(one, other.querySelector(".glove")))
+  }
+
+  for (const [i, one] of parts.entries()) {
+    for (const other of parts.slice(i + 1)) {
+      if (covers(one, other) && covers(other, one)) {
+        faults.push(`"${name(one)}" and "${name(other)}" overlap`)
+      }
+    }
+  }
+
+  // A finger that's any smaller would be hard to follow.
+  const drawing = box(all(".machine")[0])
+  if (Math.min(drawing.width, drawing.height * 240 / 322) < 50) faults.push("the boxes are tiny")
+  return faults
+}
+
+// Takes a game through each stage at the shelf, with the longest words that each one has.
+async function play(tab, { isGuest }, check) {
+  await tab.keep([[[1, true], [3, true], [5, true], [7, true], [9, true], [10, false]]])
+  await tab.visit("/framed")
+  await tab.advance(500)
+  await check("One of these boxes is obeying you")
+  await tab.press(isGuest ? "Guest game" : "Start")
+  await tab.hold("ArrowUp", 500)
+  await check("Show them how you move")
+  await tab.wiggle(4)
+  await check("They’ve got your moves")
+  await tab.press("Begin round 1")
+  await tab.hold("1")
+  await check("Too little to go on")
+  await tab.press("Try it again")
+
+  // Every third round has both a delay and interference to tell of. A guest's header has the least
+  // room, so their game goes on to a round with two digits.
+  const longest = isGuest ? 12 : 3
+  for (let round = 1; ; round++) {
+    await tab.wiggle(isGuest ? 3 : 4)
+    if (round === longest) {
+      await check("Which one is you?")
+      await tab.wiggle(8)
+      await check("Time’s up. Which one was you?")
+    }
+
+    await tab.hold("2")
+    if (round >= longest && round % 3 === 0 && (await tab.texts(".tag")).length === 2) break
+    await tab.press("Next round")
+  }
+
+  await check("No, that was an old you")
+}
+
+await withBrowser(async openTab => {
+  const faults = []
+  for (const [hasTouch, isGuest] of [[true, true], [true, false], [false, true], [false, false]]) {
+    const tab = await openTab({ hasTouch })
+    await tab.resize(1, 1)  // The frame is still laid out, but no time goes on painting it.
+    await play(tab, { isGuest }, async heading => {
+      assert.deepEqual(await tab.texts("h2"), [heading])
+      const breakpoints = await tab.run(breakpointsOf)
+      const drawn = Array.from({ length: drawnCount }, () => drawWindow(breakpoints))
+      const sizes = [[568, 270], [320, 560], ...drawn]
+      const found = await tab.run(`(page, sizes) => sizes.map(size => (${faultsAt})(page, size))`, sizes)
+      for (const [i, size] of sizes.entries()) {
+        const where = `${size.join(" by ")}, with ${hasTouch ? "touch" : "a mouse"}, at "${heading}"`
+        faults.push(...found[i].map(fault => `${where}: ${fault}`))
+      }
+    })
+  }
+
+  for (const fault of faults) console.error(fault)
+  assert.equal(faults.length, 0, `There are ${faults.length} faults.`)
+})

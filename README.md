@@ -55,7 +55,8 @@ It's written in Stet, whose pages are experimental. It has been tried only in Ch
   speed.
 - A box that bluffs and has a delay sees a rest coming. It gives up the end of the hand's glide to
   a halt, which is 0.1 seconds at most, and is already drifting when the rest reaches it.
-- The shelf and the bench fit a window as small as 568 by 270, or 320 by 560.
+- Everything at the shelf fits any window that's at least 568 by 270 or at least 320 by 560, with a
+  mouse or with touch. The boxes shrink to the height that the header and the bench leave them.
 
 ## The chart and the record
 

@@ -36,8 +36,11 @@ function faultsAt(page, [width, height]) {
   Object.assign(page.frameElement, { width, height })
   const all = selector => [...page.document.querySelectorAll(selector)]
   const name = element => element.textContent || element.getAttribute("class") || element.tagName
-  const box = element => element.getBoundingClientRect()
-  const slack = 0.5, faults = []
+  const boxes = new Map(), slack = 0.5, faults = []
+  const box = element => {
+    if (!boxes.has(element)) boxes.set(element, element.getBoundingClientRect().toJSON())
+    return boxes.get(element)
+  }
 
   const { scrollWidth, scrollHeight } = page.document.documentElement
   if (scrollWidth > width || scrollHeight > height) {
@@ -64,8 +67,9 @@ function faultsAt(page, [width, height]) {
     const [a, b] = [box(one), box(other)]
     const across = Math.min(a.right, b.right) - Math.max(a.left, b.left)
     const down = Math.min(a.bottom, b.bottom) - Math.max(a.top, b.top)
+    if (across <= slack || down <= slack) return false
     const hangs = one.matches(".key, .tag") && other.matches(".machine")
-    return across > slack && down > slack && (!hangs || covers(one, other.querySelector(".glove")))
+    return !hangs || covers(one, other.querySelector(".glove"))
   }
 
   for (const [i, one] of parts.entries()) {

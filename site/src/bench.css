@@ -20,7 +20,7 @@
   background: var(--gold);
 }
 
-@media (max-width: 640px) and (orientation: portrait) {
+@media (max-width: 640px) and (orientation: portrait), (max-width: 640px) and (min-height: 561px) {
   .bench {
     --instrument-size: 6rem;
 
@@ -40,6 +40,10 @@
     min-height: 9.25rem;
     padding-block: 0.4rem;
   }
+}
+
+@media (orientation: landscape) and (max-height: 560px) and (max-width: 640px) {
+  .bench { gap: 0.5rem; padding-inline: 0.5rem }
 }
 
 /* A small phone on its side. */

@@ -9,7 +9,8 @@ svg { display: block; width: 100% }
 .needle { fill: #d63a28; transition: rotate 0.6s cubic-bezier(0.3, 1.6, 0.5, 1) }
 .hub { fill: var(--ink) }
 
-figcaption { color: var(--dim); font-size: min(0.85rem, 3.5vw); line-height: 1.25 }
+/* A name may be a little wider than its dial. */
+figcaption { margin-inline: -0.3rem; color: var(--dim); font-size: min(0.85rem, 3.5vw); line-height: 1.25 }
 b { display: block; margin-top: 0.3rem; color: var(--cream); font-size: 1.5em }
 
 @media (orientation: landscape) and (max-height: 560px) {

@@ -1,18 +1,27 @@
+/* It takes the height that the header and the bench leave, and its boxes shrink to fit that. */
 .shelf {
-  --place-width: min(19.4vw, max(8rem, (100dvh - 23rem) * 0.72), 21rem);
+  --usual-width: min(19.4vw, max(8rem, (100dvh - 23rem) * 0.72), 21rem);
+  --least-place: min(8rem, 19.4vw);
+  --rows: 1;
   --plank: 18px;
 
+  container-type: size;
   display: flex;
-  flex-wrap: wrap;
   align-content: end;
+  align-items: end;
   justify-content: center;
+  min-height: 6.5rem;
   padding-bottom: 1.5rem;
 }
 
+/* A box is drawn 240 wide by 322 high. Small ones stand apart, so that their tags have room. */
 .place {
+  --box-width: min(var(--usual-width), (100cqh / var(--rows) - var(--plank)) * 240 / 322);
+
   position: relative;
-  width: var(--place-width);
-  padding-bottom: var(--plank);
+  box-sizing: content-box;
+  width: var(--box-width);
+  padding: 0 max(0px, (var(--least-place) - var(--box-width)) / 2) var(--plank);
 }
 
 /* Each place has its own length of plank, so that the shelf can break into two on a phone. */
@@ -80,22 +89,26 @@
   .shelf { --plank: 10px; padding-bottom: 1rem; font-size: min(0.75rem, 2.9vw) }
 }
 
-/* A tall window has three boxes above two. */
-@media (max-aspect-ratio: 4 / 5) and (min-height: 660px) {
-  .shelf { --place-width: max(26vw, min(32.5vw, (100dvh - 23.5rem) * 0.35)) }
+/* Five abreast on an upright phone, a tag takes two lines. */
+@media (max-width: 640px) and (orientation: portrait) {
+  .shelf { padding-bottom: 2.4em }
 }
 
-@media (orientation: landscape) and (max-height: 560px) {
-  .shelf { --place-width: clamp(4rem, (100dvh - 14rem) * 0.72, 19.4vw) }
+/* A tall window has three boxes above two, since four places can't share a row. */
+@media (max-aspect-ratio: 4 / 5) and (min-height: 660px) {
+  .shelf {
+    --usual-width: min(32.5vw, (100dvh - 23.5rem) * 0.35);
+    --least-place: 26vw;
+    --rows: 2;
 
-  /* There's width to spare, so small boxes stand apart and their tags keep to one line. */
-  .place {
-    box-sizing: content-box;
-    padding-inline: max(0px, (min(6.5rem, 19.4vw) - var(--place-width)) / 2);
+    flex-wrap: wrap;
+    padding-bottom: 1.4em;
   }
 }
 
-/* Five abreast on an upright phone, a tag takes two lines. */
-@media (max-width: 480px) and (max-height: 659px) {
-  .shelf { padding-bottom: 1.5rem }
+@media (orientation: landscape) and (max-height: 560px) {
+  .shelf {
+    --usual-width: clamp(4rem, (100dvh - 14rem) * 0.72, 19.4vw);
+    --least-place: min(6.5rem, 19.4vw);
+  }
 }

@@ -120,6 +120,8 @@ class Tab {
     return this.send("Emulation.setDeviceMetricsOverride", metrics)
   }
 
+  setDefaultFont(pixels) { return this.send("Page.setFontSizes", { fontSizes: { standard: pixels } }) }
+
   async waitFor(selector) {
     while (!(await this.run((page, target) => !!page.document.querySelector(target), selector))) {
       await new Promise(resolve => setTimeout(resolve, 20))

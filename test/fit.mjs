@@ -121,7 +121,27 @@ async function play(tab, { isGuest }, check) {
   await check("No, that was an old you")
 }
 
+// Runs in the browser, and gives the size of the first match for each selector.
+function fontSizes(page, selectors) {
+  const style = selector => page.getComputedStyle(page.document.querySelector(selector))
+  return selectors.map(selector => parseFloat(style(selector).fontSize))
+}
+
+async function expectLargeWordsWithRoom(tab) {
+  await tab.visit("/")
+  await tab.resize(1280, 800)
+  const selectors = ["h1", "h2", "p", ".primary", ".key", ".pad figcaption", ".dial b"]
+  await tab.setDefaultFont(20)
+  assert.deepEqual(await tab.run(fontSizes, selectors), [38.4, 32, 20.4, 21, 20, 17, 25.5])
+  await tab.setDefaultFont(24)
+  assert.deepEqual(await tab.run(fontSizes, selectors), [38.4, 32.4, 24.48, 25.2, 24, 20.4, 30.6])
+}
+
+const phones = [[568, 270], [844, 340], [320, 560], [390, 760]]
+
 await withBrowser(async openTab => {
+  await expectLargeWordsWithRoom(await openTab({ hasTouch: true }))
+
   const faults = []
   for (const [hasTouch, isGuest] of [[true, true], [true, false], [false, true], [false, false]]) {
     const tab = await openTab({ hasTouch })
@@ -130,11 +150,13 @@ await withBrowser(async openTab => {
       assert.deepEqual(await tab.texts("h2"), [heading])
       const breakpoints = await tab.run(breakpointsOf)
       const drawn = Array.from({ length: drawnCount }, () => drawWindow(breakpoints))
-      const sizes = [[568, 270], [320, 560], ...drawn]
-      const found = await tab.run(`(page, sizes) => sizes.map(size => (${faultsAt})(page, size))`, sizes)
-      for (const [i, size] of sizes.entries()) {
-        const where = `${size.join(" by ")}, with ${hasTouch ? "touch" : "a mouse"}, at "${heading}"`
-        faults.push(...found[i].map(fault => `${where}: ${fault}`))
+      for (const [font, sizes] of [[16, [...phones, ...drawn]], [20, phones], [24, phones]]) {
+        await tab.setDefaultFont(font)
+        const found = await tab.run(`(page, sizes) => sizes.map(size => (${faultsAt})(page, size))`, sizes)
+        for (const [i, size] of sizes.entries()) {
+          const device = `${size.join(" by ")}, ${font}px, ${hasTouch ? "touch" : "mouse"}`
+          faults.push(...found[i].map(fault => `${device}, at "${heading}": ${fault}`))
+        }
       }
     })
   }

@@ -1,13 +1,16 @@
 #!/usr/bin/env node
-// In any window that's large enough, nothing at the shelf is cut off or covered, at any stage.
-// WINDOWS says how many sizes to draw, beside those at the style sheets' breakpoints.
+// In any window that's large enough, and with any default font up to 24 pixels, nothing at the shelf
+// is cut off or covered, and a larger font never makes a word smaller than a 16-pixel one does.
+// WINDOWS says how many sizes to draw for each stage of each game.
 import assert from "node:assert/strict"
 import { withBrowser } from "./browser.mjs"
 
-const drawnCount = Number(process.env.WINDOWS ?? 40)
+const drawnCount = Number(process.env.WINDOWS ?? 10)
 
 const isLargeEnough = ([width, height]) =>
   (width >= 568 && height >= 270) || (width >= 320 && height >= 560)
+
+const range = (low, high) => Array.from({ length: high - low + 1 }, (_, i) => low + i)
 
 let seed = 1
 function draw(choices) {
@@ -17,8 +20,7 @@ function draw(choices) {
 
 // A layout is tightest just to one side of a breakpoint, so half of the lengths are there.
 function drawWindow(breakpoints) {
-  const small = Array.from({ length: 700 }, (_, i) => 270 + i)
-  const length = () => draw(draw([breakpoints, breakpoints, small, small.map(n => 2 * n)]))
+  const length = () => draw(draw([breakpoints, breakpoints, range(270, 999), range(500, 1999)]))
   const [width, height] = [length(), length()]
   const size = draw([[width, height], [width, height], [Math.round(0.8 * height), height]])
   return isLargeEnough(size) ? size : drawWindow(breakpoints)
@@ -31,8 +33,8 @@ function breakpointsOf(page) {
   return [...new Set([270, 320, 560, 568, ...sides])]
 }
 
-// Runs in the browser, and says what's wrong in a window of this size.
-function faultsAt(page, [width, height]) {
+// Runs in the browser. Says what's wrong in a window of this size, and how large its words are.
+function inspect(page, [width, height]) {
   Object.assign(page.frameElement, { width, height })
   const all = selector => [...page.document.querySelectorAll(selector)]
   const name = element => element.textContent || element.getAttribute("class") || element.tagName
@@ -83,6 +85,34 @@ function faultsAt(page, [width, height]) {
   // A finger that's any smaller would be hard to follow.
   const drawing = box(all(".machine")[0])
   if (Math.min(drawing.width, drawing.height * 240 / 322) < 50) faults.push("the boxes are tiny")
+
+  // The names on the boxes are scaled with their drawings.
+  const lettering = all(`${words}, .name, .dial b, .shortcut`).map(part => {
+    const scale = part.matches(".name") ? part.getScreenCTM().a : 1
+    return { name: name(part), pixels: scale * parseFloat(page.getComputedStyle(part).fontSize) }
+  })
+
+  return { faults, lettering }
+}
+
+async function inspectAll(tab, sizes, font) {
+  await tab.setDefaultFont(font)
+  return tab.run(`(page, sizes) => sizes.map(size => (${inspect})(page, size))`, sizes)
+}
+
+async function faultsIn(tab, sizes, fonts) {
+  const usual = await inspectAll(tab, sizes, 16), faults = []
+  for (const font of [16, ...fonts]) {
+    const reports = font === 16 ? usual : await inspectAll(tab, sizes, font)
+    for (const [i, report] of reports.entries()) {
+      const shrunk = report.lettering
+        .filter((word, at) => font > 16 && word.pixels < usual[i].lettering[at].pixels - 0.05)
+        .map(word => `"${word.name}" is smaller than with a 16-pixel font`)
+      const where = `${sizes[i].join(" by ")}, with a ${font}-pixel font`
+      faults.push(...[...report.faults, ...shrunk].map(fault => `${where}: ${fault}`))
+    }
+  }
+
   return faults
 }
 
@@ -150,14 +180,12 @@ await withBrowser(async openTab => {
       assert.deepEqual(await tab.texts("h2"), [heading])
       const breakpoints = await tab.run(breakpointsOf)
       const drawn = Array.from({ length: drawnCount }, () => drawWindow(breakpoints))
-      for (const [font, sizes] of [[16, [...phones, ...drawn]], [20, phones], [24, phones]]) {
-        await tab.setDefaultFont(font)
-        const found = await tab.run(`(page, sizes) => sizes.map(size => (${faultsAt})(page, size))`, sizes)
-        for (const [i, size] of sizes.entries()) {
-          const device = `${size.join(" by ")}, ${font}px, ${hasTouch ? "touch" : "mouse"}`
-          faults.push(...found[i].map(fault => `${device}, at "${heading}": ${fault}`))
-        }
-      }
+      const found = [
+        ...await faultsIn(tab, phones, [20, 24]),
+        ...await faultsIn(tab, drawn, [draw(range(9, 15)), draw(range(17, 23)), 24]),
+      ]
+
+      faults.push(...found.map(fault => `"${heading}", by ${hasTouch ? "touch" : "mouse"}, ${fault}`))
     })
   }
 

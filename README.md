@@ -57,6 +57,9 @@ It's written in Stet, whose pages are experimental. It has been tried only in Ch
   a halt, which is 0.1 seconds at most, and is already drifting when the rest reaches it.
 - Everything at the shelf fits any window that's at least 568 by 270 or at least 320 by 560, with a
   mouse or with touch. The boxes shrink to the height that the header and the bench leave them.
+- Those windows fit with any default font up to 24 pixels. Where they have to, the words at the
+  shelf shrink, but never below the size that they have with a 16-pixel default. Where there's room,
+  as at 1280 by 800, they stay large. The last screen scrolls, and keeps the font that you chose.
 
 ## The chart and the record
 

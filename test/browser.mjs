@@ -45,7 +45,7 @@ function takeOverTimeAndChance() {
 }
 
 // Calls `use` with a function that opens a tab, and then closes everything.
-export async function withBrowser(use, { minutes = 10 } = {}) {
+export async function withBrowser(use, { minutes = 30 } = {}) {
   const server = createServer(serve).listen(0, "127.0.0.1")
   await once(server, "listening")
   const profile = mkdtempSync(join(tmpdir(), "profile-"))

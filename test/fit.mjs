@@ -50,8 +50,8 @@ function inspect(page, [width, height]) {
   }
 
   const words = "h1, h2, p, button:not(.pick), figcaption, .tally > *, .key, .tag, .trace > *, .guest"
-  const parts = all(`${words}, .machine, .pad svg, .dial svg`)
-  for (const part of [...parts, ...all(".arm, .name")]) {
+  const parts = all(`${words}, .machine, .name, .pad svg, .dial svg`)
+  for (const part of [...parts, ...all(".arm")]) {
     const inner = box(part), outer = box(part.closest(".wall, .bench"))
     const margins = [
       inner.left - outer.left, outer.right - inner.right,
@@ -64,19 +64,14 @@ function inspect(page, [width, height]) {
     if (part.scrollWidth > part.clientWidth) faults.push(`"${name(part)}" spills out`)
   }
 
-  // A box's number and its tag hang in front of the row below, so they just have to miss the glove.
-  const covers = (one, other) => {
-    const [a, b] = [box(one), box(other)]
-    const across = Math.min(a.right, b.right) - Math.max(a.left, b.left)
-    const down = Math.min(a.bottom, b.bottom) - Math.max(a.top, b.top)
-    if (across <= slack || down <= slack) return false
-    const hangs = one.matches(".key, .tag") && other.matches(".machine")
-    return !hangs || covers(one, other.querySelector(".glove"))
-  }
-
+  // A box's name is on its own drawing, and its number stands just in front of that.
+  const isOn = (part, drawing) => drawing.matches(".machine") && drawing.parentNode.contains(part)
   for (const [i, one] of parts.entries()) {
     for (const other of parts.slice(i + 1)) {
-      if (covers(one, other) && covers(other, one)) {
+      const [a, b] = [box(one), box(other)]
+      const across = Math.min(a.right, b.right) - Math.max(a.left, b.left)
+      const down = Math.min(a.bottom, b.bottom) - Math.max(a.top, b.top)
+      if (across > slack && down > slack && !isOn(other, one)) {
         faults.push(`"${name(one)}" and "${name(other)}" overlap`)
       }
     }

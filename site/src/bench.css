@@ -35,15 +35,13 @@
   .bench {
     --instrument-size: 6rem;
 
-    grid-template-columns: minmax(8rem, 1fr) minmax(0, 2.4fr) minmax(8rem, 1fr);
+    /* To fit a row of three buttons, the instruments may stand out in the padding. */
+    grid-template-columns: minmax(8rem, 1fr) minmax(min(17rem, 100vw - 18.25rem), 2.4fr) minmax(8rem, 1fr);
+    justify-content: center;
     gap: 0.75rem;
     min-height: 9.25rem;
     padding-block: 0.4rem;
   }
-}
-
-@media (orientation: landscape) and (max-height: 560px) and (max-width: 640px) {
-  .bench { gap: 0.5rem; padding-inline: 0.5rem }
 }
 
 /* A small phone on its side. */

@@ -49,6 +49,7 @@
 .shine { fill: none; stroke: rgb(255 255 255 / 0.5) }
 .lamp { fill: #b8ff7a; stroke-width: 2.5 }
 .off .lamp { fill: #39413a }
+.nameplate { transform-origin: 120px 280px; scale: var(--name-scale, 1) }
 .plate { fill: var(--cream); stroke-width: 2 }
 
 .name, .snore {

@@ -82,8 +82,10 @@ view Case(box: BoxId) {
   <path class="shine" d="M 37 222 v -9 a 8 8 0 0 1 8 -8 h 22"/>
   <circle class="brass hinge" cx="46" cy="194" r="5"/>
   <circle class="lamp" cx="192" cy="215" r="6.5"/>
-  <rect class="plate" x="76" y="268" width="88" height="19" rx="4"/>
-  <text class="name" x="120" y="282.5">{character(box).title}</text>
+  <g class="nameplate">
+    <rect class="plate" x="76" y="268" width="88" height="19" rx="4"/>
+    <text class="name" x="120" y="282.5">{character(box).title}</text>
+  </g>
 }
 
 view Face(mood: Mood, gaze: Spot) {

@@ -1,9 +1,13 @@
-/* It takes the height that the header and the bench leave, and its boxes shrink to fit that. */
+/* It takes the height that the header and the bench leave, and its boxes shrink to fit that. Their
+   names keep to the usual size, which a large font never makes smaller. */
 .shelf {
-  --usual-width: min(19.4vw, max(8rem, (100dvh - 23rem) * 0.72), 21rem);
+  --usual-width: min(19.4vw, max(8rem, (100dvh - min(23rem, 368px)) * 0.72), 21rem);
   --least-place: min(8rem, 19.4vw);
   --rows: 1;
   --plank: 18px;
+
+  /* The room beneath a plank, for a box's number or its tag. */
+  --overhang: 1.5rem;
 
   container-type: size;
   display: flex;
@@ -11,16 +15,18 @@
   align-items: end;
   justify-content: center;
   min-height: 6.5rem;
-  padding-bottom: 1.5rem;
 }
 
 /* A box is drawn 240 wide by 322 high. Small ones stand apart, so that their tags have room. */
 .place {
-  --box-width: min(var(--usual-width), (100cqh / var(--rows) - var(--plank)) * 240 / 322);
+  --headroom: calc(100cqh / var(--rows) - var(--plank) - var(--overhang));
+  --box-width: min(var(--usual-width), var(--headroom) * 240 / 322);
+  --name-scale: calc(var(--usual-width) / var(--box-width));
 
   position: relative;
   box-sizing: content-box;
   width: var(--box-width);
+  margin-bottom: var(--overhang);
   padding: 0 max(0px, (var(--least-place) - var(--box-width)) / 2) var(--plank);
 }
 
@@ -56,7 +62,7 @@
 }
 
 .key {
-  bottom: calc(var(--plank) / -1.2);
+  bottom: min(var(--plank) / -1.2, -0.7em);
   translate: -50% 50%;
   width: 1.8em;
   background: var(--cream);
@@ -86,29 +92,29 @@
 }
 
 @media (max-width: 640px), (max-height: 560px) {
-  .shelf { --plank: 10px; padding-bottom: 1rem; font-size: min(0.75rem, 2.9vw) }
+  .shelf { --plank: 10px; --overhang: 1rem; font-size: min(0.75rem, 2.9vw) }
 }
 
 /* Five abreast on an upright phone, a tag takes two lines. */
 @media (max-width: 640px) and (orientation: portrait) {
-  .shelf { padding-bottom: 2.4em }
+  .shelf { --overhang: 2.4em }
 }
 
 /* A tall window has three boxes above two, since four places can't share a row. */
 @media (max-aspect-ratio: 4 / 5) and (min-height: 660px) {
   .shelf {
-    --usual-width: min(32.5vw, (100dvh - 23.5rem) * 0.35);
+    --usual-width: min(32.5vw, (100dvh - min(23.5rem, 376px)) * 0.35);
     --least-place: 26vw;
     --rows: 2;
+    --overhang: 1.4em;
 
     flex-wrap: wrap;
-    padding-bottom: 1.4em;
   }
 }
 
 @media (orientation: landscape) and (max-height: 560px) {
   .shelf {
-    --usual-width: clamp(4rem, (100dvh - 14rem) * 0.72, 19.4vw);
+    --usual-width: clamp(4rem, (100dvh - min(14rem, 224px)) * 0.72, 19.4vw);
     --least-place: min(6.5rem, 19.4vw);
   }
 }

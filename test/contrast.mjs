@@ -1,0 +1,110 @@
+#!/usr/bin/env node
+// With forced colors, dark or light, all that the page draws stands out from what's behind it.
+import assert from "node:assert/strict"
+import { withBrowser } from "./browser.mjs"
+
+// Runs in the browser. Gives the greatest contrast between two pictures at any one pixel, from 1 to
+// 21, and how many pixels differ.
+async function compare(page, pictures) {
+  const [one, other] = await Promise.all(pictures.map(async picture => {
+    const bytes = Uint8Array.from(atob(picture), letter => letter.charCodeAt(0))
+    const image = await createImageBitmap(new Blob([bytes]))
+    const canvas = new OffscreenCanvas(image.width, image.height).getContext("2d")
+    canvas.drawImage(image, 0, 0)
+    return canvas.getImageData(0, 0, image.width, image.height).data
+  }))
+
+  const linear = byte => byte <= 10 ? byte / 3294.6 : ((byte / 255 + 0.055) / 1.055) ** 2.4
+  const light = (pixels, at) =>
+    0.05 + 0.2126 * linear(pixels[at]) + 0.7152 * linear(pixels[at + 1]) + 0.0722 * linear(pixels[at + 2])
+  let contrast = 1, area = 0
+  for (let at = 0; at < one.length; at += 4) {
+    if ([0, 1, 2].every(channel => one[at + channel] === other[at + channel])) continue
+    const ratio = light(one, at) / light(other, at)
+    contrast = Math.max(contrast, ratio, 1 / ratio)
+    area++
+  }
+
+  return { contrast, area }
+}
+
+const picture = async tab => (await tab.send("Page.captureScreenshot", { optimizeForSpeed: true })).data
+
+function setVisibility(page, selector, visibility) {
+  for (const element of page.document.querySelectorAll(selector)) element.style.visibility = visibility
+}
+
+// How the screen changes when these elements are hidden.
+async function ink(tab, selector, screen) {
+  screen ??= await picture(tab)
+  await tab.run(setVisibility, selector, "hidden")
+  const without = await picture(tab)
+  await tab.run(setVisibility, selector, "")
+  return tab.run(compare, [screen, without])
+}
+
+function setColors(tab, scheme) {
+  const forced = [{ name: "forced-colors", value: "active" }, { name: "prefers-color-scheme", value: scheme }]
+  return tab.send("Emulation.setEmulatedMedia", { features: scheme ? forced : [] })
+}
+
+const faults = []
+
+// `parts` has the least contrast for each selector.
+async function expectToShow(tab, parts) {
+  for (const scheme of ["dark", "light"]) {
+    await setColors(tab, scheme)
+    await tab.advance(0)
+    const screen = await picture(tab)
+    for (const [selector, least] of Object.entries(parts)) {
+      const { contrast } = await ink(tab, selector, screen)
+      if (contrast < least) faults.push(`${scheme}: ${selector} has a contrast of ${contrast.toFixed(2)}`)
+    }
+  }
+}
+
+await withBrowser(async openTab => {
+  const tab = await openTab()
+  await tab.resize(1000, 720)
+
+  // These are yyynny and then yynnyn.
+  await tab.keep([
+    [[1, true], [3, true], [5, true], [7, false], [6, false], [5, true]],
+    [[5, true], [6, true], [8, false], [7, false], [6, true], [7, false]],
+  ])
+
+  await tab.visit("/")
+  await tab.press("Your record")
+  await expectToShow(tab, {
+    ".delay-label": 4.5, ".interference-label": 4.5, ".axis-name": 4.5, ".self": 4.5, ".stranger": 3,
+    ".band": 1.4, ".plot text": 4.5, ".plot .ladder-delay": 3,
+    ".plot .ladder-interference": 3, ".plot .ladder-both": 3,
+  })
+
+  await tab.press("Guest game")
+  await tab.wiggle(4)
+  await tab.press("Begin round 1")
+  await tab.wiggle(3)
+  while (!(await tab.texts(".lamps .hit")).length || !(await tab.texts(".lamps .miss")).length) {
+    await tab.hold("1")
+    await tab.press("Next round")
+    await tab.wiggle(3)
+  }
+
+  await expectToShow(tab, { ".fuse": 3, ".lamps .hit": 3, ".lamps .miss": 3, ".lamps :last-child": 3 })
+
+  // The lamps differ by their shapes, of which a hit's is the fullest.
+  const lamps = [".lamps :nth-child(1 of .hit)", ".lamps :nth-child(1 of .miss)", ".lamps :last-child"]
+  const areas = []
+  for (const lamp of lamps) areas.push((await ink(tab, lamp)).area)
+  if (Math.max(areas[1], areas[2]) > 0.8 * areas[0]) faults.push(`the lamps fill ${areas} pixels`)
+
+  // The bar is 1,000 by 5 at first, and loses a tenth of that each second.
+  const before = await ink(tab, ".fuse")
+  await tab.advance(2000)
+  const burned = before.area - (await ink(tab, ".fuse")).area
+  if (Math.abs(burned - 1000) > 10) faults.push(`the bar lost ${burned} pixels in two seconds`)
+})
+
+for (const fault of faults) console.error(fault)
+assert.equal(faults.length, 0, `There are ${faults.length} faults.`)

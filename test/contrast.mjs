@@ -21,7 +21,11 @@ async function compare(page, pictures) {
   for (let at = 0; at < one.length; at += 4) {
     if ([0, 1, 2].every(channel => one[at + channel] === other[at + channel])) continue
     const ratio = light(one, at) / light(other, at)
-    contrast = Math.max(contrast, ratio, 1 / ratio)
+    const difference = Math.max(ratio, 1 / ratio)
+
+    // Chromium's smoothing of edges varies a little from one picture to the next.
+    if (difference < 1.1) continue
+    contrast = Math.max(contrast, difference)
     area++
   }
 
@@ -43,22 +47,50 @@ async function ink(tab, selector, screen) {
   return tab.run(compare, [screen, without])
 }
 
-function setColors(tab, scheme) {
+async function setColors(tab, scheme) {
   const forced = [{ name: "forced-colors", value: "active" }, { name: "prefers-color-scheme", value: scheme }]
-  return tab.send("Emulation.setEmulatedMedia", { features: scheme ? forced : [] })
+  await tab.send("Emulation.setEmulatedMedia", { features: scheme ? forced : [] })
+  await tab.advance(0)
 }
 
-const faults = []
+// Runs in the browser. Sorts all that's on the screen into kinds, and gives a selector for each. A
+// box and a dial are pictures, which count as a whole. Plain text is left to the browser's colors.
+function kindsOfPart(page) {
+  const pictures = ".machine, .dial svg", kinds = new Set()
+  const name = element => [element.tagName, ...element.classList].join(".")
+  for (const element of page.document.querySelectorAll("main *")) {
+    const isPart = element.closest(pictures) ? element.matches(pictures) : !element.firstElementChild
+    const isPlainText = element instanceof page.HTMLElement && element.textContent !== ""
+    if (!isPart || isPlainText) continue
+    element.dataset.kind = `${name(element.parentNode)} > ${name(element)}`
+    kinds.add(`[data-kind="${element.dataset.kind}"]`)
+  }
 
-// `parts` has the least contrast for each selector.
-async function expectToShow(tab, parts) {
+  return [...kinds]
+}
+
+const faults = [], seen = new Set()
+
+// Every part has to have a contrast of 3, or else nearly as much as it usually has. `named` gives
+// the least for some of them, whatever is usual.
+async function expectToShow(tab, named = {}) {
+  const least = { ...named }
+  await setColors(tab, null)
+  const usual = await picture(tab)
+  for (const kind of await tab.run(kindsOfPart)) {
+    if (seen.has(kind)) continue
+    seen.add(kind)
+    least[kind] = Math.min(3, 0.9 * (await ink(tab, kind, usual)).contrast)
+  }
+
   for (const scheme of ["dark", "light"]) {
     await setColors(tab, scheme)
-    await tab.advance(0)
     const screen = await picture(tab)
-    for (const [selector, least] of Object.entries(parts)) {
+    for (const selector in least) {
       const { contrast } = await ink(tab, selector, screen)
-      if (contrast < least) faults.push(`${scheme}: ${selector} has a contrast of ${contrast.toFixed(2)}`)
+      if (contrast < least[selector]) {
+        faults.push(`${scheme}: ${selector} has a contrast of ${contrast.toFixed(2)}`)
+      }
     }
   }
 }
@@ -104,6 +136,9 @@ await withBrowser(async openTab => {
   await tab.advance(2000)
   const burned = before.area - (await ink(tab, ".fuse")).area
   if (Math.abs(burned - 1000) > 10) faults.push(`the bar lost ${burned} pixels in two seconds`)
+
+  await tab.hold("1")
+  await expectToShow(tab)
 })
 
 for (const fault of faults) console.error(fault)

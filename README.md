@@ -80,6 +80,9 @@ It's written in Stet, whose pages are experimental. It has been tried only in Ch
   slice is ever less than a twelfth of it.
 - When no mark or outline is above rung 5, the axes end at 1s and 40%, and the bands at rung 5.
 - At 390 by 760, the rank and the whole chart show without scrolling.
+- With forced colors, as in a dark or a light contrast theme, the chart and the plot keep their usual
+  colors and backgrounds. The bar that shows a round's time and the lamps take the theme's. A hit's
+  lamp is a disk, a miss's is a dash, and a round to come has a ring.
 - The browser keeps your last ten finished games, from all its tabs, beginning with the two that
   the page used to keep. A reload loses a game that's in progress. Once a record has been saved, a
   tab that still has the old page open can't add to it, or harm it.

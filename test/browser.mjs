@@ -8,8 +8,16 @@ import { extname, join } from "node:path"
 
 const types = { ".html": "text/html", ".js": "text/javascript", ".svg": "image/svg+xml" }
 
-// Without this, a headless Chromium tells the page that there's no mouse.
-const mouse = "--blink-settings=primaryPointerType=4,primaryHoverType=2"
+const flags = [
+  "--headless",
+  "--remote-debugging-pipe",
+  // It loads only this site, and can't start its sandbox in a container.
+  "--no-sandbox",
+  // It would otherwise tell the page that there's no mouse.
+  "--blink-settings=primaryPointerType=4,primaryHoverType=2",
+  // It would otherwise smooth a shape's edges differently when its neighbor is redrawn.
+  "--disable-partial-raster",
+]
 
 // A frame is much quicker to resize than a window, and is laid out just as one is.
 const otherPages = {
@@ -50,10 +58,9 @@ export async function withBrowser(use, { minutes = 30 } = {}) {
   await once(server, "listening")
   const profile = mkdtempSync(join(tmpdir(), "profile-"))
 
-  // It loads only this site, and can't start its sandbox in a container.
   const chromium = spawn(
     process.env.CHROME_PATH ?? process.env.CHROME ?? "chromium",
-    ["--headless", "--no-sandbox", "--remote-debugging-pipe", `--user-data-dir=${profile}`, mouse],
+    [...flags, `--user-data-dir=${profile}`],
     { stdio: ["ignore", "ignore", "ignore", "pipe", "pipe"], timeout: minutes * 60_000 },
   )
 

@@ -21,11 +21,7 @@ async function compare(page, pictures) {
   for (let at = 0; at < one.length; at += 4) {
     if ([0, 1, 2].every(channel => one[at + channel] === other[at + channel])) continue
     const ratio = light(one, at) / light(other, at)
-    const difference = Math.max(ratio, 1 / ratio)
-
-    // Chromium's smoothing of edges varies a little from one picture to the next.
-    if (difference < 1.1) continue
-    contrast = Math.max(contrast, difference)
+    contrast = Math.max(contrast, ratio, 1 / ratio)
     area++
   }
 

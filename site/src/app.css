@@ -58,6 +58,7 @@ h1 em { color: var(--gold) }
   h1 { font-size: clamp(1rem, 5vw, 1.3rem) }
 }
 
-@media (orientation: landscape) and (min-width: 900px) and (min-height: 700px) {
+/* With a picture in its background, the wall would stay dark under a light theme's forced colors. */
+@media (orientation: landscape) and (min-width: 900px) and (min-height: 700px) and (forced-colors: none) {
   .at-shelf { --lamp: url(/lamp.svg) }
 }

@@ -20,6 +20,10 @@
   background: var(--gold);
 }
 
+@media (forced-colors: active) {
+  .fuse { background: CanvasText }
+}
+
 @media (max-width: 640px) and (orientation: portrait), (max-width: 640px) and (min-height: 561px) {
   .bench {
     --instrument-size: 6rem;

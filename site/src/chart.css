@@ -5,6 +5,9 @@
   background: var(--cream);
   box-shadow: 0 10px 0 rgb(0 0 0 / 0.25);
   color: var(--ink);
+
+  /* Forced colors would replace the paper, but not what's drawn on it. */
+  forced-color-adjust: none;
 }
 
 .chart > svg { display: block; width: 100%; fill: var(--ink); font-size: 13px; text-anchor: middle }

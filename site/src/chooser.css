@@ -63,3 +63,8 @@ footer { display: flex; flex-wrap: wrap; align-items: center; gap: 0.4rem 1rem; 
 .key { display: flex; flex-wrap: wrap; gap: 0 0.6rem; color: #c3d2d0; font-size: 0.82rem }
 .key span { display: flex; align-items: center; gap: 0.2rem }
 .key svg { width: 0.9rem }
+
+/* The plot keeps its colors, so it keeps a piece of the wall behind it. */
+@media (forced-colors: active) {
+  .chooser { border-radius: 8px; background: var(--wall); box-shadow: 0 0 0 0.5rem var(--wall); forced-color-adjust: none }
+}

@@ -6,3 +6,8 @@ i { width: clamp(5px, 1vw, 12px); aspect-ratio: 1; border-radius: 50%; backgroun
 
 /* A miss has a shape of its own, for those who can't tell it by its color. */
 .miss { border-radius: 1px; background: var(--miss); scale: 1 0.4 }
+
+@media (forced-colors: active) {
+  i { border: 1px solid }
+  .hit, .miss { background: CanvasText }
+}

@@ -19,8 +19,9 @@ const flags = [
   "--disable-partial-raster",
 ]
 
-// A frame is much quicker to resize than a window, and is laid out just as one is.
 const otherPages = {
+  "/elsewhere": `<!doctype html><a href="/">Play</a>`,
+  // A frame is much quicker to resize than a window, and is laid out just as one is.
   "/framed": `<!doctype html><body style="margin: 0"><iframe src="/" style="border: 0"></iframe>`,
 }
 

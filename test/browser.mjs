@@ -130,10 +130,15 @@ class Tab {
 
   setDefaultFont(pixels) { return this.send("Page.setFontSizes", { fontSizes: { standard: pixels } }) }
 
+  // A question fails if it's asked just as one page gives way to the next.
   async waitFor(selector) {
-    while (!(await this.run((page, target) => !!page.document.querySelector(target), selector))) {
+    const isThere = (page, target) => page.document.querySelector(target) !== null
+    for (let tries = 0; tries < 3000; tries++) {
+      if (await this.run(isThere, selector).catch(() => false)) return
       await new Promise(resolve => setTimeout(resolve, 20))
     }
+
+    throw new Error(`The page has no ${selector}.`)
   }
 
   async visit(path, ready = "main") {

@@ -13,6 +13,7 @@ async function go(tab, steps, ready) {
 
 async function beginGame(openTab) {
   const tab = await openTab()
+  await tab.resize(800, 600)
   await tab.visit("/elsewhere", "a")
   await tab.visit("/")
   await tab.press("Start")
@@ -21,8 +22,7 @@ async function beginGame(openTab) {
   return tab
 }
 
-await withBrowser(async openTab => {
-  const tab = await beginGame(openTab)
+async function expectKeyNotToStick(tab) {
   await tab.wiggle(2)
   await tab.keyDown("ArrowLeft")
   await go(tab, -1, "a")
@@ -37,4 +37,60 @@ await withBrowser(async openTab => {
   await tab.hold("ArrowLeft", 1000)
   assert.equal(await hand(tab), "translate(-70.0 0.0)")
   assert.deepEqual(await tab.texts(".pad figcaption"), ["You’re at the edge"])
+}
+
+const pointAt = (tab, x, y) => tab.send("Input.dispatchMouseEvent", { type: "mouseMoved", x, y })
+
+// After each of these, the page hasn't been told of a key that was let go or a mouse that was moved.
+const absences = {
+  "Back and Forward": async tab => {
+    await go(tab, -1, "a")
+    await go(tab, 1, "main")
+  },
+  "another address, and Back": async tab => {
+    await tab.visit("/elsewhere", "a")
+    await go(tab, -1, "main")
+  },
+  "another window": tab => tab.run(page => page.dispatchEvent(new Event("blur"))),
+  "a locked screen": tab =>
+    tab.run(page => page.document.dispatchEvent(new Event("visibilitychange", { bubbles: true }))),
+  "the browser's menu": tab =>
+    tab.run(page => page.document.body.dispatchEvent(new Event("contextmenu", { bubbles: true }))),
+  "a Mac's Command key": tab => tab.hold("Meta"),
+}
+
+// Whatever was going on, the hand stays in the middle of the next round, and then moves as usual.
+async function faultsAfter(tab, leaveAndReturn, key) {
+  await pointAt(tab, 100, 100)
+  await tab.keyDown(key)
+  await leaveAndReturn(tab)
+  await tab.hold("0")
+  await tab.press("Try it again")
+  const faults = []
+  await tab.advance(500)
+  if (await hand(tab) !== "translate(0.0 0.0)") faults.push(`${key} stuck`)
+  await tab.keyUp(key)
+
+  await tab.hold("0")
+  await tab.press("Try it again")
+  await pointAt(tab, 400, 100)
+  await tab.advance(500)
+  if (await hand(tab) !== "translate(0.0 0.0)") return [...faults, "the hand jumped to the mouse"]
+  await pointAt(tab, 400, 200)
+  await tab.advance(500)
+  if (await hand(tab) !== "translate(0.0 49.0)") faults.push("the hand didn't follow the mouse")
+  return faults
+}
+
+await withBrowser(async openTab => {
+  const faults = [], tab = await beginGame(openTab)
+  for (const [name, leaveAndReturn] of Object.entries(absences)) {
+    for (const key of ["ArrowLeft", "ArrowRight", "ArrowUp", "ArrowDown"]) {
+      for (const fault of await faultsAfter(tab, leaveAndReturn, key)) faults.push(`${name}: ${fault}`)
+    }
+  }
+
+  for (const fault of faults) console.error(fault)
+  assert.equal(faults.length, 0, `There are ${faults.length} faults.`)
+  await expectKeyNotToStick(await beginGame(openTab))
 })

@@ -23,6 +23,9 @@ It's written in Stet, whose pages are experimental. It has been tried only in Ch
 - On a touch screen, the travel of every touch moves the hand, and landing or lifting doesn't. So
   the shelf can't be zoomed or scrolled. The chart can, and its zoom is undone for the next game.
   No test can see that zoom, so it was tried by hand, in Chromium's emulation of a phone.
+- However you leave the page and return, a key that's no longer down moves nothing, and nor does
+  the way that the pointer went meanwhile. The same goes for the browser's menu and a Mac's Command
+  key. A key that you held throughout may need pressing again.
 - A tap needn't count while another touch rests, and it doesn't, since the browser sends no click
   then. Lift your thumb to pick a box or press a button.
 - If the pointer goes to and fro over more than 290 pixels in the warm-up, in any direction, the

@@ -33,13 +33,23 @@ pub fn move_pointer(event: PointerEvent) {
 pub fn lose_pointer(event: PointerEvent) { _ = @last_seen.swap_remove(event.id) }
 
 pub fn hold_key(key: Str) { @held_keys.add(key) }
-pub fn release_key(key: Str) { @held_keys.swap_remove(key) }
 
-// A key that's let go in another window is never reported.
-task release_keys_on_blur {
+pub fn release_key(key: Str) {
+  // A Mac doesn't report a key that's let go while Command is down.
+  if key == "Meta" { let_go() } else { @held_keys.swap_remove(key) }
+}
+
+// Forgets what the page can no longer be sure of. A key that's still down is back when it repeats.
+fn let_go() {
+  @held_keys = Set<Text>()
+  @last_seen = Map<Int, Spot>()
+}
+
+// Nothing is reported from another window, another page or the browser's menu.
+task let_go_on_leaving {
   loop {
-    await Window.wait_for(["blur"])
-    @held_keys = Set<Text>()
+    await Window.wait_for(["blur", "visibilitychange", "pagehide", "contextmenu"])
+    let_go()
   }
 }
 

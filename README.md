@@ -9,10 +9,10 @@ up to two seconds, turns aside, and mixes in ideas of its own. After 18 rounds, 
 three minutes, a chart shows how much of that you could take before your own movement looked like
 someone else's. The browser keeps your last ten games, so the chart sharpens as you play.
 
-    stet run --watch    # serves it at http://127.0.0.1:8080
-    stet test           # needs Node 22.15 or later, and Chromium
+    stet run --watch       # serves it at http://127.0.0.1:8080
+    stet test --scripts    # needs Node 22.15 or later, and Chromium
     stet prove
-    stet release        # writes the site to site/dist
+    stet release           # writes the site to site/dist
 
 It's written in Stet, whose pages are experimental. It has been tried only in Chromium.
 
@@ -83,12 +83,14 @@ It's written in Stet, whose pages are experimental. It has been tried only in Ch
   slice is ever less than a twelfth of it.
 - When no mark or outline is above rung 5, the axes end at 1s and 40%, and the bands at rung 5.
 - At 390 by 760, the rank and the whole chart show without scrolling.
-- With forced colors, as in a dark or a light contrast theme, the chart and the plot keep their usual
-  colors and backgrounds. The bar that shows a round's time and the lamps take the theme's. A hit's
-  lamp is a disk, a miss's is a dash, and a round to come has a ring.
+- With forced colors, as in a dark or a light contrast theme, the chart and the plot keep their
+  usual colors and backgrounds. The lamps and the bar that shows a round's time take the theme's. A
+  hit's lamp is a disk, a miss's is a dash, and a round to come has a ring.
 - The browser keeps your last ten finished games, from all its tabs, beginning with the two that
   the page used to keep. A reload loses a game that's in progress. Once a record has been saved, a
   tab that still has the old page open can't add to it, or harm it.
+- If a save fails, as when the browser's storage is full, the page warns you. That tab may then need
+  a reload before it can save again, and the reload loses the games that it couldn't save.
 - The last screen shows one kept game, with the kept one before it, or "All games", which pools
   their answers. A finished game opens on itself, and "Your record" on All games. The score, the
   rank, the small print and "Copy result" follow what's shown. All games is copied with a line such
@@ -214,6 +216,19 @@ never found the box.**
   that's 0. Those answers don't change during the game.
 - Only tested: that they're the record's as round 1 begins, and that a guest's game has none.
 
+**In the windows and fonts above, nothing at the shelf is cut off or covered.**
+- Only tested: test/fit.mjs tries each stage, with touch and with a mouse, in 40 windows that are
+  drawn at random, with default fonts from 9 to 24 pixels. slow/fit.sh tries twenty times as many.
+  Both use the typefaces of the machine that runs them, and a wider one may need more room.
+
+**With forced colors, you can make out the chart, the plot, the lamps and the bar.**
+- Only tested: test/contrast.mjs measures each kind of shape against what's behind it, in Chromium's
+  own dark and light themes.
+
+**Your hand moves only when you move it.**
+- Only tested: test/leaving.mjs goes Back and Forward in Chromium. For another window, a locked
+  screen, the browser's menu and the Command key, it sends the events that a browser would.
+
 ## The page's parts
 
 game.stet has the state and the clock, controls.stet has the input, history.stet has what's saved,
@@ -223,3 +238,6 @@ widgets/tooltips for the chart's marks. That hides its tip at any scroll, so wid
 in when Tab scrolls to a mark. It leaves out widgets/shortcuts, since the arrow keys are held and
 not pressed, and the only other keys are the numbers that are shown on the boxes and on "No idea".
 It has no table.
+
+The scripts in test/ drive the built page through test/browser.mjs, since a page test can't set the
+default font, force colors, or come back to a page that the browser has kept.

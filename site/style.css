@@ -18,8 +18,8 @@
   --miss: #ff8b78;
 }
 
-/* The shelf can't be scrolled, so a large default font gives way there, as far as 16 pixels. Each of
-   the shelf's layouts says how many rems it needs, across and down. */
+/* The shelf can't be scrolled, so a large default font gives way there, as far as 16 pixels. Each
+   layout in bench.css and shelf.css needs so many rems, across and down. */
 :root:has(.at-shelf) {
   --across: 40;
   --down: 33.3;

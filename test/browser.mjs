@@ -54,7 +54,7 @@ function takeOverTimeAndChance() {
 }
 
 // Calls `use` with a function that opens a tab, and then closes everything.
-export async function withBrowser(use, { minutes = 30 } = {}) {
+export async function withBrowser(use) {
   const server = createServer(serve).listen(0, "127.0.0.1")
   await once(server, "listening")
   const profile = mkdtempSync(join(tmpdir(), "profile-"))
@@ -62,7 +62,7 @@ export async function withBrowser(use, { minutes = 30 } = {}) {
   const chromium = spawn(
     process.env.CHROME_PATH ?? process.env.CHROME ?? "chromium",
     [...flags, `--user-data-dir=${profile}`],
-    { stdio: ["ignore", "ignore", "ignore", "pipe", "pipe"], timeout: minutes * 60_000 },
+    { stdio: ["ignore", "ignore", "ignore", "pipe", "pipe"], timeout: 30 * 60_000 },
   )
 
   const exited = once(chromium, "exit"), send = connect(chromium)
@@ -99,11 +99,13 @@ function connect(chromium) {
 // Each tab has storage of its own.
 async function openTab(sendToBrowser, origin, { hasTouch = false } = {}) {
   const { browserContextId } = await sendToBrowser("Target.createBrowserContext")
-  const target = await sendToBrowser("Target.createTarget", { url: "about:blank", browserContextId })
+  const blank = { url: "about:blank", browserContextId }
+  const target = await sendToBrowser("Target.createTarget", blank)
   const { sessionId } = await sendToBrowser("Target.attachToTarget", { ...target, flatten: true })
   const tab = new Tab((method, params) => sendToBrowser(method, params, sessionId), origin)
   await tab.send("Page.enable")
-  await tab.send("Page.addScriptToEvaluateOnNewDocument", { source: `(${takeOverTimeAndChance})()` })
+  const source = `(${takeOverTimeAndChance})()`
+  await tab.send("Page.addScriptToEvaluateOnNewDocument", { source })
   await tab.send("Emulation.setTouchEmulationEnabled", { enabled: hasTouch })
   return tab
 }
@@ -128,7 +130,9 @@ class Tab {
     return this.send("Emulation.setDeviceMetricsOverride", metrics)
   }
 
-  setDefaultFont(pixels) { return this.send("Page.setFontSizes", { fontSizes: { standard: pixels } }) }
+  setDefaultFont(pixels) {
+    return this.send("Page.setFontSizes", { fontSizes: { standard: pixels } })
+  }
 
   // A question fails if it's asked just as one page gives way to the next.
   async waitFor(selector) {

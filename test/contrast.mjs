@@ -15,8 +15,8 @@ async function compare(page, pictures) {
   }))
 
   const linear = byte => byte <= 10 ? byte / 3294.6 : ((byte / 255 + 0.055) / 1.055) ** 2.4
-  const light = (pixels, at) =>
-    0.05 + 0.2126 * linear(pixels[at]) + 0.7152 * linear(pixels[at + 1]) + 0.0722 * linear(pixels[at + 2])
+  const light = (pixels, at) => 0.05 + 0.2126 * linear(pixels[at])
+    + 0.7152 * linear(pixels[at + 1]) + 0.0722 * linear(pixels[at + 2])
   let contrast = 1, area = 0
   for (let at = 0; at < one.length; at += 4) {
     if ([0, 1, 2].every(channel => one[at + channel] === other[at + channel])) continue
@@ -28,10 +28,12 @@ async function compare(page, pictures) {
   return { contrast, area }
 }
 
-const picture = async tab => (await tab.send("Page.captureScreenshot", { optimizeForSpeed: true })).data
+async function picture(tab) {
+  return (await tab.send("Page.captureScreenshot", { optimizeForSpeed: true })).data
+}
 
 function setVisibility(page, selector, visibility) {
-  for (const element of page.document.querySelectorAll(selector)) element.style.visibility = visibility
+  for (const part of page.document.querySelectorAll(selector)) part.style.visibility = visibility
 }
 
 // How the screen changes when these elements are hidden.
@@ -44,7 +46,11 @@ async function ink(tab, selector, screen) {
 }
 
 async function setColors(tab, scheme) {
-  const forced = [{ name: "forced-colors", value: "active" }, { name: "prefers-color-scheme", value: scheme }]
+  const forced = [
+    { name: "forced-colors", value: "active" },
+    { name: "prefers-color-scheme", value: scheme },
+  ]
+
   await tab.send("Emulation.setEmulatedMedia", { features: scheme ? forced : [] })
   await tab.advance(0)
 }
@@ -55,7 +61,7 @@ function kindsOfPart(page) {
   const pictures = ".machine, .dial svg", kinds = new Set()
   const name = element => [element.tagName, ...element.classList].join(".")
   for (const element of page.document.querySelectorAll("main *")) {
-    const isPart = element.closest(pictures) ? element.matches(pictures) : !element.firstElementChild
+    const isPart = element.closest(pictures) ? element.matches(pictures) : !element.children.length
     const isPlainText = element instanceof page.HTMLElement && element.textContent !== ""
     if (!isPart || isPlainText) continue
     element.dataset.kind = `${name(element.parentNode)} > ${name(element)}`
@@ -104,8 +110,8 @@ await withBrowser(async openTab => {
   await tab.visit("/")
   await tab.press("Your record")
   await expectToShow(tab, {
-    ".delay-label": 4.5, ".interference-label": 4.5, ".axis-name": 4.5, ".self": 4.5, ".stranger": 3,
-    ".band": 1.4, ".plot text": 4.5, ".plot .ladder-delay": 3,
+    ".delay-label": 4.5, ".interference-label": 4.5, ".axis-name": 4.5, ".self": 4.5,
+    ".stranger": 3, ".band": 1.4, ".plot text": 4.5, ".plot .ladder-delay": 3,
     ".plot .ladder-interference": 3, ".plot .ladder-both": 3,
   })
 
@@ -119,10 +125,10 @@ await withBrowser(async openTab => {
     await tab.wiggle(3)
   }
 
-  await expectToShow(tab, { ".fuse": 3, ".lamps .hit": 3, ".lamps .miss": 3, ".lamps :last-child": 3 })
+  await expectToShow(tab, { ".fuse": 3, "i.hit": 3, "i.miss": 3, ".lamps :last-child": 3 })
 
   // The lamps differ by their shapes, of which a hit's is the fullest.
-  const lamps = [".lamps :nth-child(1 of .hit)", ".lamps :nth-child(1 of .miss)", ".lamps :last-child"]
+  const lamps = ["i:nth-child(1 of .hit)", "i:nth-child(1 of .miss)", ".lamps :last-child"]
   const areas = []
   for (const lamp of lamps) areas.push((await ink(tab, lamp)).area)
   if (Math.max(areas[1], areas[2]) > 0.8 * areas[0]) faults.push(`the lamps fill ${areas} pixels`)

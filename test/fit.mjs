@@ -1,6 +1,6 @@
 #!/usr/bin/env node
-// In any window that's large enough, and with any default font up to 24 pixels, nothing at the shelf
-// is cut off or covered, and a larger font never makes a word smaller than a 16-pixel one does.
+// In any window that's large enough, and with any default font up to 24 pixels, nothing at the
+// shelf is cut off or covered, and no word is smaller with a larger font than with a 16-pixel one.
 // WINDOWS says how many sizes to draw for each stage of each game.
 import assert from "node:assert/strict"
 import { withBrowser } from "./browser.mjs"
@@ -49,7 +49,8 @@ function inspect(page, [width, height]) {
     faults.push(`the page is ${scrollWidth} by ${scrollHeight}`)
   }
 
-  const words = "h1, h2, p, button:not(.pick), figcaption, .tally > *, .key, .tag, .trace > *, .guest"
+  const words =
+    "h1, h2, p, button:not(.pick), figcaption, .tally > *, .key, .tag, .trace > *, .guest"
   const parts = all(`${words}, .machine, .name, .pad svg, .dial svg`)
   for (const part of [...parts, ...all(".arm")]) {
     const inner = box(part), outer = box(part.closest(".wall, .bench"))
@@ -180,7 +181,8 @@ await withBrowser(async openTab => {
         ...await faultsIn(tab, drawn, [draw(range(9, 15)), draw(range(17, 23)), 24]),
       ]
 
-      faults.push(...found.map(fault => `"${heading}", by ${hasTouch ? "touch" : "mouse"}, ${fault}`))
+      const stage = `"${heading}", by ${hasTouch ? "touch" : "mouse"}`
+      faults.push(...found.map(fault => `${stage}, ${fault}`))
     })
   }
 

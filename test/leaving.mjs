@@ -41,7 +41,7 @@ async function expectKeyNotToStick(tab) {
 
 const pointAt = (tab, x, y) => tab.send("Input.dispatchMouseEvent", { type: "mouseMoved", x, y })
 
-// After each of these, the page hasn't been told of a key that was let go or a mouse that was moved.
+// During each of these, a key can be let go or the mouse moved without the page being told.
 const absences = {
   "Back and Forward": async tab => {
     await go(tab, -1, "a")
@@ -86,7 +86,8 @@ await withBrowser(async openTab => {
   const faults = [], tab = await beginGame(openTab)
   for (const [name, leaveAndReturn] of Object.entries(absences)) {
     for (const key of ["ArrowLeft", "ArrowRight", "ArrowUp", "ArrowDown"]) {
-      for (const fault of await faultsAfter(tab, leaveAndReturn, key)) faults.push(`${name}: ${fault}`)
+      const found = await faultsAfter(tab, leaveAndReturn, key)
+      faults.push(...found.map(fault => `${name}: ${fault}`))
     }
   }
 

@@ -1,10 +1,9 @@
 import test_tabs { BoundingBox, BrowserTab, css, open_blank_tab, open_tab, role, wait }
+import ./opening { open_with_history, saved_game }
+import ./playing { begin_game, play, suspects, warm_up, wiggle }
 import ./pose { Spot }
-import ./speaker { Speaker }
-import ./watching {
-  SilentSpeaker, begin_game, fingertip, fingertips, heading, open_with_history, play, saved_game,
-  suspects, warm_up, wiggle,
-}
+import ./speaker { SilentSpeaker, Speaker }
+import ./watching { fingertip, fingertips, heading }
 
 with test_tabs
 

@@ -1,10 +1,8 @@
 import test_tabs { BrowserTab, css, open_tab, role, wait }
+import ./playing { begin_game, play, suspects, wiggle }
 import ./pose { Spot }
-import ./speaker { Speaker }
-import ./watching {
-  Frame, SilentSpeaker, begin_game, closest_follower, fingertips, frame_of, heading, names, play,
-  position_of, suspects, wiggle,
-}
+import ./speaker { SilentSpeaker, Speaker }
+import ./watching { Frame, closest_follower, fingertips, frame_of, heading, names, position_of }
 
 with test_tabs, Speaker = SilentSpeaker {}
 

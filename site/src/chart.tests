@@ -1,5 +1,6 @@
 import test_tabs { BoundingBox, BrowserTab, css, role, wait }
-import ./watching { choose, on_each, open_with_record }
+import ./opening { on_each, open_with_record }
+import ./playing { choose }
 
 with test_tabs
 

@@ -1,6 +1,7 @@
 import json
 import test_tabs { BrowserTab, css, open_blank_tab }
-import ./watching { on_each, open_with_record, record_key, record_of, showing }
+import ./opening { on_each, open_with_record, record_key, record_of }
+import ./watching { showing }
 
 with test_tabs
 

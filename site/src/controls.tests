@@ -1,9 +1,9 @@
 import random
 import test_tabs { BrowserTab, css, open_tab, wait }
+import ./opening { open_on_a_phone, saved_game }
+import ./playing { begin_game, circle }
 import ./pose { Spot }
-import ./watching {
-  begin_game, circle, fingertip, heading, open_on_a_phone, position_of, saved_game,
-}
+import ./watching { fingertip, heading, position_of }
 
 with test_tabs
 

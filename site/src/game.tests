@@ -1,9 +1,59 @@
-import test_tabs { css, open_tab }
+import math { tau }
+import test_tabs { BrowserTab, css, open_tab, wait }
+import ./playing { circle, wiggle }
 import ./pose { Spot }
-import ./speaker { Speaker }
-import ./watching { Frame, Mouse, SilentSpeaker, circle, closest_follower, heading, sweep, wiggle }
+import ./speaker { SilentSpeaker, Speaker }
+import ./watching { Frame, closest_follower, frame_of, heading, position_of }
 
 with test_tabs, Speaker = SilentSpeaker {}
+
+// A pointer that's moved once in each frame, at ten frames a second. Each move takes
+// Chromium about a quarter of a second, so the rules' own tests try the many ways of moving.
+type Mouse { tab: BrowserTab, at: Spot }
+
+// Takes a tab that has just been opened, and leaves the pointer at (x, y) in a wide window.
+fn Mouse.new(tab: BrowserTab, x: F64, y: F64) -> Mouse {
+  tab.resize(1_500, 500)
+  tab.set_frame_rate(10)
+  tab.point_at(css("main"), x, y)
+  wait(200ms)
+  Mouse { tab, at: Spot { x, y } }
+}
+
+fn Mouse.move_by(edit self, travel: Spot) {
+  @at = @at + travel
+  @tab.point_at(css("main"), @at.x, @at.y)
+  wait(100ms)
+}
+
+// `path` says where the pointer is in each frame, and is shifted to begin where it is now.
+fn Mouse.follow(edit self, frames: Int, path: fn(Int) -> Spot) {
+  for frame in 0..frames { @move_by(path(frame + 1) - path(frame)) }
+}
+
+fn Mouse.film(edit self, frames: Int, path: fn(Int) -> Spot) -> List<Frame> {
+  List.filled_by(frames, frame => {
+    @move_by(path(frame + 1) - path(frame))
+    frame_of(@tab)
+  })
+}
+
+// How many pixels across the reach is, going by how far a short move takes the dot on the pad.
+fn Mouse.measure_reach(edit self) -> F64 {
+  wait(500ms)
+  before = position_of(@tab, ".puck")
+  travel = Spot { x: if before.x > 0.0 { -100.0 } else { 100.0 }, y: 0.0 }
+  @move_by(travel)
+  wait(500ms)
+  moved = (position_of(@tab, ".puck") - before).length()
+  @move_by(travel * -1.0)
+  100.0 * 140.0 / moved
+}
+
+// Goes there and back in 17 frames, which is 1.7 seconds.
+fn sweep(frame: Int, pixels: F64) -> Spot {
+  Spot { x: pixels / 2.0 * (tau * F64(frame) / 17.0).sin(), y: 0.0 }
+}
 
 fn distance_gone(film: [Frame], box: Int) -> F64 {
   List

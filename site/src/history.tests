@@ -1,9 +1,10 @@
-import test_tabs { BrowserTab, css, open_tab, role, wait }
-import ./speaker { Speaker }
-import ./watching {
-  SilentSpeaker, choose, heading, showing, on_each, open_with_history, open_with_record, play,
-  record_key, record_of, saved_answers, saved_game, start, wiggle,
+import test_tabs { BrowserTab, css, open_tab }
+import ./opening {
+  on_each, open_with_history, open_with_record, record_key, record_of, saved_answers, saved_game,
 }
+import ./playing { choose, play, start, wiggle }
+import ./speaker { SilentSpeaker, Speaker }
+import ./watching { heading, showing }
 
 with test_tabs, Speaker = SilentSpeaker {}
 

@@ -1,9 +1,8 @@
 import test_tabs { BrowserTab, css, role, wait }
-import ./speaker { Speaker }
-import ./watching {
-  SilentSpeaker, begin_game, choose, on_each, open_with_history, open_with_record, showing, start,
-  tips, play, saved_game, warm_up,
-}
+import ./opening { on_each, open_with_history, open_with_record, saved_game }
+import ./playing { begin_game, choose, play, start, warm_up }
+import ./speaker { SilentSpeaker, Speaker }
+import ./watching { showing, tips }
 
 with test_tabs, Speaker = SilentSpeaker {}
 

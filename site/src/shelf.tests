@@ -1,8 +1,9 @@
 import clock { FakeRandom }
 import test_tabs { BrowserTab, css, open_tab, wait }
+import ./playing { begin_game }
 import ./pose { Spot }
-import ./speaker { Speaker }
-import ./watching { SilentSpeaker, begin_game, fingertip, heading, names }
+import ./speaker { SilentSpeaker, Speaker }
+import ./watching { fingertip, heading, names }
 
 with test_tabs, Speaker = SilentSpeaker {}
 

@@ -1,5 +1,6 @@
 import test_tabs { open_tab }
-import ./watching { SilentSpeaker, begin_game, suspects }
+import ./playing { begin_game, suspects }
+import ./speaker { SilentSpeaker, Speaker }
 
 with test_tabs, Speaker = SilentSpeaker {}
 

@@ -1,8 +1,8 @@
 import test_tabs { css, open_tab }
-import ./speaker { Speaker }
-import ./watching {
-  SilentSpeaker, begin_game, heading, on_each, open_on_a_phone, open_with_record, start, wiggle,
-}
+import ./opening { on_each, open_on_a_phone, open_with_record }
+import ./playing { begin_game, start, wiggle }
+import ./speaker { SilentSpeaker, Speaker }
+import ./watching { heading }
 
 with test_tabs, Speaker = SilentSpeaker {}
 

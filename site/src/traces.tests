@@ -1,6 +1,7 @@
 import test_tabs { BrowserTab, css, wait }
-import ./speaker { Speaker }
-import ./watching { SilentSpeaker, begin_game, names, suspects }
+import ./playing { begin_game, suspects }
+import ./speaker { SilentSpeaker, Speaker }
+import ./watching { names }
 
 fn heights(tab: BrowserTab, row: Int) -> List<F64> {
   line = tab.attribute(css(".trace:nth-child({row}) polyline"), "points") else ""

@@ -1,6 +1,6 @@
-import test_tabs { BoundingBox, BrowserTab, css, open_blank_tab, open_tab, role, wait }
-import ./opening { open_with_history, saved_game }
-import ./playing { begin_game, play, suspects, warm_up, wiggle }
+import test_tabs { BoundingBox, BrowserTab, css, open_tab, role, wait }
+import ./opening { hopeless, in_old_format, open_page, perfect }
+import ./playing { begin_game, play, show_record, suspects, warm_up, wiggle }
 import ./pose { Spot }
 import ./speaker { SilentSpeaker, Speaker }
 import ./watching { fingertip, fingertips, heading }
@@ -137,7 +137,7 @@ fn expect_to_fit_anywhere(tab: BrowserTab) {
 test "at every stage and size, each label at the shelf is whole, and clear of the others"
     with Speaker = SilentSpeaker {} {
   set_time_limit(10m)
-  tab = open_with_history(saved_game("n".repeat(18)))
+  tab = open_page([hopeless])
   tab.set_frame_rate(10)
   expect_to_fit_anywhere(tab)
 
@@ -171,15 +171,6 @@ test "at every stage and size, each label at the shelf is whole, and clear of th
 
 const tight_windows = [(540, 720), (540, 680), (480, 660), (412, 664), (640, 800), (568, 270)]
 
-fn open_with_a_game(has_touch: Bool) -> BrowserTab {
-  tab = open_blank_tab()
-  if has_touch { tab.add_touch_screen() }
-  tab.store(:local, "did-you-do-that", saved_game("n".repeat(18)))
-  tab.visit("/")
-  tab.set_frame_rate(10)
-  tab
-}
-
 fn expect_to_fit_tight_windows(tab: BrowserTab) {
   for (width, height) in tight_windows { expect_to_fit(tab, width, height) }
 }
@@ -187,7 +178,8 @@ fn expect_to_fit_tight_windows(tab: BrowserTab) {
 test "upright windows that are wide for their height fit too, with touch or a mouse"
     with Speaker = SilentSpeaker {} {
   set_time_limit(5m)
-  tab = open_with_a_game(has_touch: each(true, false))
+  tab = open_page([hopeless], has_touch: each(true, false))
+  tab.set_frame_rate(10)
   expect_to_fit_tight_windows(tab)
   tab.press_in("Start", "enter")
   expect_to_fit_tight_windows(tab)
@@ -199,10 +191,11 @@ test "upright windows that are wide for their height fit too, with touch or a mo
 
 test "the title and the pad's caption both show after Play again, from far down the chart" {
   set_time_limit(5m)
-  tab = open_with_a_game(has_touch: each(true, false))
+  tab = open_page([hopeless], has_touch: each(true, false))
+  tab.set_frame_rate(10)
   (width, height) = tight_windows[each(0..tight_windows.size)]
   tab.resize(width, height)
-  tab.press_in("Your record", "enter")
+  show_record(tab)
   tab.scroll_by(css("h2"), 0.0, 1_000.0)
   expect tab.bounding_box(css("h1")).y < 0.0
   tab.click("Play again")
@@ -249,7 +242,7 @@ test "No idea covers nothing, and the shelf stays put as it comes and goes"
 
 test "the first screen's three buttons also fit windows of middling size" {
   set_time_limit(120s)
-  tab = open_with_history(saved_game("n".repeat(18)))
+  tab = open_page([hopeless])
   for (width, height) in [(650, 900), (820, 580), (1024, 600), (1110, 600)] {
     expect_to_fit(tab, width, height)
   }
@@ -260,9 +253,14 @@ test "random use never breaks the page" {
   open_tab("/").run_random_steps(40)
 }
 
-test "nor does random use of the record" {
+test "nor does random use of the record, in either format" {
   set_time_limit(120s)
-  tab = open_with_history(saved_game("y".repeat(18), earlier: "n".repeat(18)))
-  tab.press_in("Your record", "enter")
+  tab = if each(true, false) {
+    open_page([hopeless, perfect])
+  } else {
+    open_page(old_save: in_old_format(perfect, earlier: hopeless))
+  }
+
+  show_record(tab)
   tab.run_random_steps(40)
 }

@@ -1,20 +1,12 @@
 import test_tabs { BoundingBox, BrowserTab, css, role, wait }
-import ./opening { on_each, open_with_record }
+import ./opening { hopeless, on_each, open_record, perfect }
 import ./playing { choose }
 
 with test_tabs
 
 // Between them, these have two-digit counts on the lowest rungs, and marks up to the highest.
-const full_record: List<Text> = List.filled(3, on_each("nnnnnn"))
-  + List.filled(5, on_each("ynynyn"))
-  + [on_each("yyyyyy"), on_each("yyyyyn")].list()
-
-fn open_at(wide: Int, high: Int, games: [Text]) -> BrowserTab {
-  tab = open_with_record(games)
-  tab.resize(wide, high)
-  tab.press_in("Your record", "enter")
-  tab
-}
+const full_record: List<Text> =
+  List.filled(3, hopeless) + List.filled(5, on_each("ynynyn")) + [perfect, on_each("yyyyyn")].list()
 
 fn is_in_window(box: BoundingBox, wide: Int, high: Int) -> Bool {
   0.0 <= box.x <= F64(wide) - box.width and 0.0 <= box.y <= F64(high) - box.height
@@ -22,7 +14,7 @@ fn is_in_window(box: BoundingBox, wide: Int, high: Int) -> Bool {
 
 test "at 390 by 760, the rank and the whole chart show without scrolling" {
   set_time_limit(120s)
-  tab = open_at(390, 760, each(full_record, List.filled(2, on_each("yyyyyy"))))
+  tab = open_record(each(full_record, List.filled(2, perfect)), window: (390, 760))
   for number in 0..=2 {
     choose(tab, number)
     expect not tab.overflows_horizontally(css("html"))
@@ -39,7 +31,7 @@ test "at 390 by 760, the rank and the whole chart show without scrolling" {
 
 test "the last screen is never wider than the window" {
   set_time_limit(120s)
-  tab = open_at(320, 560, full_record)
+  tab = open_record(full_record, window: (320, 560))
   choose(tab, 10)
   for (wide, high) in [(320, 560), (568, 270), (810, 600), (1366, 620)] {
     tab.resize(wide, high)
@@ -49,7 +41,7 @@ test "the last screen is never wider than the window" {
 
 test "on a phone, each count is big enough to read, fits its badge, and is clear of other marks" {
   set_time_limit(120s)
-  tab = open_at(390, 760, full_record)
+  tab = open_record(full_record, window: (390, 760))
   expect tab.texts(css(".count")).count(count => count.size == 2) >= 6
   (counts, badges) = (tab.bounding_boxes(css(".count")), tab.bounding_boxes(css(".count-badge")))
   for i, badge in badges {
@@ -62,7 +54,7 @@ test "on a phone, each count is big enough to read, fits its badge, and is clear
 
 test "a mark's tip shows even when Tab scrolls to it" {
   set_time_limit(240s)
-  tab = open_at(568, 270, [on_each("yyyyyy")])
+  tab = open_record([perfect], window: (568, 270))
   tab.focus("Copy result")
   var places = Set<Text>()
   for _ in 0..18 {
@@ -78,7 +70,7 @@ test "a mark's tip shows even when Tab scrolls to it" {
 
 test "a focused mark's tip goes at Escape, at the wheel, or with the focus" {
   set_time_limit(120s)
-  tab = open_at(568, 270, [on_each("yyyyyy")])
+  tab = open_record([perfect], window: (568, 270))
   tab.focus("Copy result")
   tab.press("tab")
   wait(500ms)
@@ -94,7 +86,7 @@ test "a focused mark's tip goes at Escape, at the wheel, or with the focus" {
 }
 
 test "a resting pointer gets a mark's tip too" {
-  tab = open_at(1_280, 760, [on_each("yyyyyy")])
+  tab = open_record([perfect], window: (1_280, 760))
   tab.hover(css(".mark:nth-child(2)"))
   wait(500ms)
   expect tab.texts(role(:tooltip)) == ["0.6s: found 1 of 1"]
@@ -106,16 +98,14 @@ fn first_mark(tab: BrowserTab) -> (Text, Text) {
 }
 
 test "a mark with both kinds of answer is green in proportion, and keeps a sliver of green" {
-  tab = open_with_record([on_each("ynnnnn")] + List.filled(9, on_each("nnnnnn")))
-  tab.press_in("Your record", "enter")
+  tab = open_record([on_each("ynnnnn")] + List.filled(9, hopeless))
   expect first_mark(tab) == ("0.2s: found 1 of 58", "M 0 0 H -11 A 11 11 0 0 1 -9.5 -5.5 z")
   choose(tab, 1)
   expect first_mark(tab) == ("0.2s: found 1 of 4", "M 0 0 H -11 A 11 11 0 0 1 -0.0 -11.0 z")
 }
 
 test "one that's nearly all hits keeps a sliver for its miss" {
-  tab = open_with_record(List.filled(9, on_each("yyyyyy")) + [on_each("yyyyyn")])
-  tab.press_in("Your record", "enter")
+  tab = open_record(List.filled(9, perfect) + [on_each("yyyyyn")])
   expect tab.name_of(css(".mark:has(path.hit):nth-child(6)")) == "2s: found 54 of 55"
   expect tab.attribute(css(".mark:nth-child(6) path"), "d")
     == "M 0 0 H -11 A 11 11 0 1 1 -9.5 5.5 z"

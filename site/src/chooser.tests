@@ -1,6 +1,5 @@
-import json
-import test_tabs { BrowserTab, css, open_blank_tab }
-import ./opening { on_each, open_with_record, record_key, record_of }
+import test_tabs { BrowserTab, css }
+import ./opening { hopeless, on_each, open_record }
 import ./watching { showing }
 
 with test_tabs
@@ -23,8 +22,7 @@ const two_games: List<Text> = [on_each("yyynny"), on_each("yynnyn")]
 
 test "there's no plot of one game, and a plot of two goes from rung 5 to rung 6" {
   count = each(1, 2)
-  tab = open_with_record(two_games[..count])
-  tab.press_in("Your record", "enter")
+  tab = open_record(two_games[..count])
   expect tab.count(css(".plot")) == count - 1
   if count == 2 {
     for ladder in ["delay", "interference", "both"] { expect plotted(tab, ladder) == [5, 6] }
@@ -32,14 +30,9 @@ test "there's no plot of one game, and a plot of two goes from rung 5 to rung 6"
 }
 
 test "the plot has each game's own limits, oldest first" {
-  tab = open_with_record([
-    "yyn" + "yyn" + "yyn" + "ynn" + "ynn" + "yyn",
-    on_each("nnnnnn"),
-    on_each("yyynnn"),
-  ])
+  tab = open_record(["yyn" + "yyn" + "yyn" + "ynn" + "ynn" + "yyn", hopeless, on_each("yyynnn")])
 
   // The third game climbs 3, 4, 6, 8, 7, 6 on delay, and 1, 2, 4, 6, 5, 4 on the others.
-  tab.press_in("Your record", "enter")
   expect plotted(tab, "delay") == [10, 0, 4]
   expect plotted(tab, "interference") == [5, 0, 2]
   expect plotted(tab, "both") == [0, 0, 2]
@@ -48,14 +41,12 @@ test "the plot has each game's own limits, oldest first" {
 }
 
 test "the plot doesn't dive to 0 for a game that found the box on the top rungs" {
-  tab = open_with_record([on_each("yyyyyn"), on_each("yyynnn")])
-  tab.press_in("Your record", "enter")
+  tab = open_record([on_each("yyyyyn"), on_each("yyynnn")])
   for ladder in ["delay", "interference", "both"] { expect plotted(tab, ladder) == [9, 10] }
 }
 
 test "the arrow keys choose a game" {
-  tab = open_with_record(two_games)
-  tab.press_in("Your record", "enter")
+  tab = open_record(two_games)
   tab.focus("All games")
   for expected in ["Game 1 of 2", "Game 2 of 2", "All games"] {
     tab.press("right")
@@ -66,12 +57,7 @@ test "the arrow keys choose a game" {
 test "a click or a tap on any of a game's dots chooses it" {
   set_time_limit(120s)
   by_touch = each(false, true)
-  tab = open_blank_tab()
-  if by_touch { tab.add_touch_screen() }
-  tab.store(:local, record_key, json.encode(record_of(List.filled(10, on_each("yynnyn")))))
-  tab.visit("/")
-  tab.resize(390, 1_200)
-  tab.press_in("Your record", "enter")
+  tab = open_record(List.filled(10, on_each("yynnyn")), window: (390, 1_200), has_touch: by_touch)
   for (number, ladder) in [(1, "delay"), (10, "both"), (4, "interference"), (5, "delay")] {
     dot = tab.bounding_box(css(".plot .ladder-{ladder} .dot:nth-of-type({number}) > *"))
     (x, y) = (dot.x + dot.width / 2.0, dot.y + dot.height / 2.0)

@@ -1,6 +1,6 @@
 import random
 import test_tabs { BrowserTab, css, open_tab, wait }
-import ./opening { open_on_a_phone, saved_game }
+import ./opening { open_on_a_phone, open_record, perfect }
 import ./playing { begin_game, circle }
 import ./pose { Spot }
 import ./watching { fingertip, heading, position_of }
@@ -108,10 +108,7 @@ test "a touch goes on moving the hand after the button that it landed on has gon
 }
 
 test "a touch still scrolls the chart" {
-  tab = open_on_a_phone()
-  tab.store(:local, "did-you-do-that", saved_game("y".repeat(18)))
-  tab.resize(390, 500)
-  tab.press_in("Your record", "enter")
+  tab = open_record([perfect], window: (390, 500), has_touch: true)
   before = tab.bounding_box(css("h2")).y
   tab.finger_down(css("main"), 10.0, 400.0)
   tab.finger_move(css("main"), 10.0, 200.0)

@@ -1,19 +1,17 @@
 import test_tabs { BrowserTab, css, open_tab }
 import ./opening {
-  on_each, open_with_history, open_with_record, record_key, record_of, saved_answers, saved_game,
+  hopeless, in_old_format, old_key, on_each, open_page, open_record, perfect, record_key,
+  saved_answers, store_record,
 }
-import ./playing { choose, play, start, wiggle }
+import ./playing { choose, forget_shown, play, show_record, start, wiggle }
 import ./speaker { SilentSpeaker, Speaker }
 import ./watching { heading, showing }
 
 with test_tabs, Speaker = SilentSpeaker {}
 
-const perfect = "y".repeat(18)
-const hopeless = "n".repeat(18)
-
 test "the record begins with the two games that the page used to keep, and takes them just once" {
   set_time_limit(240s)
-  tab = open_with_history(saved_game(on_each("yyynny"), earlier: perfect))
+  tab = open_page(old_save: in_old_format(on_each("yyynny"), earlier: perfect))
   for _ in 0..2 {
     start(tab)
     play(tab, hopeless)
@@ -39,17 +37,17 @@ test "games that are played in two tabs at once both join the record" {
 
 test "a game joins the newest record, even if this tab hasn't heard of it" {
   set_time_limit(120s)
-  tab = open_with_record([hopeless])
+  tab = open_page([hopeless])
   start(tab)
-  tab.store(:local, record_key, json.encode(record_of([hopeless, perfect])), is_heard: false)
+  store_record(tab, [hopeless, perfect], is_heard: false)
   play(tab, hopeless)
   expect saved_answers(tab) == [hopeless, perfect, hopeless]
 }
 
 test "a tab that still has the old page can't write over the record" {
   set_time_limit(120s)
-  tab = open_with_record([hopeless, hopeless, hopeless])
-  tab.store(:local, "did-you-do-that", saved_game(perfect))
+  tab = open_page([hopeless, hopeless, hopeless])
+  tab.store(:local, old_key, in_old_format(perfect))
   start(tab)
   play(tab, hopeless)
   expect saved_answers(tab) == [hopeless, hopeless, hopeless, hopeless]
@@ -66,7 +64,7 @@ fn dials_through(tab: BrowserTab, answers: Str) -> List<Text> {
 
 test "each ladder starts on its own limit, and a first hit climbs one rung" {
   set_time_limit(120s)
-  tab = open_with_record(["yyn" + "yyn" + "yyn" + "ynn" + "ynn" + "yyn"])
+  tab = open_page(["yyn" + "yyn" + "yyn" + "ynn" + "ynn" + "yyn"])
   start(tab)
   expect tab.has_text(css(".message"), "yours will bluff")
   expect dials_through(tab, "yyynnn")
@@ -74,7 +72,7 @@ test "each ladder starts on its own limit, and a first hit climbs one rung" {
 }
 
 test "a game starts on the limits over all the kept games, and not the last one's" {
-  tab = open_with_history(saved_game(on_each("yyynny"), earlier: perfect))
+  tab = open_page(old_save: in_old_format(on_each("yyynny"), earlier: perfect))
   start(tab)
   expect tab.texts(css(".dial b")) == ["2s", "0%"]
 }
@@ -86,26 +84,21 @@ test "a game goes by the record as it was when round 1 began" {
     (List<Text>(), [perfect].list(), ["0.2s 0%", "0s 8%", "0.14s 6%", "0.6s 0%"]),
   )
 
-  tab = open_with_record([hopeless])
+  tab = open_page([hopeless])
   tab.set_frame_rate(10)
   tab.press_in("Start", "enter")
   wiggle(tab, 4)
-  tab.store(:local, record_key, json.encode(record_of(at_first)), is_heard: false)
+  store_record(tab, at_first, is_heard: false)
   tab.press_in("Begin round 1", "enter")
-  tab.store(:local, record_key, json.encode(record_of(later)))
+  store_record(tab, later)
   expect dials_through(tab, "ynnn") == readings.map(reading => "{reading}")
-}
-
-fn forget_shown(tab: BrowserTab) {
-  tab.press_in("Forget this game", "enter")
-  tab.press_in("Forget it", "enter")
 }
 
 test "a game is forgotten only after asking, and forgetting the last starts afresh" {
   set_time_limit(120s)
-  tab = open_with_record([perfect, hopeless])
+  tab = open_page([perfect, hopeless])
   tab.press("1")
-  tab.press_in("Your record", "enter")
+  show_record(tab)
   expect not tab.is_visible("Forget this game")
   choose(tab, 2)
   for key in ["enter", "escape"] {
@@ -130,17 +123,16 @@ test "a game is forgotten only after asking, and forgetting the last starts afre
 }
 
 test "forgetting one of ten identical games leaves nine" {
-  tab = open_with_record(List.filled(11, hopeless))
-  tab.press_in("Your record", "enter")
+  tab = open_record(List.filled(11, hopeless))
   choose(tab, 4)
   forget_shown(tab)
   expect tab.has_text(css(".summary"), "in 0 of 162 rounds") and saved_answers(tab).size == 9
 }
 
 test "the games that the page used to keep can be forgotten for good" {
-  tab = open_with_history(saved_game(hopeless, earlier: perfect))
+  tab = open_page(old_save: in_old_format(hopeless, earlier: perfect))
   for left in [[hopeless].list(), List<Text>()] {
-    tab.press_in("Your record", "enter")
+    show_record(tab)
     choose(tab, 1)
     forget_shown(tab)
     tab.reload()
@@ -151,14 +143,14 @@ test "the games that the page used to keep can be forgotten for good" {
 }
 
 test "if the browser won't save the record, forgetting a game doesn't lose the other old one" {
-  tab = open_with_history(saved_game(hopeless, earlier: perfect))
+  tab = open_page(old_save: in_old_format(hopeless, earlier: perfect))
   tab.set_storage_full(true)
-  tab.press_in("Your record", "enter")
+  show_record(tab)
   choose(tab, 1)
   forget_shown(tab)
   expect tab.has_text(css(".summary"), "in 0 of 18 rounds")
   tab.reload()
-  tab.press_in("Your record", "enter")
+  show_record(tab)
   expect tab.has_text(css(".summary"), "in 18 of 36 rounds")
 }
 
@@ -168,8 +160,7 @@ const ten_games: List<Text> = List.filled_by(10, i => "y".repeat(i + 1) + "n".re
 test "after a second tab has finished a game, it's still the one showing that's forgotten" {
   set_time_limit(240s)
   number = each(3, 1)
-  tab = open_with_record(ten_games)
-  tab.press_in("Your record", "enter")
+  tab = open_record(ten_games)
   choose(tab, number)
 
   other = open_tab("/")
@@ -189,20 +180,19 @@ test "after a second tab has finished a game, it's still the one showing that's 
 
 test "nor does it matter if the record changes while the question is open, heard or not" {
   (number, is_heard) = (each(3, 1), each(true, false))
-  tab = open_with_record(ten_games)
-  tab.press_in("Your record", "enter")
+  tab = open_record(ten_games)
   choose(tab, number)
   tab.press_in("Forget this game", "enter")
-  tab.store(:local, record_key, json.encode(record_of(ten_games + [hopeless])), is_heard)
+  store_record(tab, ten_games + [hopeless], is_heard)
   tab.press_in("Forget it", "enter")
   expect saved_answers(tab)
     == ten_games[1..].filter(answers => answers != ten_games[number - 1]) + [hopeless]
 }
 
 test "when two tabs forget the same one of two identical games, the other stays" {
-  tabs = [open_with_record([hopeless, hopeless]), open_tab("/")]
+  tabs = [open_page([hopeless, hopeless]), open_tab("/")]
   for tab in tabs {
-    tab.press_in("Your record", "enter")
+    show_record(tab)
     choose(tab, 1)
     tab.press_in("Forget this game", "enter")
   }
@@ -212,8 +202,8 @@ test "when two tabs forget the same one of two identical games, the other stays"
 }
 
 test "All games gives way to the first screen when another tab forgets the last game" {
-  (tab, other) = (open_with_record([hopeless]), open_tab("/"))
-  for each_tab in [tab, other] { each_tab.press_in("Your record", "enter") }
+  (tab, other) = (open_page([hopeless]), open_tab("/"))
+  for each_tab in [tab, other] { show_record(each_tab) }
   choose(other, 1)
   forget_shown(other)
   expect heading(tab) == "One of these boxes is obeying you"
@@ -223,9 +213,9 @@ const two_games: List<Text> = [on_each("yyynny"), on_each("yynnyn")]
 
 test "a guest's game starts from nothing, is marked throughout, and leaves the record alone" {
   set_time_limit(240s)
-  tab = open_with_record(two_games)
+  tab = open_page(two_games)
   tab.set_frame_rate(10)
-  tab.press_in("Your record", "enter")
+  show_record(tab)
   (screen, stored) = (tab.screen(), tab.stored(:local, record_key))
 
   tab.press_in("Guest game", "enter")
@@ -245,16 +235,16 @@ test "a guest's game starts from nothing, is marked throughout, and leaves the r
   expect tab.texts(css(".interference-label")).last() == "40%"
   expect tab.count(css(".earlier, .chooser, .forget")) == 0
 
-  tab.press_in("Your record", "enter")
+  show_record(tab)
   expect tab.screen() == screen and tab.is_focused(css(".summary"))
   tab.reload()
-  tab.press_in("Your record", "enter")
+  show_record(tab)
   expect tab.screen() == screen and tab.stored(:local, record_key) == stored
 }
 
 test "Play again starts another guest's game, and the owner's comes after Your record" {
   set_time_limit(240s)
-  tab = open_with_record(two_games)
+  tab = open_page(two_games)
   start(tab, button: "Guest game")
   play(tab, hopeless)
   start(tab, button: "Play again")
@@ -262,14 +252,14 @@ test "Play again starts another guest's game, and the owner's comes after Your r
   expect [readings[0], readings[3]] == ["0.2s 0%", "0.6s 0%"]
   expect tab.is_visible("Playing as a guest") and saved_answers(tab) == two_games
 
-  tab.press_in("Your record", "enter")
+  show_record(tab)
   start(tab, button: "Play again")
   expect tab.texts(css(".dial b"))[0] == "1.2s" and not tab.is_visible("Playing as a guest")
 }
 
 test "a game that's abandoned with a round to go leaves the record alone" {
   set_time_limit(120s)
-  tab = open_with_record(two_games)
+  tab = open_page(two_games)
   stored = tab.stored(:local, record_key)
   start(tab)
   play(tab, hopeless[..17])
@@ -288,7 +278,7 @@ test "a game that ends on no idea is saved at once, and just once" {
 
   tab.reload()
   expect saved_answers(tab) == [on_each("yyyyyn")]
-  tab.press_in("Your record", "enter")
+  show_record(tab)
   expect tab.has_text(css(".summary"), "in 15 of 18 rounds")
   expect tab.texts(css(".limit"))[0] == "1.8s"
   start(tab, button: "Play again")
@@ -297,7 +287,7 @@ test "a game that ends on no idea is saved at once, and just once" {
 
 test "a guest who never has any idea stays on rung 1, and leaves the record alone" {
   set_time_limit(240s)
-  tab = open_with_record([on_each("yyyyyn")])
+  tab = open_page([on_each("yyyyyn")])
   stored = tab.stored(:local, record_key)
   start(tab, button: "Guest game")
   expect Set.of(dials_through(tab, on_each("??????"))).size == 3

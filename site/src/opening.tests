@@ -1,6 +1,8 @@
-// Opens the page with games already saved, for page tests.
+// Opens the page with games already saved, for page tests. A game is written as its 18 answers,
+// where "y" is a hit and "n" is a miss.
 import json
 import test_tabs { BrowserTab, open_blank_tab }
+import ./playing { show_record }
 import ./rules/ladder { Ladder, Level, Trial, next_rung, start_on, trials_on }
 import ./rules/record { Record }
 
@@ -8,6 +10,9 @@ import ./rules/record { Record }
 pub fn on_each(answers: Str) -> Text {
   answers.bytes.map(answer => "{Char(answer)}".repeat(3)).join("")
 }
+
+pub const perfect = "y".repeat(18)
+pub const hopeless = "n".repeat(18)
 
 fn trials_of(answers: Str, past: [Trial] = []) -> List<Trial> {
   var trials = List<Trial>()
@@ -20,22 +25,13 @@ fn trials_of(answers: Str, past: [Trial] = []) -> List<Trial> {
   trials
 }
 
-// What the page saved before it kept a record, after a game with these answers.
-pub fn saved_game(answers: Str, earlier: Str? = none) -> Text {
-  json.fill(
-    `{"latest": {"trials": ?, "earlier": ?}}`,
-    trials_of(answers),
-    earlier.map(game => trials_of(game)),
-  )
-}
-
 pub const record_key = "did-you-do-that-record"
 
-// The record after these games, played one after another.
-pub fn record_of(games: [Text]) -> Record {
+// Saves the record of these games, played one after another, as another tab would.
+pub fn store_record(tab: BrowserTab, games: [Text], is_heard: Bool = true) {
   var record = Record()
   for answers in games { record.add(trials_of(answers, past: record.answers())) }
-  record
+  tab.store(:local, record_key, json.encode(record), is_heard)
 }
 
 // The answers of each game that's in the browser's storage.
@@ -44,24 +40,42 @@ pub fn saved_answers(tab: BrowserTab) -> List<Text> {
   record.games.map(game => game.trials.map(one => if one.is_right { "y" } else { "n" }).join(""))
 }
 
-pub fn open_with_record(games: [Text]) -> BrowserTab {
+pub const old_key = "did-you-do-that"
+
+// What the page saved before it kept a record: a game and the one before, each begun on rung 1.
+pub fn in_old_format(answers: Str, earlier: Str? = none) -> Text {
+  json.fill(
+    `{"latest": {"trials": ?, "earlier": ?}}`,
+    trials_of(answers),
+    earlier.map(game => trials_of(game)),
+  )
+}
+
+// Opens the first screen, with a record of `games`, and with `old_save` under the old key.
+pub fn open_page(
+  games: [Text] = [],
+  old_save: Str? = none,
+  window: (Int, Int)? = none,
+  has_touch: Bool = false,
+) -> BrowserTab {
   tab = open_blank_tab()
-  tab.store(:local, record_key, json.encode(record_of(games)))
+  if has_touch { tab.add_touch_screen() }
+  if window is some((width, height)) { tab.resize(width, height) }
+  if not games.is_empty() { store_record(tab, games) }
+  if old_save is some(text) { tab.store(:local, old_key, text) }
   tab.visit("/")
   tab
 }
 
-pub fn open_with_history(saved: Str) -> BrowserTab {
-  tab = open_blank_tab()
-  tab.store(:local, "did-you-do-that", saved)
-  tab.visit("/")
-  tab
-}
+pub fn open_on_a_phone() -> BrowserTab { open_page(window: (390, 740), has_touch: true) }
 
-pub fn open_on_a_phone() -> BrowserTab {
-  tab = open_blank_tab()
-  tab.add_touch_screen()
-  tab.resize(390, 740)
-  tab.visit("/")
+// Opens the last screen, on All games.
+pub fn open_record(
+  games: [Text],
+  window: (Int, Int)? = none,
+  has_touch: Bool = false,
+) -> BrowserTab {
+  tab = open_page(games, window: window, has_touch: has_touch)
+  show_record(tab)
   tab
 }

@@ -89,6 +89,8 @@ pub fn play(tab: BrowserTab, answers: Str) {
   }
 }
 
+pub fn show_record(tab: BrowserTab) { tab.press_in("Your record", "enter") }
+
 // Shows a kept game on the last screen. The oldest is number 1.
 pub fn choose(tab: BrowserTab, number: Int) {
   tab.press_in(css(".chooser [role=tab]:nth-child({number + 1})"), "enter")
@@ -98,4 +100,9 @@ pub fn choose(tab: BrowserTab, number: Int) {
 pub fn circle(frame: Int, pixels: F64) -> Spot {
   angle = tau * F64(frame) / 10.0
   Spot { x: angle.cos(), y: angle.sin() } * (pixels / 2.0)
+}
+
+pub fn forget_shown(tab: BrowserTab) {
+  tab.press_in("Forget this game", "enter")
+  tab.press_in("Forget it", "enter")
 }

@@ -1,6 +1,6 @@
 import test_tabs { BrowserTab, css, role, wait }
-import ./opening { on_each, open_with_history, open_with_record, saved_game }
-import ./playing { begin_game, choose, play, start, warm_up }
+import ./opening { hopeless, in_old_format, old_key, on_each, open_page, open_record, perfect }
+import ./playing { begin_game, choose, forget_shown, play, show_record, start, warm_up }
 import ./speaker { SilentSpeaker, Speaker }
 import ./watching { showing, tips }
 
@@ -41,12 +41,12 @@ test "a whole game ends in a chart of its answers" {
 
   // The chart outlasts a reload, and the next game is drawn over it.
   tab.reload()
-  tab.press_in("Your record", "enter")
+  show_record(tab)
   expect tab.texts(css("h2")) == ["Prime suspect"]
   tab.press_in("Play again", "enter")
   warm_up(tab)
   expect tab.is_visible("Round 1 of 18")
-  play(tab, "n".repeat(18))
+  play(tab, hopeless)
   expect tab.texts(css("h2")) == ["Innocent bystander"]
 
   // This game began on rungs 10, 3 and 4, and came down from there.
@@ -76,28 +76,26 @@ test "having no idea is a miss on the ladder, on the chart and in the copied res
 
 test "a game that the browser won't save still gets its own chart" {
   set_time_limit(240s)
-  tab = open_with_history(saved_game(answers))
-  tab.set_frame_rate(10)
+  tab = open_page(old_save: in_old_format(answers))
   tab.set_storage_full(true)
-  tab.press_in("Start", "enter")
-  warm_up(tab)
-  play(tab, "n".repeat(18))
+  start(tab)
+  play(tab, hopeless)
   expect tab.texts(css("h2")) == ["Innocent bystander"]
 
   // It's also the game that the next is compared with.
   tab.press_in("Play again", "enter")
   warm_up(tab)
-  play(tab, "n".repeat(18))
+  play(tab, hopeless)
   expect tab.attribute(css("polyline.earlier"), "points") == "80.0 350.0 80.0 350.0 80.0 350.0"
 }
 
 test "a game that another tab has just saved isn't lost, even if this tab hasn't heard of it" {
   set_time_limit(120s)
   tab = begin_game()
-  tab.store(:local, "did-you-do-that", saved_game(answers), is_heard: false)
-  play(tab, "n".repeat(18))
+  tab.store(:local, old_key, in_old_format(answers), is_heard: false)
+  play(tab, hopeless)
   tab.reload()
-  tab.press_in("Your record", "enter")
+  show_record(tab)
   choose(tab, 2)
   expect tab.texts(css("h2")) == ["Innocent bystander"]
   expect tab.count(css("polyline.earlier")) == 1
@@ -105,8 +103,7 @@ test "a game that another tab has just saved isn't lost, even if this tab hasn't
 }
 
 test "the keyboard can find out what a mark stands for" {
-  tab = open_with_history(saved_game(answers))
-  tab.press_in("Your record", "enter")
+  tab = open_record([answers])
   tab.focus("Copy result")
   tab.press("tab")
   wait(500ms)
@@ -116,8 +113,7 @@ test "the keyboard can find out what a mark stands for" {
 test "whatever the answers, the keyboard can read all that a mouse can" (hits: [Bool]) {
   set_time_limit(120s)
   drawn = List.filled_by(18, i => if hits.get(i) == true { "y" } else { "n" }).join("")
-  tab = open_with_history(saved_game(drawn))
-  tab.press_in("Your record", "enter")
+  tab = open_record([drawn])
 
   // A browser shows these only under a resting mouse.
   expect tab.count(css("main title, main [title]")) == 0
@@ -139,8 +135,7 @@ test "whatever the answers, the keyboard can read all that a mouse can" (hits: [
 }
 
 test "the result can be copied" {
-  tab = open_with_history(saved_game(answers))
-  tab.press_in("Your record", "enter")
+  tab = open_record([answers])
   choose(tab, 1)
   tab.press_in("Copy result", "enter")
   expect tab.is_visible("Copied.")
@@ -153,8 +148,8 @@ test "the result can be copied" {
 }
 
 test "there's no record if nothing usable was saved" {
-  saved = each(`{}`, "nonsense", saved_game("yyy"), saved_game(answers).replace(":10", ":11"))
-  tab = open_with_history(saved)
+  saved = each(`{}`, "nonsense", in_old_format("yyy"), in_old_format(answers).replace(":10", ":11"))
+  tab = open_page(old_save: saved)
   expect tab.is_visible("Start") and not tab.is_visible("Your record")
 }
 
@@ -197,8 +192,8 @@ test "a finished game opens on itself, and All games pools it with the one befor
 }
 
 test "the games that the page used to keep are both in the record, in order" {
-  tab = open_with_history(saved_game(on_each("yyynny"), earlier: on_each("yyyyyy")))
-  tab.press_in("Your record", "enter")
+  tab = open_page(old_save: in_old_format(on_each("yyynny"), earlier: perfect))
+  show_record(tab)
   expect showing(tab) == "All games" and tab.texts(css(".limit"))[0] == "at least 2s"
   expect tab.texts(css(".doubt"))[0] == "Could be 1s to 2s" and tips(tab).has("1.4s: found 1 of 2")
   choose(tab, 1)
@@ -209,9 +204,9 @@ test "the games that the page used to keep are both in the record, in order" {
 
 test "a game that starts at the top and misses everything is under the lowest rung played" {
   set_time_limit(120s)
-  tab = open_with_record([on_each("yyyyyy")])
+  tab = open_page([perfect])
   start(tab)
-  play(tab, on_each("nnnnnn"))
+  play(tab, hopeless)
   expect tips(tab)[..6]
     == ["1s", "1.2s", "1.4s", "1.6s", "1.8s", "2s"].map(delay => "{delay}: found 0 of 1")
   expect tab.texts(css(".limit")) == ["under 1s", "under 40%", "under 0.7s with 30%"]
@@ -225,7 +220,7 @@ test "a game that starts at the top and misses everything is under the lowest ru
 
 test "a game that starts high and finds the box half the time is credited with its hits" {
   set_time_limit(240s)
-  tab = open_with_record([on_each("yyyyyn")])
+  tab = open_page([on_each("yyyyyn")])
   start(tab)
   play(tab, on_each("yyynnn"))
   expect tips(tab)[..3] == ["1.6s: found 0 of 1", "1.8s: found 1 of 2", "2s: found 2 of 3"]
@@ -239,16 +234,14 @@ test "a game that starts high and finds the box half the time is credited with i
 }
 
 test "if 0 ties with two rungs, the lower is the limit, in All games too, and the next game's start" {
-  tab = open_with_record([on_each("yyynny"), on_each("yynnnn")])
-  tab.press_in("Your record", "enter")
+  tab = open_record([on_each("yyynny"), on_each("yynnnn")])
   choose(tab, 2)
   expect tab.texts(css(".limit")) == ["1s", "40%", "0.7s with 30%"]
   expect tab.texts(css(".doubt"))[0] == "Could be 0s to 1.4s"
   expect tab.texts(css("h2")) == ["Prime suspect"]
 
   choose(tab, 1)
-  tab.press_in("Forget this game", "enter")
-  tab.press_in("Forget it", "enter")
+  forget_shown(tab)
   expect showing(tab) == "All games" and tab.has_text(css(".summary"), "in 6 of 18 rounds")
   expect tab.texts(css(".limit")) == ["1s", "40%", "0.7s with 30%"]
   start(tab, button: "Play again")
@@ -259,18 +252,16 @@ test "the limit is still 0 if rung 1 was played, or if no rung with a hit ties w
   (games, limit) = each(
     ([on_each("ynynnn")].list(), "under 0.2s"),
     ([on_each("yyynny"), on_each("ynnnnn")].list(), "under 0.4s"),
-    ([on_each("yyyyyy"), on_each("nnnnnn")].list(), "under 1s"),
+    ([perfect, hopeless].list(), "under 1s"),
   )
 
-  tab = open_with_record(games)
-  tab.press_in("Your record", "enter")
+  tab = open_record(games)
   choose(tab, games.size)
   expect tab.texts(css(".limit"))[0] == limit and tab.texts(css("h2")) == ["Innocent bystander"]
 }
 
 test "All games is copied with the number of games in place of the squares" {
-  tab = open_with_record([on_each("yyynny"), on_each("yynnyn")])
-  tab.press_in("Your record", "enter")
+  tab = open_record([on_each("yyynny"), on_each("yynnyn")])
   tab.press_in("Copy result", "enter")
   expect tab.copied() == """
     Did You Do That? Prime suspect
@@ -283,9 +274,9 @@ test "All games is copied with the number of games in place of the squares" {
 
 test "after an eleventh game, All games has ten" {
   set_time_limit(120s)
-  tab = open_with_record(List.filled(10, on_each("nnnnnn")))
+  tab = open_page(List.filled(10, hopeless))
   start(tab)
-  play(tab, on_each("nnnnnn"))
+  play(tab, hopeless)
   expect showing(tab) == "Game 10 of 10"
   tab.press_in("All games", "enter")
   expect tab.has_text(css(".summary"), "in 0 of 180 rounds")
@@ -305,8 +296,7 @@ const full_axes = "0s 0.4s 0.8s 1.2s 1.6s 2s 0% 20% 40% 60% 80%"
 const low_answers = "yyy" + "nny" + "nnn" + "yyn" + "yyn" + "yyn"
 
 test "with nothing above rung 5, the axes and the bands end there, though the words don't" {
-  tab = open_with_record([low_answers])
-  tab.press_in("Your record", "enter")
+  tab = open_record([low_answers])
   expect axes(tab) == close_axes
 
   // Now a second is 400 across, and a percent is 8 up.
@@ -318,10 +308,11 @@ test "with nothing above rung 5, the axes and the bands end there, though the wo
   expect tab.texts(css(".doubt"))[0] == "Could be 0.2s to 2s"
 }
 
+// This uses the old format, where a game starts on rung 1 even after one that went high.
 test "one mark above rung 5 keeps the full axes, and so does the outline of the game before" {
   (earlier, expected) = each((on_each("yyynny"), close_axes), (on_each("yyynyy"), full_axes))
-  tab = open_with_history(saved_game(low_answers, earlier))
-  tab.press_in("Your record", "enter")
+  tab = open_page(old_save: in_old_format(low_answers, earlier))
+  show_record(tab)
   expect axes(tab) == full_axes
   choose(tab, 2)
   expect axes(tab) == expected

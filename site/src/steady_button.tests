@@ -1,5 +1,5 @@
 import test_tabs { css, open_tab }
-import ./opening { on_each, open_on_a_phone, open_with_record }
+import ./opening { hopeless, open_on_a_phone, open_page }
 import ./playing { begin_game, start, wiggle }
 import ./speaker { SilentSpeaker, Speaker }
 import ./watching { heading }
@@ -7,7 +7,7 @@ import ./watching { heading }
 with test_tabs, Speaker = SilentSpeaker {}
 
 test "No idea is there from the start of a round until its verdict, for a guest too" {
-  tab = open_with_record([on_each("nnnnnn")])
+  tab = open_page([hopeless])
   tab.set_frame_rate(10)
   expect not tab.is_visible("No idea")
   tab.press_in(each("Start", "Guest game"), "enter")

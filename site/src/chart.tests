@@ -1,8 +1,44 @@
 import test_tabs { BoundingBox, BrowserTab, css, role, wait }
-import ./opening { hopeless, on_each, open_record, perfect }
-import ./playing { choose }
+import ./opening { hopeless, in_old_format, on_each, open_page, open_record, perfect, uneven }
+import ./playing { choose, show_record }
+import ./watching { bands, mark_at }
 
 with test_tabs
+
+fn axes(tab: BrowserTab) -> Text {
+  tab.texts(css(".delay-label, .interference-label")).join(" ")
+}
+
+const close_axes = "0s 0.2s 0.4s 0.6s 0.8s 1s 0% 10% 20% 30% 40%"
+const full_axes = "0s 0.4s 0.8s 1.2s 1.6s 2s 0% 20% 40% 60% 80%"
+
+// These climb as follows, so the first two ladders' limits are 1, and could be anything up to 10.
+//   Delay and interference: 1y 3n 2n 1y 2y 4y
+//   Both:                   1y 3y 5n 4n 3n 2n
+const low_answers = "yyy" + "nny" + "nnn" + "yyn" + "yyn" + "yyn"
+
+test "with nothing above rung 5, the axes and the bands end there, though the words don't" {
+  tab = open_record([low_answers])
+  expect axes(tab) == close_axes
+
+  // Now a second is 400 across, and a percent is 8 up.
+  expect tab.attribute(css(".delay-label", text: "0.6s"), "x") == "320"
+  expect tab.attribute(css(".interference-label", text: "30%"), "y") == "115"
+  expect tab.attribute(css(".frontier"), "points") == "160.0 350.0 136.0 302.0 80.0 286.0"
+  expect mark_at(tab, "360.0 110.0") == ("0.7s with 30%: found 0 of 1", "cross")
+  expect bands(tab)[..2] == ["M 160.0 350.0 L 480.0 350.0", "M 80.0 286.0 L 80.0 30.0"]
+  expect tab.texts(css(".doubt"))[0] == "Could be 0.2s to 2s"
+}
+
+// This uses the old format, where a game starts on rung 1 even after one that went high.
+test "one mark above rung 5 keeps the full axes, and so does the outline of the game before" {
+  (earlier, expected) = each((on_each("yyynny"), close_axes), (on_each("yyynyy"), full_axes))
+  tab = open_page(old_save: in_old_format(low_answers, earlier))
+  show_record(tab)
+  expect axes(tab) == full_axes
+  choose(tab, 2)
+  expect axes(tab) == expected
+}
 
 // Between them, these have two-digit counts on the lowest rungs, and marks up to the highest.
 const full_record: List<Text> =
@@ -50,6 +86,38 @@ test "on a phone, each count is big enough to read, fits its badge, and is clear
     expect tab.bounding_boxes(css(".mark > circle")).count(mark => mark.overlaps(badge)) == 1
     expect not tab.bounding_boxes(css(".delay-label")).any(label => label.overlaps(badge))
   }
+}
+
+test "the keyboard can find out what a mark stands for" {
+  tab = open_record([uneven])
+  tab.focus("Copy result")
+  tab.press("tab")
+  wait(500ms)
+  expect tab.texts(role(:tooltip)) == ["0.2s: found 1 of 1"]
+}
+
+test "whatever the answers, the keyboard can read all that a mouse can" (hits: [Bool]) {
+  set_time_limit(120s)
+  drawn = List.filled_by(18, i => if hits.get(i) == true { "y" } else { "n" }).join("")
+  tab = open_record([drawn])
+
+  // A browser shows these only under a resting mouse.
+  expect tab.count(css("main title, main [title]")) == 0
+
+  // Between them, the tips have to account for every round.
+  tab.focus("Copy result")
+  var found = 0, played = 0
+  for _ in 0..tab.count(css(".mark")) {
+    tab.press("tab")
+    wait(500ms)
+    [tip] = tab.texts(role(:tooltip)) else panic("the mark has no tip")
+    expect tab.name_of(css(".mark:focus")) == tip
+    [.., right, "of", all] = tip.split(' ').list() else panic("the tip has no score")
+    found += right.to_int() else panic("{right} isn't a number")
+    played += all.to_int() else panic("{all} isn't a number")
+  }
+
+  expect played == 18 and found == drawn.bytes.count(answer => answer == 'y')
 }
 
 test "a mark's tip shows even when Tab scrolls to it" {

@@ -1,5 +1,5 @@
 import test_tabs { BrowserTab, css }
-import ./opening { hopeless, on_each, open_record }
+import ./opening { hopeless, on_each, open_record, two_games }
 import ./watching { showing }
 
 with test_tabs
@@ -17,8 +17,6 @@ fn plotted(tab: BrowserTab, ladder: Str) -> List<Int> {
 fn percent(text: Text?) -> F64 {
   (text?.strip_suffix("%") else "").to_float() else panic("it isn't a percentage")
 }
-
-const two_games: List<Text> = [on_each("yyynny"), on_each("yynnyn")]
 
 test "there's no plot of one game, and a plot of two goes from rung 5 to rung 6" {
   count = each(1, 2)

@@ -1,11 +1,104 @@
 import math { tau }
 import test_tabs { BrowserTab, css, open_tab, wait }
-import ./playing { circle, wiggle }
+import ./opening {
+  hopeless, in_old_format, on_each, open_page, perfect, record_key, saved_answers, store_record,
+  two_games,
+}
+import ./playing { circle, dials_through, play, show_record, start, wiggle }
 import ./pose { Spot }
 import ./speaker { SilentSpeaker, Speaker }
-import ./watching { Frame, closest_follower, frame_of, heading, position_of }
+import ./watching { Frame, closest_follower, frame_of, heading, position_of, showing }
 
 with test_tabs, Speaker = SilentSpeaker {}
+
+test "each ladder starts on its own limit, and a first hit climbs one rung" {
+  set_time_limit(120s)
+  tab = open_page(["yyn" + "yyn" + "yyn" + "ynn" + "ynn" + "yyn"])
+  start(tab)
+  expect tab.has_text(css(".message"), "yours will bluff")
+  expect dials_through(tab, "yyynnn")
+    == ["2s 0%", "0s 40%", "0.14s 6%", "2s 0%", "0s 48%", "0.28s 12%"]
+}
+
+test "a game starts on the limits over both games in an old save, and not the last one's" {
+  tab = open_page(old_save: in_old_format(on_each("yyynny"), earlier: perfect))
+  start(tab)
+  expect tab.texts(css(".dial b")) == ["2s", "0%"]
+}
+
+test "a game goes by the record as it was when round 1 began" {
+  set_time_limit(120s)
+  (at_first, later, readings) = each(
+    ([on_each("yyynny")].list(), List<Text>(), ["1s 0%", "0s 40%", "0.7s 30%", "1.2s 0%"]),
+    (List<Text>(), [perfect].list(), ["0.2s 0%", "0s 8%", "0.14s 6%", "0.6s 0%"]),
+  )
+
+  tab = open_page([hopeless])
+  tab.set_frame_rate(10)
+  tab.press_in("Start", "enter")
+  wiggle(tab, 4)
+  store_record(tab, at_first, is_heard: false)
+  tab.press_in("Begin round 1", "enter")
+  store_record(tab, later)
+  expect dials_through(tab, "ynnn") == readings.map(reading => "{reading}")
+}
+
+test "a guest's game starts from nothing, is marked throughout, and leaves the record alone" {
+  set_time_limit(240s)
+  tab = open_page(two_games)
+  tab.set_frame_rate(10)
+  show_record(tab)
+  (screen, stored) = (tab.screen(), tab.stored(:local, record_key))
+
+  tab.press_in("Guest game", "enter")
+  always(
+    () => tab.is_visible("Playing as a guest"),
+    () => {
+      wiggle(tab, 4)
+      tab.press_in("Begin round 1", "enter")
+      expect Set.of(dials_through(tab, hopeless)).size == 3
+    },
+  )
+
+  expect showing(tab) == "A guest’s game, which isn’t saved"
+  expect tab.texts(css(".limit")) == ["under 0.2s", "under 8%", "under 0.14s with 6%"]
+  expect tab.has_text(css(".summary"), "in 0 of 18 rounds")
+  expect tab.texts(css(".delay-label")).last() == "1s"
+  expect tab.texts(css(".interference-label")).last() == "40%"
+  expect tab.count(css(".earlier, .chooser, .forget")) == 0
+
+  show_record(tab)
+  expect tab.screen() == screen and tab.is_focused(css(".summary"))
+  tab.reload()
+  show_record(tab)
+  expect tab.screen() == screen and tab.stored(:local, record_key) == stored
+}
+
+test "Play again starts another guest's game, and the owner's comes after Your record" {
+  set_time_limit(240s)
+  tab = open_page(two_games)
+  start(tab, button: "Guest game")
+  play(tab, hopeless)
+  start(tab, button: "Play again")
+  readings = dials_through(tab, on_each("ynnnnn"))
+  expect [readings[0], readings[3]] == ["0.2s 0%", "0.6s 0%"]
+  expect tab.is_visible("Playing as a guest") and saved_answers(tab) == two_games
+
+  show_record(tab)
+  start(tab, button: "Play again")
+  expect tab.texts(css(".dial b"))[0] == "1.2s" and not tab.is_visible("Playing as a guest")
+}
+
+test "a guest who never has any idea stays on rung 1, and leaves the record alone" {
+  set_time_limit(240s)
+  tab = open_page([on_each("yyyyyn")])
+  stored = tab.stored(:local, record_key)
+  start(tab, button: "Guest game")
+  expect Set.of(dials_through(tab, on_each("??????"))).size == 3
+  expect tab.has_text(css(".summary"), "in 0 of 18 rounds")
+  expect tab.texts(css(".limit")) == ["under 0.2s", "under 8%", "under 0.14s with 6%"]
+  expect tab.stored(:local, record_key) == stored
+}
 
 // A pointer that's moved once in each frame, at ten frames a second. Each move takes
 // Chromium about a quarter of a second, so the rules' own tests try the many ways of moving.

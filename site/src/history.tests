@@ -1,13 +1,32 @@
-import test_tabs { BrowserTab, css, open_tab }
+import test_tabs { css, open_tab }
 import ./opening {
   hopeless, in_old_format, old_key, on_each, open_page, open_record, perfect, record_key,
-  saved_answers, store_record,
+  saved_answers, store_record, two_games, uneven,
 }
-import ./playing { choose, forget_shown, play, show_record, start, wiggle }
+import ./playing {
+  begin_game, choose, dials_through, forget_shown, play, show_record, start, warm_up, wiggle,
+}
 import ./speaker { SilentSpeaker, Speaker }
-import ./watching { heading, showing }
+import ./watching { heading, showing, tips }
 
 with test_tabs, Speaker = SilentSpeaker {}
+
+test "there's no record if nothing usable was saved" {
+  text = each(`{}`, "nonsense", in_old_format("yyy"), in_old_format(uneven).replace(":10", ":11"))
+  tab = open_page(old_save: text)
+  expect tab.is_visible("Start") and not tab.is_visible("Your record")
+}
+
+test "the games that the page used to keep are both in the record, in order" {
+  tab = open_page(old_save: in_old_format(on_each("yyynny"), earlier: perfect))
+  show_record(tab)
+  expect showing(tab) == "All games" and tab.texts(css(".limit"))[0] == "at least 2s"
+  expect tab.texts(css(".doubt"))[0] == "Could be 1s to 2s" and tips(tab).has("1.4s: found 1 of 2")
+  choose(tab, 1)
+  expect showing(tab) == "Game 1 of 2" and tab.texts(css("h2")) == ["Ghost in the machine"]
+  choose(tab, 2)
+  expect showing(tab) == "Game 2 of 2" and tab.texts(css(".limit"))[0] == "1s"
+}
 
 test "the record begins with the two games that the page used to keep, and takes them just once" {
   set_time_limit(240s)
@@ -44,6 +63,19 @@ test "a game joins the newest record, even if this tab hasn't heard of it" {
   expect saved_answers(tab) == [hopeless, perfect, hopeless]
 }
 
+test "a game that the old page has just saved isn't lost, even if this tab hasn't heard of it" {
+  set_time_limit(120s)
+  tab = begin_game()
+  tab.store(:local, old_key, in_old_format(uneven), is_heard: false)
+  play(tab, hopeless)
+  tab.reload()
+  show_record(tab)
+  choose(tab, 2)
+  expect tab.texts(css("h2")) == ["Innocent bystander"]
+  expect tab.count(css("polyline.earlier")) == 1
+  expect tab.attribute(css("polyline.earlier"), "points") == "480.0 350.0 192.0 254.0 80.0 254.0"
+}
+
 test "a tab that still has the old page can't write over the record" {
   set_time_limit(120s)
   tab = open_page([hopeless, hopeless, hopeless])
@@ -53,45 +85,58 @@ test "a tab that still has the old page can't write over the record" {
   expect saved_answers(tab) == [hopeless, hopeless, hopeless, hopeless]
 }
 
-// Plays these rounds, and returns what the dials read in each.
-fn dials_through(tab: BrowserTab, answers: Str) -> List<Text> {
-  List.filled_by(answers.size, i => {
-    reading = tab.texts(css(".dial b")).join(" ")
-    play(tab, answers[i..i + 1])
-    reading
-  })
-}
-
-test "each ladder starts on its own limit, and a first hit climbs one rung" {
-  set_time_limit(120s)
-  tab = open_page(["yyn" + "yyn" + "yyn" + "ynn" + "ynn" + "yyn"])
+test "a game that the browser won't save still gets its own chart" {
+  set_time_limit(240s)
+  tab = open_page(old_save: in_old_format(uneven))
+  tab.set_storage_full(true)
   start(tab)
-  expect tab.has_text(css(".message"), "yours will bluff")
-  expect dials_through(tab, "yyynnn")
-    == ["2s 0%", "0s 40%", "0.14s 6%", "2s 0%", "0s 48%", "0.28s 12%"]
+  play(tab, hopeless)
+  expect tab.texts(css("h2")) == ["Innocent bystander"]
+
+  // It's also the game that the next is compared with.
+  tab.press_in("Play again", "enter")
+  warm_up(tab)
+  play(tab, hopeless)
+  expect tab.attribute(css("polyline.earlier"), "points") == "80.0 350.0 80.0 350.0 80.0 350.0"
 }
 
-test "a game starts on the limits over all the kept games, and not the last one's" {
-  tab = open_page(old_save: in_old_format(on_each("yyynny"), earlier: perfect))
-  start(tab)
-  expect tab.texts(css(".dial b")) == ["2s", "0%"]
-}
-
-test "a game goes by the record as it was when round 1 began" {
+test "after an eleventh game, All games has ten" {
   set_time_limit(120s)
-  (at_first, later, readings) = each(
-    ([on_each("yyynny")].list(), List<Text>(), ["1s 0%", "0s 40%", "0.7s 30%", "1.2s 0%"]),
-    (List<Text>(), [perfect].list(), ["0.2s 0%", "0s 8%", "0.14s 6%", "0.6s 0%"]),
-  )
+  tab = open_page(List.filled(10, hopeless))
+  start(tab)
+  play(tab, hopeless)
+  expect showing(tab) == "Game 10 of 10"
+  tab.press_in("All games", "enter")
+  expect tab.has_text(css(".summary"), "in 0 of 180 rounds")
+  expect tips(tab) == ["0.2s: found 0 of 60", "8%: found 0 of 60", "0.14s with 6%: found 0 of 60"]
+}
 
-  tab = open_page([hopeless])
-  tab.set_frame_rate(10)
-  tab.press_in("Start", "enter")
+test "a game that's abandoned with a round to go leaves the record alone" {
+  set_time_limit(120s)
+  tab = open_page(two_games)
+  stored = tab.stored(:local, record_key)
+  start(tab)
+  play(tab, hopeless[..17])
+  tab.reload()
+  expect tab.stored(:local, record_key) == stored and tab.is_visible("Guest game")
+}
+
+test "a game that ends on no idea is saved at once, and just once" {
+  set_time_limit(240s)
+  tab = open_tab("/")
+  start(tab)
+  play(tab, on_each("yyyyy?")[..17])
   wiggle(tab, 4)
-  store_record(tab, at_first, is_heard: false)
-  tab.press_in("Begin round 1", "enter")
-  store_record(tab, later)
-  expect dials_through(tab, "ynnn") == readings.map(reading => "{reading}")
+  for key in ["0", "0", "1"] { tab.press(key) }
+  expect heading(tab) == "Fair enough" and tab.is_focused("See your chart")
+
+  tab.reload()
+  expect saved_answers(tab) == [on_each("yyyyyn")]
+  show_record(tab)
+  expect tab.has_text(css(".summary"), "in 15 of 18 rounds")
+  expect tab.texts(css(".limit"))[0] == "1.8s"
+  start(tab, button: "Play again")
+  expect tab.texts(css(".dial b"))[0] == "1.8s"
 }
 
 test "a game is forgotten only after asking, and forgetting the last starts afresh" {
@@ -207,91 +252,4 @@ test "All games gives way to the first screen when another tab forgets the last 
   choose(other, 1)
   forget_shown(other)
   expect heading(tab) == "One of these boxes is obeying you"
-}
-
-const two_games: List<Text> = [on_each("yyynny"), on_each("yynnyn")]
-
-test "a guest's game starts from nothing, is marked throughout, and leaves the record alone" {
-  set_time_limit(240s)
-  tab = open_page(two_games)
-  tab.set_frame_rate(10)
-  show_record(tab)
-  (screen, stored) = (tab.screen(), tab.stored(:local, record_key))
-
-  tab.press_in("Guest game", "enter")
-  always(
-    () => tab.is_visible("Playing as a guest"),
-    () => {
-      wiggle(tab, 4)
-      tab.press_in("Begin round 1", "enter")
-      expect Set.of(dials_through(tab, hopeless)).size == 3
-    },
-  )
-
-  expect showing(tab) == "A guest’s game, which isn’t saved"
-  expect tab.texts(css(".limit")) == ["under 0.2s", "under 8%", "under 0.14s with 6%"]
-  expect tab.has_text(css(".summary"), "in 0 of 18 rounds")
-  expect tab.texts(css(".delay-label")).last() == "1s"
-  expect tab.texts(css(".interference-label")).last() == "40%"
-  expect tab.count(css(".earlier, .chooser, .forget")) == 0
-
-  show_record(tab)
-  expect tab.screen() == screen and tab.is_focused(css(".summary"))
-  tab.reload()
-  show_record(tab)
-  expect tab.screen() == screen and tab.stored(:local, record_key) == stored
-}
-
-test "Play again starts another guest's game, and the owner's comes after Your record" {
-  set_time_limit(240s)
-  tab = open_page(two_games)
-  start(tab, button: "Guest game")
-  play(tab, hopeless)
-  start(tab, button: "Play again")
-  readings = dials_through(tab, on_each("ynnnnn"))
-  expect [readings[0], readings[3]] == ["0.2s 0%", "0.6s 0%"]
-  expect tab.is_visible("Playing as a guest") and saved_answers(tab) == two_games
-
-  show_record(tab)
-  start(tab, button: "Play again")
-  expect tab.texts(css(".dial b"))[0] == "1.2s" and not tab.is_visible("Playing as a guest")
-}
-
-test "a game that's abandoned with a round to go leaves the record alone" {
-  set_time_limit(120s)
-  tab = open_page(two_games)
-  stored = tab.stored(:local, record_key)
-  start(tab)
-  play(tab, hopeless[..17])
-  tab.reload()
-  expect tab.stored(:local, record_key) == stored and tab.is_visible("Guest game")
-}
-
-test "a game that ends on no idea is saved at once, and just once" {
-  set_time_limit(240s)
-  tab = open_tab("/")
-  start(tab)
-  play(tab, on_each("yyyyy?")[..17])
-  wiggle(tab, 4)
-  for key in ["0", "0", "1"] { tab.press(key) }
-  expect heading(tab) == "Fair enough" and tab.is_focused("See your chart")
-
-  tab.reload()
-  expect saved_answers(tab) == [on_each("yyyyyn")]
-  show_record(tab)
-  expect tab.has_text(css(".summary"), "in 15 of 18 rounds")
-  expect tab.texts(css(".limit"))[0] == "1.8s"
-  start(tab, button: "Play again")
-  expect tab.texts(css(".dial b"))[0] == "1.8s"
-}
-
-test "a guest who never has any idea stays on rung 1, and leaves the record alone" {
-  set_time_limit(240s)
-  tab = open_page([on_each("yyyyyn")])
-  stored = tab.stored(:local, record_key)
-  start(tab, button: "Guest game")
-  expect Set.of(dials_through(tab, on_each("??????"))).size == 3
-  expect tab.has_text(css(".summary"), "in 0 of 18 rounds")
-  expect tab.texts(css(".limit")) == ["under 0.2s", "under 8%", "under 0.14s with 6%"]
-  expect tab.stored(:local, record_key) == stored
 }

@@ -14,6 +14,15 @@ pub fn on_each(answers: Str) -> Text {
 pub const perfect = "y".repeat(18)
 pub const hopeless = "n".repeat(18)
 
+// The ladders take turns, so every third answer is for the same one. These climb as follows.
+//   Delay:        1y 3y 5y 7y 9y 10y
+//   Interference: 1y 3y 5n 4n 3y 4n
+//   Both:         1n 1y 2y 4y 6n 5n
+pub const uneven = "yyn" + "yyy" + "yny" + "yny" + "yyn" + "ynn"
+
+// Their limits are rung 5 and then rung 6.
+pub const two_games: List<Text> = [on_each("yyynny"), on_each("yynnyn")]
+
 fn trials_of(answers: Str, past: [Trial] = []) -> List<Trial> {
   var trials = List<Trial>()
   for i, answer in answers.bytes {

@@ -106,3 +106,12 @@ pub fn forget_shown(tab: BrowserTab) {
   tab.press_in("Forget this game", "enter")
   tab.press_in("Forget it", "enter")
 }
+
+// Plays these rounds, and returns what the dials read in each.
+pub fn dials_through(tab: BrowserTab, answers: Str) -> List<Text> {
+  List.filled_by(answers.size, i => {
+    reading = tab.texts(css(".dial b")).join(" ")
+    play(tab, answers[i..i + 1])
+    reading
+  })
+}

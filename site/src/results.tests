@@ -1,21 +1,15 @@
-import test_tabs { BrowserTab, css, role, wait }
-import ./opening { hopeless, in_old_format, old_key, on_each, open_page, open_record, perfect }
+import test_tabs { css }
+import ./opening { hopeless, on_each, open_page, open_record, perfect, uneven }
 import ./playing { begin_game, choose, forget_shown, play, show_record, start, warm_up }
 import ./speaker { SilentSpeaker, Speaker }
-import ./watching { showing, tips }
+import ./watching { bands, mark_at, showing, tips }
 
 with test_tabs, Speaker = SilentSpeaker {}
-
-// The ladders take turns, so every third answer is for the same one. These climb as follows.
-//   Delay:        1y 3y 5y 7y 9y 10y
-//   Interference: 1y 3y 5n 4n 3y 4n
-//   Both:         1n 1y 2y 4y 6n 5n
-const answers = "yyn" + "yyy" + "yny" + "yny" + "yyn" + "ynn"
 
 test "a whole game ends in a chart of its answers" {
   set_time_limit(240s)
   tab = begin_game()
-  play(tab, answers)
+  play(tab, uneven)
 
   expect tab.texts(css("h2")) == ["Prime suspect"]
   expect tab.has_text(css(".summary"), "You found your box in 12 of 18 rounds.")
@@ -74,85 +68,6 @@ test "having no idea is a miss on the ladder, on the chart and in the copied res
     """
 }
 
-test "a game that the browser won't save still gets its own chart" {
-  set_time_limit(240s)
-  tab = open_page(old_save: in_old_format(answers))
-  tab.set_storage_full(true)
-  start(tab)
-  play(tab, hopeless)
-  expect tab.texts(css("h2")) == ["Innocent bystander"]
-
-  // It's also the game that the next is compared with.
-  tab.press_in("Play again", "enter")
-  warm_up(tab)
-  play(tab, hopeless)
-  expect tab.attribute(css("polyline.earlier"), "points") == "80.0 350.0 80.0 350.0 80.0 350.0"
-}
-
-test "a game that another tab has just saved isn't lost, even if this tab hasn't heard of it" {
-  set_time_limit(120s)
-  tab = begin_game()
-  tab.store(:local, old_key, in_old_format(answers), is_heard: false)
-  play(tab, hopeless)
-  tab.reload()
-  show_record(tab)
-  choose(tab, 2)
-  expect tab.texts(css("h2")) == ["Innocent bystander"]
-  expect tab.count(css("polyline.earlier")) == 1
-  expect tab.attribute(css("polyline.earlier"), "points") == "480.0 350.0 192.0 254.0 80.0 254.0"
-}
-
-test "the keyboard can find out what a mark stands for" {
-  tab = open_record([answers])
-  tab.focus("Copy result")
-  tab.press("tab")
-  wait(500ms)
-  expect tab.texts(role(:tooltip)) == ["0.2s: found 1 of 1"]
-}
-
-test "whatever the answers, the keyboard can read all that a mouse can" (hits: [Bool]) {
-  set_time_limit(120s)
-  drawn = List.filled_by(18, i => if hits.get(i) == true { "y" } else { "n" }).join("")
-  tab = open_record([drawn])
-
-  // A browser shows these only under a resting mouse.
-  expect tab.count(css("main title, main [title]")) == 0
-
-  // Between them, the tips have to account for every round.
-  tab.focus("Copy result")
-  var found = 0, played = 0
-  for _ in 0..tab.count(css(".mark")) {
-    tab.press("tab")
-    wait(500ms)
-    [tip] = tab.texts(role(:tooltip)) else panic("the mark has no tip")
-    expect tab.name_of(css(".mark:focus")) == tip
-    [.., right, "of", all] = tip.split(' ').list() else panic("the tip has no score")
-    found += right.to_int() else panic("{right} isn't a number")
-    played += all.to_int() else panic("{all} isn't a number")
-  }
-
-  expect played == 18 and found == drawn.bytes.count(answer => answer == 'y')
-}
-
-test "the result can be copied" {
-  tab = open_record([answers])
-  choose(tab, 1)
-  tab.press_in("Copy result", "enter")
-  expect tab.is_visible("Copied.")
-  expect tab.copied() == """
-    Did You Do That? Prime suspect
-    🟩🟩🟩🟩🟩🟩 Delay: at least 2s
-    🟩🟩⬛⬛🟩⬛ Interference: 24%
-    ⬛🟩🟩🟩⬛⬛ Both at once: 0.56s with 24%
-    """
-}
-
-test "there's no record if nothing usable was saved" {
-  saved = each(`{}`, "nonsense", in_old_format("yyy"), in_old_format(answers).replace(":10", ":11"))
-  tab = open_page(old_save: saved)
-  expect tab.is_visible("Start") and not tab.is_visible("Your record")
-}
-
 test "a finished game opens on itself, and All games pools it with the one before" {
   set_time_limit(240s)
   tab = begin_game()
@@ -189,17 +104,6 @@ test "a finished game opens on itself, and All games pools it with the one befor
 
   choose(tab, 1)
   expect tab.has_text(css(".summary"), "in 12 of 18 rounds") and tab.count(css(".earlier")) == 0
-}
-
-test "the games that the page used to keep are both in the record, in order" {
-  tab = open_page(old_save: in_old_format(on_each("yyynny"), earlier: perfect))
-  show_record(tab)
-  expect showing(tab) == "All games" and tab.texts(css(".limit"))[0] == "at least 2s"
-  expect tab.texts(css(".doubt"))[0] == "Could be 1s to 2s" and tips(tab).has("1.4s: found 1 of 2")
-  choose(tab, 1)
-  expect showing(tab) == "Game 1 of 2" and tab.texts(css("h2")) == ["Ghost in the machine"]
-  choose(tab, 2)
-  expect showing(tab) == "Game 2 of 2" and tab.texts(css(".limit"))[0] == "1s"
 }
 
 test "a game that starts at the top and misses everything is under the lowest rung played" {
@@ -260,6 +164,19 @@ test "the limit is still 0 if rung 1 was played, or if no rung with a hit ties w
   expect tab.texts(css(".limit"))[0] == limit and tab.texts(css("h2")) == ["Innocent bystander"]
 }
 
+test "the result can be copied" {
+  tab = open_record([uneven])
+  choose(tab, 1)
+  tab.press_in("Copy result", "enter")
+  expect tab.is_visible("Copied.")
+  expect tab.copied() == """
+    Did You Do That? Prime suspect
+    🟩🟩🟩🟩🟩🟩 Delay: at least 2s
+    🟩🟩⬛⬛🟩⬛ Interference: 24%
+    ⬛🟩🟩🟩⬛⬛ Both at once: 0.56s with 24%
+    """
+}
+
 test "All games is copied with the number of games in place of the squares" {
   tab = open_record([on_each("yyynny"), on_each("yynnyn")])
   tab.press_in("Copy result", "enter")
@@ -270,63 +187,4 @@ test "All games is copied with the number of games in place of the squares" {
     Interference: 48%
     Both at once: 0.84s with 36%
     """
-}
-
-test "after an eleventh game, All games has ten" {
-  set_time_limit(120s)
-  tab = open_page(List.filled(10, hopeless))
-  start(tab)
-  play(tab, hopeless)
-  expect showing(tab) == "Game 10 of 10"
-  tab.press_in("All games", "enter")
-  expect tab.has_text(css(".summary"), "in 0 of 180 rounds")
-  expect tips(tab) == ["0.2s: found 0 of 60", "8%: found 0 of 60", "0.14s with 6%: found 0 of 60"]
-}
-
-fn axes(tab: BrowserTab) -> Text {
-  tab.texts(css(".delay-label, .interference-label")).join(" ")
-}
-
-const close_axes = "0s 0.2s 0.4s 0.6s 0.8s 1s 0% 10% 20% 30% 40%"
-const full_axes = "0s 0.4s 0.8s 1.2s 1.6s 2s 0% 20% 40% 60% 80%"
-
-// These climb as follows, so the first two ladders' limits are 1, and could be anything up to 10.
-//   Delay and interference: 1y 3n 2n 1y 2y 4y
-//   Both:                   1y 3y 5n 4n 3n 2n
-const low_answers = "yyy" + "nny" + "nnn" + "yyn" + "yyn" + "yyn"
-
-test "with nothing above rung 5, the axes and the bands end there, though the words don't" {
-  tab = open_record([low_answers])
-  expect axes(tab) == close_axes
-
-  // Now a second is 400 across, and a percent is 8 up.
-  expect tab.attribute(css(".delay-label", text: "0.6s"), "x") == "320"
-  expect tab.attribute(css(".interference-label", text: "30%"), "y") == "115"
-  expect tab.attribute(css(".frontier"), "points") == "160.0 350.0 136.0 302.0 80.0 286.0"
-  expect mark_at(tab, "360.0 110.0") == ("0.7s with 30%: found 0 of 1", "cross")
-  expect bands(tab)[..2] == ["M 160.0 350.0 L 480.0 350.0", "M 80.0 286.0 L 80.0 30.0"]
-  expect tab.texts(css(".doubt"))[0] == "Could be 0.2s to 2s"
-}
-
-// This uses the old format, where a game starts on rung 1 even after one that went high.
-test "one mark above rung 5 keeps the full axes, and so does the outline of the game before" {
-  (earlier, expected) = each((on_each("yyynny"), close_axes), (on_each("yyynyy"), full_axes))
-  tab = open_page(old_save: in_old_format(low_answers, earlier))
-  show_record(tab)
-  expect axes(tab) == full_axes
-  choose(tab, 2)
-  expect axes(tab) == expected
-}
-
-fn bands(tab: BrowserTab) -> List<Text> {
-  List.filled_by(
-    tab.count(css(".band")),
-    i => tab.attribute(css(".band:nth-child({i + 1})"), "d") else "",
-  )
-}
-
-// A mark's name, and the class of the shape that's drawn on its circle.
-fn mark_at(tab: BrowserTab, position: Str) -> (Text, Text) {
-  mark = `.mark[transform="translate(` + position + `)"]`
-  (tab.name_of(css(mark)), tab.attribute(css("{mark} path"), "class") else "")
 }

@@ -1,46 +1,75 @@
-import test_tabs { css, open_tab }
-import ./opening { hopeless, open_on_a_phone, open_page }
+import random
+import test_tabs { open_tab, wait }
+import ./opening { open_on_a_phone }
 import ./playing { begin_game, start, wiggle }
+import ./pose { Spot }
 import ./speaker { SilentSpeaker, Speaker }
-import ./watching { heading }
+import ./watching { fingertip, heading }
 
 with test_tabs, Speaker = SilentSpeaker {}
 
-test "No idea is there from the start of a round until its verdict, for a guest too" {
-  tab = open_page([hopeless])
-  tab.set_frame_rate(10)
-  expect not tab.is_visible("No idea")
-  tab.press_in(each("Start", "Guest game"), "enter")
-  expect not tab.is_visible("No idea")
-  wiggle(tab, 4)
-  expect not tab.is_visible("No idea")
-
-  tab.press_in("Begin round 1", "enter")
-  always(() => tab.is_visible("No idea") and not tab.is_focused("No idea"), () => wiggle(tab, 11))
-  expect heading(tab) == "Time’s up. Which one was you?"
-  tab.click("No idea")
-  expect heading(tab) == "Fair enough" and not tab.is_visible("No idea")
-  expect tab.is_focused("Next round") and tab.count(css(".lamps .miss")) == 1
+test "a drag across a box doesn't pick it, but a tap does" {
+  tab = open_on_a_phone()
+  tab.finger_down("Pick Wanda", 20.0, 60.0)
+  tab.finger_move("Pick Wanda", 90.0, 60.0)
+  tab.finger_up()
+  expect heading(tab) == "One of these boxes is obeying you"
+  tab.tap("Pick Wanda")
+  expect heading(tab) == "Show them how you move"
 }
 
-test "a second Enter at Next round doesn't press it" {
+test "nor does wiggling over a box with the mouse's button held" {
+  tab = open_tab("/")
+  tab.point_at("Pick Wanda", 40.0, 100.0)
+  tab.pointer_down()
+  tab.point_at("Pick Wanda", 140.0, 100.0)
+  tab.pointer_up()
+  expect heading(tab) == "One of these boxes is obeying you"
+
+  // The wiggle still moves the hand.
+  wait(500ms)
+  expect fingertip(tab, 3) == Spot { x: 184.8, y: 98.0 }
+}
+
+test "not even if the wiggle ends where it began" {
+  tab = open_tab("/")
+  tab.point_at("Pick Wanda", 40.0, 100.0)
+  tab.pointer_down()
+  tab.point_at("Pick Wanda", 140.0, 100.0)
+  tab.point_at("Pick Wanda", 45.0, 100.0)
+  tab.pointer_up()
+  expect heading(tab) == "One of these boxes is obeying you"
+}
+
+// The presses share a page, so that anything left over from one would show in the next.
+test "a press picks a box exactly when it stays within 16 pixels all the way" {
+  set_time_limit(120s)
   tab = begin_game()
-  wiggle(tab, 2)
-  tab.press_in("No idea", "enter")
-  expect heading(tab) == "Fair enough"
-  tab.press("enter")
-  tab.press("enter")
-  expect heading(tab) == "Which one is you?" and tab.is_visible("Round 2 of 18")
+  var rng = random.new(1), picks = 0
+  for _ in 0..30 {
+    start = Spot { x: F64(rng.between(20, 120)), y: F64(rng.between(20, 120)) }
+    path = List.filled_by(rng.below(4), _ => {
+      spread = [8, 8, 20, 200][rng.below(4)]
+      start + Spot { x: F64(rng.between(-spread, spread)), y: F64(rng.between(-8, 8)) }
+    })
+
+    tab.point_at("Pick Pip", start.x, start.y)
+    tab.pointer_down()
+    for spot in path { tab.point_at("Pick Pip", spot.x, spot.y) }
+    tab.pointer_up()
+
+    is_picked = heading(tab) != "Which one is you?"
+    expect is_picked == path.all(spot => (spot - start).length() <= 16.0)
+    if is_picked {
+      picks += 1
+      tab.press("enter")
+    }
+  }
+
+  expect 10 <= picks <= 25
 }
 
-test "it keeps the focus when the time runs out" {
-  tab = begin_game()
-  tab.focus("No idea")
-  wiggle(tab, 11)
-  expect heading(tab) == "Time’s up. Which one was you?" and tab.is_focused("No idea")
-}
-
-test "a press on it that strays is a wiggle, even if it leaves the button and comes back" {
+test "a press on No idea that strays is a wiggle, even if it leaves the button and comes back" {
   set_time_limit(120s)
   tab = begin_game()
   wiggle(tab, 2)
@@ -71,27 +100,4 @@ test "so is a thumb's drag, but not its tap" {
   expect heading(tab) == "Which one is you?"
   tab.tap("No idea")
   expect heading(tab) == "Fair enough"
-}
-
-// No idea takes turns in one spot with the buttons that lead on. Stet itself drops the second
-// press.
-test "a double click doesn't go on to press the button that takes the first one's place" {
-  set_time_limit(120s)
-  tab = open_tab("/")
-  tab.set_frame_rate(10)
-  tab.press_in("Start", "enter")
-  wiggle(tab, 4)
-  tab.double_click("Begin round 1")
-  expect heading(tab) == "Which one is you?"
-  tab.double_click("No idea")
-  expect heading(tab) == "Too little to go on"
-  tab.double_click("Try it again")
-  expect heading(tab) == "Which one is you?"
-
-  wiggle(tab, 2)
-  spot = tab.bounding_box("No idea")
-  tab.double_click("No idea")
-  expect heading(tab) == "Fair enough" and tab.bounding_box("Next round").overlaps(spot)
-  tab.double_click("Next round")
-  expect heading(tab) == "Which one is you?" and tab.is_visible("Round 2 of 18")
 }

@@ -52,3 +52,17 @@ pub fn closest_follower(film: [Frame], lag: Int) -> Int {
 
   [0, 1, 2, 3, 4].list().sorted_by(box => gaps[box])[0]
 }
+
+// The path of each band on the chart.
+pub fn bands(tab: BrowserTab) -> List<Text> {
+  List.filled_by(
+    tab.count(css(".band")),
+    i => tab.attribute(css(".band:nth-child({i + 1})"), "d") else "",
+  )
+}
+
+// A mark's name, and the class of the shape that's drawn on its circle.
+pub fn mark_at(tab: BrowserTab, position: Str) -> (Text, Text) {
+  mark = `.mark[transform="translate(` + position + `)"]`
+  (tab.name_of(css(mark)), tab.attribute(css("{mark} path"), "class") else "")
+}

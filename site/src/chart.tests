@@ -40,6 +40,18 @@ test "one mark above rung 5 keeps the full axes, and so does the outline of the 
   expect axes(tab) == expected
 }
 
+test "the same limits are labeled You on the close axes, but have no room for that on the full ones" {
+  (games, expected_axes, says_you) = each(
+    ([on_each("yynnyn")].list(), close_axes, true),
+    ([perfect, hopeless].list(), full_axes, false),
+  )
+
+  tab = open_record(games)
+  expect tab.texts(css(".limit")) == ["0.6s", "24%", "0.42s with 18%"]
+  expect axes(tab) == expected_axes and tab.is_visible(css(".chart text", text: "You")) == says_you
+  expect tab.is_visible("Someone else")
+}
+
 // Between them, these have two-digit counts on the lowest rungs, and marks up to the highest.
 const full_record: List<Text> =
   List.filled(3, hopeless) + List.filled(5, on_each("ynynyn")) + [perfect, on_each("yyyyyn")].list()

@@ -1,7 +1,7 @@
 import random
-import test_tabs { BrowserTab, css, open_tab, wait }
+import test_tabs { BrowserTab, css, open_tab, role, wait }
 import ./opening { open_on_a_phone, open_record, perfect }
-import ./playing { circle }
+import ./playing { begin_game, circle }
 import ./pose { Spot }
 import ./watching { fingertip, heading, position_of }
 
@@ -152,4 +152,17 @@ fn shake_mouse(tab: BrowserTab) {
     tab.point_at(css("main"), if i % 2 == 0 { 500.0 } else { 700.0 }, 600.0)
     wait(200ms)
   }
+}
+
+test "opposite arrow keys cancel out, until one is let go" {
+  tab = begin_game()
+  tab.key_down("left")
+  tab.key_down("right")
+  always(() => position_of(tab, ".puck") == Spot { x: 0.0, y: 0.0 }, () => wait(2s))
+  expect tab.attribute(role(:progressbar), "aria-valuenow") == "0"
+
+  tab.key_up("left")
+  wait(1s)
+  expect position_of(tab, ".puck") == Spot { x: 70.0, y: 0.0 }
+  expect tab.is_visible("You’re at the edge")
 }

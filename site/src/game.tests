@@ -1,10 +1,10 @@
 import math { tau }
 import test_tabs { BrowserTab, css, open_tab, wait }
 import ./opening {
-  hopeless, in_old_format, on_each, open_page, perfect, record_key, saved_answers, store_record,
-  two_games,
+  hopeless, in_old_format, on_each, open_page, open_record, perfect, record_key, saved_answers,
+  store_record, two_games,
 }
-import ./playing { circle, dials_through, play, show_record, start, wiggle }
+import ./playing { choose, circle, dials_through, forget_shown, play, show_record, start, wiggle }
 import ./pose { Spot }
 import ./speaker { SilentSpeaker, Speaker }
 import ./watching { Frame, closest_follower, frame_of, heading, position_of, showing }
@@ -98,6 +98,49 @@ test "a guest who never has any idea stays on rung 1, and leaves the record alon
   expect tab.has_text(css(".summary"), "in 0 of 18 rounds")
   expect tab.texts(css(".limit")) == ["under 0.2s", "under 8%", "under 0.14s with 6%"]
   expect tab.stored(:local, record_key) == stored
+}
+
+// Forgets the oldest game in a tab of its own.
+fn forget_elsewhere() {
+  other = open_page()
+  show_record(other)
+  choose(other, 1)
+  forget_shown(other)
+  other.close()
+}
+
+test "a guest's chart outlasts the record, and the game after it is the owner's" {
+  set_time_limit(240s)
+  tab = open_page([on_each("yyynny")])
+  start(tab, button: "Guest game")
+  play(tab, hopeless)
+  screen = tab.screen()
+  forget_elsewhere()
+  expect showing(tab) == "A guest’s game, which isn’t saved" and tab.screen() == screen
+  expect tab.is_visible("Playing as a guest")
+
+  show_record(tab)
+  expect heading(tab) == "One of these boxes is obeying you"
+  expect tab.texts(css(".message button")) == ["Start"] and not tab.is_visible("Playing as a guest")
+
+  start(tab)
+  play(tab, on_each("ynnnnn"))
+  expect showing(tab) == "Game 1 of 1" and saved_answers(tab) == [on_each("ynnnnn")]
+}
+
+test "a game that another tab forgets stays on the screen, but the next starts afresh" {
+  set_time_limit(120s)
+  tab = open_record([on_each("yyynny")])
+  choose(tab, 1)
+  expect tab.is_visible("Guest game")
+  forget_elsewhere()
+  expect showing(tab) == "No longer in your record"
+  expect tab.texts(css(".limit")) == ["1s", "40%", "0.7s with 30%"]
+  expect tab.texts(css(".limits button")) == ["Play again", "Copy result"]
+
+  start(tab, button: "Play again")
+  readings = dials_through(tab, "yyyy")
+  expect [readings[0], readings[3]] == ["0.2s 0%", "0.6s 0%"]
 }
 
 // A pointer that's moved once in each frame, at ten frames a second. Each move takes

@@ -188,3 +188,16 @@ test "All games is copied with the number of games in place of the squares" {
     Both at once: 0.84s with 36%
     """
 }
+
+test "All games of just one rests on six rounds, and is copied as over 1 game" {
+  tab = open_record([on_each("yyynny")])
+  expect showing(tab) == "All games" and tab.has_text(css("small"), "rests on six rounds")
+  tab.press_in("Copy result", "enter")
+  expect tab.copied() == """
+    Did You Do That? Prime suspect
+    Over 1 game
+    Delay: 1s
+    Interference: 40%
+    Both at once: 0.7s with 30%
+    """
+}

@@ -1,8 +1,7 @@
-import test_tabs { BoundingBox, BrowserTab, css, open_tab, role, wait }
-import ./opening { hopeless, in_old_format, open_page, perfect }
-import ./playing { begin_game, play, show_record, suspects, warm_up, wiggle }
+import test_tabs { css, open_tab, role, wait }
+import ./opening { hopeless, in_old_format, open_page, open_record, perfect }
+import ./playing { show_record, wiggle }
 import ./pose { Spot }
-import ./speaker { SilentSpeaker, Speaker }
 import ./watching { fingertip, fingertips, heading }
 
 with test_tabs
@@ -75,176 +74,17 @@ test "a jiggle on the spot is asked to be bigger" {
   expect tab.is_visible("Bigger moves!") and heading(tab) == "Show them how you move"
 }
 
-// A drag can't scroll the page while the shelf is showing, so everything has to fit.
-test "the shelf and the bench fit the window" {
-  set_time_limit(120s)
-  tab = open_tab("/")
-  for (width, height) in [
-    (320, 560), (375, 660), (390, 740), (667, 340), (844, 390), (768, 1024), (1366, 620),
-  ] {
-    tab.resize(width, height)
-    expect tab.bounding_box(css("main")).height == F64(height)
-    expect not tab.overflows_horizontally(css("html"))
-  }
-}
-
-// Everything at the shelf that's there to be read or pressed.
-const labels =
-  "h1, h2, p, button:not(.pick), figcaption, .tally > *, .name, .key, .tag, .trace span, .guest"
-
-fn expect_to_fit(tab: BrowserTab, width: Int, height: Int) {
-  tab.resize(width, height)
-  expect tab.bounding_box(css("main")).height == F64(height)
-  expect not tab.overflows_horizontally(css("html, h1, h2, p, button, figcaption, .tag"))
-  boxes = tab.bounding_boxes(css(labels))
-  for i, box in boxes {
-    expect 0.0 <= box.x <= F64(width) - box.width and 0.0 <= box.y <= F64(height) - box.height
-    expect boxes[..i].filter(other => other.overlaps(box)) == []
-  }
-
-  // The wall cuts off whatever hangs below it.
-  wall = tab.bounding_box(css(".wall"))
-  expect tab.bounding_boxes(css(".name, .key, .tag")).all(box => box.y + box.height <= wall.height)
-}
-
-fn pick_a_neighbor(tab: BrowserTab, delay_ms: Int) {
-  obedient = suspects(tab, delay_ms)[0]
-  tab.press("{if obedient == 4 { 4 } else { obedient + 2 }}")
-  wait(500ms)
-  expect tab.texts(css(".tag")).sorted() == ["This was you", "✗ A replay"]
-}
-
-test "on a small phone, all the words are whole after the obedient box's neighbor is picked"
-    with Speaker = SilentSpeaker {} {
-  set_time_limit(3m)
-  tab = begin_game()
-  pick_a_neighbor(tab, delay_ms: 200)
-  for (width, height) in [(568, 270), (320, 560), (667, 340)] { expect_to_fit(tab, width, height) }
-}
-
-fn expect_to_fit_anywhere(tab: BrowserTab) {
-  for (width, height) in [
-    (568, 270), (568, 320), (600, 340), (360, 640), (320, 560), (375, 660), (667, 340), (844, 390),
-    (768, 1024), (1366, 620),
-  ] {
-    expect_to_fit(tab, width, height)
-  }
-
-  // A small window is quicker to draw.
-  tab.resize(568, 270)
-}
-
-test "at every stage and size, each label at the shelf is whole, and clear of the others"
-    with Speaker = SilentSpeaker {} {
-  set_time_limit(10m)
-  tab = open_page([hopeless])
-  tab.set_frame_rate(10)
-  expect_to_fit_anywhere(tab)
-
-  tab.press_in(each("Start", "Guest game"), "enter")
-  tab.key_down("left")
-  wait(500ms)
-  expect tab.is_visible("You’re at the edge")
-  expect_to_fit_anywhere(tab)
-  tab.key_up("left")
-  wiggle(tab, 4)
-  expect_to_fit_anywhere(tab)
-
-  tab.press_in("Begin round 1", "enter")
-  wiggle(tab, 2)
-  expect tab.is_visible("That’s enough to go on")
-  expect_to_fit_anywhere(tab)
-  wait(10s)
-  expect_to_fit_anywhere(tab)
-  tab.press("1")
-  tab.press("enter")
-  tab.press("1")
-  expect heading(tab) == "Too little to go on"
-  expect_to_fit_anywhere(tab)
-
-  // The third round has the longest messages.
-  tab.press("enter")
-  play(tab, "y")
-  pick_a_neighbor(tab, delay_ms: 140)
-  expect_to_fit_anywhere(tab)
-}
-
-const tight_windows = [(540, 720), (540, 680), (480, 660), (412, 664), (640, 800), (568, 270)]
-
-fn expect_to_fit_tight_windows(tab: BrowserTab) {
-  for (width, height) in tight_windows { expect_to_fit(tab, width, height) }
-}
-
-test "upright windows that are wide for their height fit too, with touch or a mouse"
-    with Speaker = SilentSpeaker {} {
-  set_time_limit(5m)
-  tab = open_page([hopeless], has_touch: each(true, false))
-  tab.set_frame_rate(10)
-  expect_to_fit_tight_windows(tab)
-  tab.press_in("Start", "enter")
-  expect_to_fit_tight_windows(tab)
-  warm_up(tab)
-  expect_to_fit_tight_windows(tab)
-  pick_a_neighbor(tab, delay_ms: 200)
-  expect_to_fit_tight_windows(tab)
-}
-
+// Whether the shelf fits is checked in test/fit.mjs. This is about where the page is scrolled to.
 test "the title and the pad's caption both show after Play again, from far down the chart" {
   set_time_limit(5m)
-  tab = open_page([hopeless], has_touch: each(true, false))
+  (width, height) = each((540, 720), (540, 680), (480, 660), (412, 664), (640, 800), (568, 270))
+  tab = open_record([hopeless], window: (width, height), has_touch: each(true, false))
   tab.set_frame_rate(10)
-  (width, height) = tight_windows[each(0..tight_windows.size)]
-  tab.resize(width, height)
-  show_record(tab)
   tab.scroll_by(css("h2"), 0.0, 1_000.0)
   expect tab.bounding_box(css("h1")).y < 0.0
   tab.click("Play again")
   for box in tab.bounding_boxes(css("h1, .pad figcaption")) {
     expect 0.0 <= box.y <= F64(height) - box.height
-  }
-}
-
-// Where the shelf is in windows of many sizes, in all of which the message's button has to be
-// whole, and clear of all else.
-fn shelf_places(tab: BrowserTab) -> List<BoundingBox> {
-  sizes = [(1366, 620), (650, 900), (600, 570), (375, 660), (320, 560), (600, 340), (568, 270)]
-  sizes.map(((width, height)) => {
-    tab.resize(width, height)
-    expect tab.bounding_box(css("main")).height == F64(height)
-    expect not tab.overflows_horizontally(css("html, .message button"))
-    button = tab.bounding_box(css(".message button"))
-    others = tab.bounding_boxes(css(".wall, h2, p, figure, svg"))
-    expect button.y + button.height <= F64(height) and not others.any(box => box.overlaps(button))
-    tab.bounding_box(css(".place:first-child"))
-  })
-}
-
-test "No idea covers nothing, and the shelf stays put as it comes and goes"
-    with Speaker = SilentSpeaker {} {
-  set_time_limit(10m)
-  tab = open_tab("/")
-  tab.set_frame_rate(10)
-  tab.press_in("Start", "enter")
-  wiggle(tab, 4)
-  places = shelf_places(tab)
-
-  tab.press_in("Begin round 1", "enter")
-  expect tab.is_visible("No idea") and shelf_places(tab) == places
-  play(tab, "y?")
-  wiggle(tab, 11)
-  expect heading(tab) == "Time’s up. Which one was you?" and shelf_places(tab) == places
-  tab.press("0")
-  wait(500ms)
-  expect heading(tab) == "Fair enough" and shelf_places(tab) == places
-  tab.press("enter")
-  expect tab.has_text(css(".message"), "yours will bluff") and shelf_places(tab) == places
-}
-
-test "the first screen's three buttons also fit windows of middling size" {
-  set_time_limit(120s)
-  tab = open_page([hopeless])
-  for (width, height) in [(650, 900), (820, 580), (1024, 600), (1110, 600)] {
-    expect_to_fit(tab, width, height)
   }
 }
 

@@ -51,9 +51,9 @@ view Page() {
       <header>
         <div class="title">
           <h1>"Did " <em>"You"</em> " Do That?"</h1>
-          if game.is_guest { <span class="guest">"Playing as a guest"</span> }
+          if game.has_guest { <span class="guest">"Playing as a guest"</span> }
         </div>
-        if game.stage is :playing(session) { <Tally session={session}/> }
+        if game.stage is :playing(session, _) { <Tally session={session}/> }
         if @is_at_shelf {
           <button
             class="ghost icon"

@@ -12,17 +12,17 @@ pub view Bench() {
   <div class="bench">
     <div class="middle"><Message/></div>
     match game.stage {
-      :warming_up(warming) => <Pad progress={warming.progress()}/>
-      :playing(session) if session.verdict is none => {
+      :warming_up(warming, _) => <Pad progress={warming.progress()}/>
+      :playing(session, _) if session.verdict is none => {
         <Pad progress={session.round.evidence().progress(telling_ticks)}/>
         <Fuse ticks_left={round_ticks - session.round.ticks()}/>
       }
-      :playing(session) if session.scored_verdict() is some(verdict) => {
+      :playing(session, _) if session.scored_verdict() is some(verdict) => {
         <Traces round={session.round} pick={verdict.pick}/>
       }
       else => <Pad/>
     }
-    <Dials twist={if game.stage is :playing(session) { session.round.twist } else { Twist {} }}/>
+    <Dials twist={if game.stage is :playing(session, _) { session.round.twist } else { Twist {} }}/>
   </div>
 }
 

@@ -16,20 +16,27 @@ const longest_frame_ms = 125.0
 // Before the rounds begin, this is the box that follows the hand.
 pub const greeter = 3
 
+// A guest's game goes as if there were no record, and is never saved.
+pub type Player = owner | guest
+
 // What the last screen is about. A game stays on it even if another tab drops it from the record.
 pub type Showing = all_games | kept(Game) | guest(Answers)
 
 pub type Stage =
   | welcome
-  | warming_up(WarmUp)
-  | ready(Recording)
-  | playing(Session)
+  | warming_up(WarmUp, Player)
+  | ready(Recording, Player)
+  | playing(Session, Player)
   | results(Showing)
 
 pub var stage = Stage.welcome
 
 // This holds from a guest's warm-up until their chart is left.
-pub var is_guest = false
+pub live has_guest = match @stage {
+  :welcome => false
+  :warming_up(_, player) | :ready(_, player) | :playing(_, player) => player == :guest
+  :results(showing) => showing is :guest(_)
+}
 
 // The time since the stage began, or since the last pick, for animations.
 pub var ticks = 0
@@ -45,24 +52,23 @@ fn enter(take next: Stage) {
   @ticks = 0
 }
 
-pub fn warm_up(for_guest: Bool = false) {
-  @is_guest = for_guest
+pub fn warm_up(player: Player) {
   controls.center_hand()
-  enter(:warming_up(WarmUp()))
+  enter(:warming_up(WarmUp(), player))
 }
 
 pub fn begin() {
-  :ready(recording) = @stage else return
+  :ready(recording, player) = @stage else return
   controls.center_hand()
   history.catch_up()
-  past = if @is_guest { List<Trial>() } else { history.record.answers() }
-  enter(:playing(Session(recording, seed: Random.below(1 << 48), past)))
+  past = if player == :guest { List<Trial>() } else { history.record.answers() }
+  enter(:playing(Session(recording, seed: Random.below(1 << 48), past), player))
 }
 
 pub fn can_pick(box: BoxId) -> Bool {
   match @stage {
     :welcome => not @dismissed.has(box)
-    :playing(session) => session.verdict is none
+    :playing(session, _) => session.verdict is none
     else => false
   }
 }
@@ -75,14 +81,14 @@ pub fn pick(box: BoxId) {
 pub fn say_no_idea() { answer(none) }
 
 fn answer(box: BoxId?) {
-  if edit @stage is :playing(session) and session.verdict is none {
+  if edit @stage is :playing(session, player) and session.verdict is none {
     session.pick(box)
     @ticks = 0
     if session.scored_verdict() is some(verdict) { sound_verdict(verdict, session.round.obedient) }
 
     // It's saved now, so that a reload before the chart doesn't lose the game.
     if Answers.of(session.trials) is some(trials) {
-      @finished = if @is_guest { :guest(trials) } else { :kept(history.add(trials)) }
+      @finished = if player == :guest { :guest(trials) } else { :kept(history.add(trials)) }
     }
   }
 }
@@ -90,7 +96,7 @@ fn answer(box: BoxId?) {
 fn pick_greeter(box: BoxId) {
   if box == greeter {
     sound.chime()
-    warm_up()
+    warm_up(:owner)
   } else {
     sound.clack(after_ms: switch_off_ticks * tick_ms)
     @dismissed[box] = @ticks
@@ -108,16 +114,13 @@ fn sound_verdict(verdict: Verdict, obedient: BoxId) {
 }
 
 pub fn deal_next() {
-  if edit @stage is :playing(session) and session.verdict is not none {
+  if edit @stage is :playing(session, _) and session.verdict is not none {
     session.deal_next()
     controls.center_hand()
   }
 }
 
-pub fn show(showing: Showing) {
-  @is_guest = showing is :guest(_)
-  enter(:results(showing))
-}
+pub fn show(showing: Showing) { enter(:results(showing)) }
 
 pub fn show_finished() {
   if @finished is some(showing) { show(showing) }
@@ -149,10 +152,10 @@ task run_clock {
 fn tick() {
   gesture = controls.tick()
   @ticks += 1
-  if edit @stage is :playing(session) { session.tick(controls.hand.at) }
-  if edit @stage is :warming_up(warming) {
+  if edit @stage is :playing(session, _) { session.tick(controls.hand.at) }
+  if edit @stage is :warming_up(warming, player) {
     warming.tick(gesture)
     controls.set_hand(warming.hand)
-    if warming.recording() is some(recording) { enter(:ready(recording)) }
+    if warming.recording() is some(recording) { enter(:ready(recording, player)) }
   }
 }

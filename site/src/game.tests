@@ -1,6 +1,9 @@
 import math { tau }
 import test_tabs { BrowserTab, css, open_tab, wait }
-import ./opening { hopeless, in_old_format, on_each, open_page, open_record, perfect, record_key, saved_answers, store_record, two_games }
+import ./opening {
+  hopeless, in_old_format, on_each, open_page, open_record, perfect, record_key, saved_answers,
+  store_record, two_games,
+}
 import ./playing { choose, circle, dials_through, forget_shown, play, show_record, start, wiggle }
 import ./pose { Spot }
 import ./speaker { SilentSpeaker, Speaker }

@@ -1,6 +1,11 @@
 import test_tabs { css, open_tab }
-import ./opening { hopeless, in_old_format, old_key, on_each, open_page, open_record, perfect, record_key, saved_answers, store_record, two_games, uneven }
-import ./playing { begin_game, choose, dials_through, forget_shown, play, show_record, start, warm_up, wiggle }
+import ./opening {
+  hopeless, in_old_format, old_key, on_each, open_page, open_record, perfect, record_key,
+  saved_answers, store_record, two_games, uneven,
+}
+import ./playing {
+  begin_game, choose, dials_through, forget_shown, play, show_record, start, warm_up, wiggle,
+}
 import ./speaker { SilentSpeaker, Speaker }
 import ./watching { heading, showing, tips }
 

@@ -10,9 +10,9 @@ pub view Message() {
   <div class="message" aria-live="polite">
     match game.stage {
       :welcome => <Welcome/>
-      :warming_up(_) => <WarmUp/>
-      :ready(_) => <Ready/>
-      :playing(session) => <RoundMessage session={session}/>
+      :warming_up(_, _) => <WarmUp/>
+      :ready(_, _) => <Ready/>
+      :playing(session, _) => <RoundMessage session={session}/>
       :results(_) => {}
     }
   </div>
@@ -24,10 +24,10 @@ view Welcome() {
     "Wiggle your pointer, and pick it out. Then see how long you can keep finding it, as it lags, veers and gets ideas of its own."
   </p>
   <div class="row" class.crowded={not history.record.games.is_empty()}>
-    <button class="primary" autofocus on.click={game.warm_up()}>"Start"</button>
+    <button class="primary" autofocus on.click={game.warm_up(:owner)}>"Start"</button>
     if not history.record.games.is_empty() {
       <button on.click={game.show(:all_games)}>"Your record"</button>
-      <button on.click={game.warm_up(for_guest: true)}>"Guest game"</button>
+      <button on.click={game.warm_up(:guest)}>"Guest game"</button>
     }
   </div>
 }

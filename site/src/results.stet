@@ -18,6 +18,7 @@ pub view Results(showing: Showing) {
   var notice = ""
 
   live games = history.record.games
+  live is_guest = showing is :guest(_)
   live trials = match showing {
     :all_games => history.record.answers()
     :kept(kept) => kept.trials
@@ -90,13 +91,13 @@ pub view Results(showing: Showing) {
         }
       </dl>
       <div class="row">
-        <button class="primary" on.click={game.warm_up(for_guest: game.is_guest)}>
+        <button class="primary" on.click={game.warm_up(if @is_guest { :guest } else { :owner })}>
           "Play again"
         </button>
-        if game.is_guest {
+        if @is_guest {
           <button on.click={show_record()}>"Your record"</button>
         } else if not @games.is_empty() {
-          <button on.click={game.warm_up(for_guest: true)}>"Guest game"</button>
+          <button on.click={game.warm_up(:guest)}>"Guest game"</button>
         }
         <button on.click={copy_result(wording.brag(@trials, @pooled_games))}>"Copy result"</button>
         <span role="status">{@notice}</span>
@@ -104,7 +105,7 @@ pub view Results(showing: Showing) {
       <small>{wording.small_print(@trials)}</small>
     </div>
     <div class="charts">
-      if game.is_guest {
+      if @is_guest {
         <Chart trials={@trials} earlier={none}/>
       } else {
         <tabs.Panel id="record" tabindex="-1">

@@ -15,14 +15,14 @@ fn pose_of(box: BoxId) -> Pose {
     :welcome if game.dismissed.get(box) is some(tick) =>
       switching_off(doodle(box, tick), game.ticks - tick)
     :welcome => waving(doodle(box, game.ticks))
-    :warming_up(_) => if box == greeter {
+    :warming_up(_, _) => if box == greeter {
       waving(hand, mood: :caught)
     } else {
       shut(hand, :watchful)
     }
-    :ready(_) => shut(hand, :sly)
+    :ready(_, _) => shut(hand, :sly)
     :results(_) => shut(hand, :asleep)
-    :playing(session) => pose_in(session, box, hand, game.ticks)
+    :playing(session, _) => pose_in(session, box, hand, game.ticks)
   }
 }
 
@@ -32,7 +32,7 @@ pub view Shelf() {
       <div class="place">
         <Machine box={box} pose={pose_of(box)}/>
         if game.can_pick(box) { <PickButton box={box}/> }
-        if game.stage is :playing(session) and session.scored_verdict() is some(verdict) {
+        if game.stage is :playing(session, _) and session.scored_verdict() is some(verdict) {
           <Tag is_obedient={box == session.round.obedient} is_picked={box == verdict.pick}/>
         }
       </div>

@@ -154,8 +154,7 @@ fn tick() {
   @ticks += 1
   if edit @stage is :playing(session, _) { session.tick(controls.hand.at) }
   if edit @stage is :warming_up(warming, player) {
-    warming.tick(gesture)
-    controls.set_hand(warming.hand)
+    if warming.watch(gesture, controls.hand) is some(fitted) { controls.set_hand(fitted) }
     if warming.recording() is some(recording) { enter(:ready(recording, player)) }
   }
 }

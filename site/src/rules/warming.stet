@@ -16,7 +16,6 @@ const settling_ticks = 15
 const longest_wait_ticks = 50
 
 pub type WarmUp {
-  pub readonly hand: Hand,
   track: Track,
   gestures: List<Gesture> = [],
   sweeps: Sweeps,
@@ -24,33 +23,33 @@ pub type WarmUp {
   idle_ticks: Int = 0,
 }
 
-pub fn WarmUp.new() -> WarmUp {
-  WarmUp { hand: Hand(), track: Track(Point {}), sweeps: Sweeps() }
-}
+pub fn WarmUp.new() -> WarmUp { WarmUp { track: Track(Point {}), sweeps: Sweeps() } }
 
-pub fn WarmUp.tick(edit self, gesture: Gesture) {
-  @follow(gesture)
+// Takes the hand just after `gesture` has moved it. If its reach doesn't suit this warm-up's
+// sweeps, returns the hand that's to take its place.
+pub fn WarmUp.watch(edit self, gesture: Gesture, hand: Hand) -> Hand? {
+  _ = @track.add(hand.at)
   @ticks_to_settle = max(0, @ticks_to_settle - 1)
   @idle_ticks = if gesture == Gesture {} { @idle_ticks + 1 } else { 0 }
-  if @idle_ticks > longest_wait_ticks { return }
+  if @idle_ticks > longest_wait_ticks { return none }
 
   @gestures.push(gesture)
   @sweeps.add(gesture.across, gesture.down)
   fitted = Hand(@sweeps.widest)
-  if fitted.units_per_pixel != @hand.units_per_pixel { @go_over_again(fitted) }
+  if fitted.units_per_pixel == hand.units_per_pixel { none } else { @go_over_again(fitted) }
 }
 
-fn WarmUp.follow(edit self, gesture: Gesture) {
-  @hand.tick(gesture)
-  _ = @track.add(@hand.at)
-}
-
-// Records the whole warm-up afresh, as if the hand had had the new reach from the start.
-fn WarmUp.go_over_again(edit self, take fitted: Hand) {
-  @hand = fitted
+// Records the whole warm-up afresh, as if the hand had had the new reach from the start, and
+// returns the hand as it would be by now.
+fn WarmUp.go_over_again(edit self, take fitted: Hand) -> Hand {
   @track = Track(Point {})
   @ticks_to_settle = settling_ticks
-  for gesture in copy @gestures { @follow(gesture) }
+  for gesture in @gestures {
+    fitted.tick(gesture)
+    _ = @track.add(fitted.at)
+  }
+
+  fitted
 }
 
 pub fn WarmUp.progress(self) -> Progress { @track.progress(warm_up_ticks) }

@@ -31,7 +31,17 @@ fn Sweep.gesture(self, tick: Int) -> Gesture {
   Gesture { across: to.0 - from.0, down: to.1 - from.1 }
 }
 
-fn finished(take warm_up: WarmUp, sweep: Sweep) -> WarmUp {
+// A warm-up and the hand that it watches, put together as the page does.
+type Warming { watcher: WarmUp = WarmUp(), hand: Hand = Hand() }
+
+fn Warming.tick(edit self, gesture: Gesture) {
+  @hand.tick(gesture)
+  if @watcher.watch(gesture, @hand) is some(fitted) { @hand = fitted }
+}
+
+fn Warming.recording(self) -> Recording? { @watcher.recording() }
+
+fn finished(take warm_up: Warming, sweep: Sweep) -> Warming {
   var tick = 0
   while warm_up.recording() is none {
     warm_up.tick(sweep.gesture(tick))
@@ -41,7 +51,7 @@ fn finished(take warm_up: WarmUp, sweep: Sweep) -> WarmUp {
   warm_up
 }
 
-fn played(warm_up: WarmUp, twist: Twist, seed: Int, gesture_at: fn(Int) -> Gesture) -> Round {
+fn played(warm_up: Warming, twist: Twist, seed: Int, gesture_at: fn(Int) -> Gesture) -> Round {
   var rng = random.new(seed), hand = warm_up.hand.centered()
   var round = Round(twist, Habits(warm_up.recording() else panic("it isn't over")), edit rng)
   for tick in 0..round_ticks {
@@ -53,7 +63,7 @@ fn played(warm_up: WarmUp, twist: Twist, seed: Int, gesture_at: fn(Int) -> Gestu
 }
 
 // How many pixels across the reach is in a round, going by how far the pointer moves the hand.
-fn reach_after(warm_up: WarmUp) -> Int {
+fn reach_after(warm_up: Warming) -> Int {
   var hand = warm_up.hand.centered()
   hand.tick(Gesture { across: 100.0 })
   for _ in 0..50 { hand.tick(Gesture {}) }
@@ -63,7 +73,7 @@ fn reach_after(warm_up: WarmUp) -> Int {
 test "the reach has room for any sweep that's made in the warm-up, and not much more" (
   sweep: Sweep,
 ) {
-  pixels = reach_after(finished(WarmUp(), sweep))
+  pixels = reach_after(finished(Warming {}, sweep))
   if sweep.pixels > 290 {
     expect sweep.pixels <= pixels <= sweep.pixels * 3 / 2
   } else {
@@ -80,7 +90,7 @@ test "a box that bluffs follows the warm-up's sweep all the way, from the round'
   line = Sweep { ..sweep, roundness: 0 }
   again = Sweep { ..line, phase: round_phase }
   twist = Twist { delay_ticks: 60, bluffs: true }
-  round = played(finished(WarmUp(), line), twist, seed, tick => again.gesture(tick))
+  round = played(finished(Warming {}, line), twist, seed, tick => again.gesture(tick))
   for tick in 200..=round_ticks {
     expect round.finger_at(round.obedient, tick).units_to(round.hand[tick - 60]) <= 1
   }
@@ -94,7 +104,7 @@ fn distance_gone(round: Round, box: BoxId) -> F64 {
 test "at any fitted reach, decoys go as far as the warm-up's sweep would" (sweep: Sweep, seed: u8) {
   set_time_limit(120s)
   wide = Sweep { ..sweep, pixels: max(291, sweep.pixels), roundness: 0 }
-  warm_up = finished(WarmUp(), wide)
+  warm_up = finished(Warming {}, wide)
   gestures = List.filled_by(round_ticks, tick => wide.gesture(tick))
   pixels = gestures.sum(gesture => gesture.across.hypot(gesture.down))
   swept = pixels * 20_000.0 / F64(reach_after(warm_up))
@@ -107,7 +117,7 @@ test "at any fitted reach, decoys go as far as the warm-up's sweep would" (sweep
 test "decoys go as far as the obedient finger, for an 800 pixel sweep from its middle or its end" {
   set_time_limit(120s)
   sweep = Sweep { pixels: 800, degrees: each(0, 90, 45), phase: each(0, 25) }
-  warm_up = finished(WarmUp(), sweep)
+  warm_up = finished(Warming {}, sweep)
   for seed in 0..10 {
     round = played(warm_up, Twist { delay_ticks: 20 }, seed, tick => sweep.gesture(tick))
     obeyed = distance_gone(round, round.obedient)
@@ -118,7 +128,7 @@ test "decoys go as far as the obedient finger, for an 800 pixel sweep from its m
 }
 
 test "a slow sweep isn't cut short by the end of the warm-up" {
-  var warm_up = WarmUp(), tick = 0
+  var warm_up = Warming {}, tick = 0
   while warm_up.recording() is none {
     warm_up.tick(Gesture { across: if tick / 200 % 2 == 0 { 4.0 } else { -4.0 } })
     tick += 1
@@ -128,7 +138,7 @@ test "a slow sweep isn't cut short by the end of the warm-up" {
 }
 
 test "a single trip doesn't widen the reach, whichever way it goes" (degrees: u8, sweep: Sweep) {
-  var warm_up = WarmUp()
+  var warm_up = Warming {}
   turn = F64(degrees).to_radians()
   for _ in 0..60 {
     warm_up.tick(Gesture { across: 10.0 * turn.cos(), down: 10.0 * turn.sin() })
@@ -143,7 +153,7 @@ fn jerky(sweep: Sweep, tick: Int) -> Gesture {
 }
 
 test "the recording is as if the hand had had the fitted reach all along" (sweep: Sweep) {
-  var warm_up = WarmUp(), ticks = 0
+  var warm_up = Warming {}, ticks = 0
   while warm_up.recording() is none {
     warm_up.tick(jerky(sweep, ticks))
     ticks += 1
@@ -158,17 +168,23 @@ test "the recording is as if the hand had had the fitted reach all along" (sweep
   expect warm_up.recording()?.track == track
 }
 
+test "the reach that was fitted for the game before leaves no trace in a warm-up" (sweep: Sweep) {
+  fresh = finished(Warming {}, sweep)
+  later = finished(Warming { hand: Hand(800) }, sweep)
+  expect later.recording() == fresh.recording() and later.hand == fresh.hand
+}
+
 test "only the start of a long wait is kept, but the hand doesn't stay at the edge for all of it" {
-  var warm_up = WarmUp()
+  var warm_up = Warming {}
   warm_up.tick(Gesture { across: 500.0 })
   expect warm_up.hand.is_at_edge()
   for _ in 0..10_000 { warm_up.tick(Gesture {}) }
-  expect warm_up.gestures.size == 51 and not warm_up.hand.is_at_edge()
+  expect warm_up.watcher.gestures.size == 51 and not warm_up.hand.is_at_edge()
 }
 
 test "a round is scored only if it strays 40% of the way to the fitted edge" (sweep: Sweep) {
   set_time_limit(120s)
-  warm_up = finished(WarmUp(), sweep)
+  warm_up = finished(Warming {}, sweep)
   for (share, is_scored) in [(0.38, false), (0.42, true)] {
     step = share * F64(reach_after(warm_up)) / 100.0
     round = played(warm_up, Twist {}, 1, tick => {
@@ -181,13 +197,13 @@ test "a round is scored only if it strays 40% of the way to the fitted edge" (sw
 }
 
 test "the arrow keys don't widen the reach, and cross it in the same time however wide it is" {
-  var warm_up = WarmUp()
+  var warm_up = Warming {}
   for tick in 0..1_000 {
     warm_up.tick(Gesture { keys: Point { x: if tick / 200 % 2 == 0 { 1 } else { -1 } } })
   }
 
   expect reach_after(warm_up) == 286
-  var narrow = Hand(), wide = finished(WarmUp(), Sweep { pixels: 800 }).hand.centered()
+  var narrow = Hand(), wide = finished(Warming {}, Sweep { pixels: 800 }).hand.centered()
   for _ in 0..30 {
     narrow.tick(Gesture { keys: Point { x: 1 } })
     wide.tick(Gesture { keys: Point { x: 1 } })
@@ -196,12 +212,12 @@ test "the arrow keys don't widen the reach, and cross it in the same time howeve
 }
 
 test "after a tremor and one move, the decoys go places, and a still hand is unscored" {
-  var warm_up = WarmUp()
+  var warm_up = Warming {}
   for tick in 0..1_000 {
     warm_up.tick(Gesture { across: [3.0, 0.0, 0.0, 0.0, -3.0, 0.0, 0.0, 0.0][tick % 8] })
   }
 
-  expect warm_up.progress() == :too_cramped
+  expect warm_up.watcher.progress() == :too_cramped
   for _ in 0..20 {
     if warm_up.recording() is none { warm_up.tick(Gesture { across: 5.0 }) }
   }

@@ -68,8 +68,8 @@ pub fn next_rung(trials: [Trial], start: Start = :afresh) -> Rung {
   }
 
   last = trials.last() else return if start is :resumed(rung) { rung } else { 1 }
-  strides = if trials.size >= 2 { trials[trials.size - 2].is_right } else { start == :afresh }
-  change = if not last.is_right { -1 } else if strides { 2 } else { 1 }
+  climbs_two = if trials.size >= 2 { trials[trials.size - 2].is_right } else { start == :afresh }
+  change = if not last.is_right { -1 } else if climbs_two { 2 } else { 1 }
   (last.level.rung + change).clamp(1, top_rung)
 }
 
@@ -99,23 +99,34 @@ fn is_found_on(trials: [Trial], rung: Int) -> Bool {
   trials.any(trial => trial.is_right and trial.level.rung == rung)
 }
 
-// Takes one ladder's trials, and finds the limit that explains the most answers. A tie goes to the
-// lower limit, since a right answer may be a lucky guess. But if rung 1 wasn't played, 0 gives way
-// to the lowest rung that ties with it and on which the box was found.
-pub fn limit_of(trials: [Trial]) -> Limit {
-  claim every other in 0..=top_rung {
-    answers_explained(trials, other) <= answers_explained(trials, result)
+spec fn explains_the_most(trials: [Trial], rung: Int) -> Bool {
+  every other in 0..=top_rung {
+    answers_explained(trials, other) <= answers_explained(trials, rung)
   }
+}
 
-  spec most = answers_explained(trials, result)
-  claim if answers_explained(trials, 0) == most and every trial in trials { trial.level.rung > 1 } {
-    (result == 0 or is_found_on(trials, result)) and every trial in trials {
-      not trial.is_right
-        or answers_explained(trials, trial.level.rung) < most
-        or 0 < result <= trial.level.rung
-    }
+spec fn never_played_rung_1(trials: [Trial]) -> Bool {
+  every trial in trials { trial.level.rung > 1 }
+}
+
+// Rung 1 wasn't played, and 0 ties with this rung, on which the box was found.
+spec fn wins_a_tie_with_0(trials: [Trial], rung: Int) -> Bool {
+  never_played_rung_1(trials)
+    and explains_the_most(trials, 0)
+    and explains_the_most(trials, rung)
+    and any trial in trials { trial.is_right and trial.level.rung == rung }
+}
+
+// Takes one ladder's trials, and finds the limit that explains the most answers. A tie goes to the
+// lowest, since a right answer may be a lucky guess. But if any rung wins a tie with 0, the limit
+// is the lowest that does.
+pub fn limit_of(trials: [Trial]) -> Limit {
+  claim explains_the_most(trials, result)
+  claim if any rung in 1..=top_rung { wins_a_tie_with_0(trials, rung) } {
+    wins_a_tie_with_0(trials, result)
+      and every lower in 0..result { not wins_a_tie_with_0(trials, lower) }
   } else {
-    every lower in 0..result { answers_explained(trials, lower) < most }
+    every lower in 0..result { not explains_the_most(trials, lower) }
   }
 
   skips_rung_1 = trials.all(trial => trial.level.rung > 1)
@@ -174,8 +185,7 @@ spec fn lead_between(trials: [Trial], low: Int, high: Int) -> Int {
 // didn't play rung 1.
 pub proof fn a_limit_weighs_hits_against_misses(trials: [Trial], other: Limit) {
   spec limit = limit_of(trials)
-  spec is_spared_0 = lead_between(trials, 0, limit) == 0
-    and every trial in trials { trial.level.rung > 1 }
+  spec is_spared_0 = lead_between(trials, 0, limit) == 0 and never_played_rung_1(trials)
   spec least_lead = if is_spared_0 { 0 } else { 1 }
   claim if other < limit { lead_between(trials, other, limit) >= least_lead }
   claim if other > limit { lead_between(trials, limit, other) <= 0 }
@@ -188,7 +198,7 @@ pub proof fn a_limit_weighs_hits_against_misses(trials: [Trial], other: Limit) {
 // more often than they hit on the way up to every rung where they found the box.
 pub proof fn a_limit_of_0_is_deserved(trials: [Trial], hit: Trial) {
   require trials.has(hit) and hit.is_right
-  require every trial in trials { trial.level.rung > 1 }
+  require never_played_rung_1(trials)
   claim limit_of(trials) > 0 or lead_between(trials, 0, hit.level.rung) < 0
 
   raising_a_limit_gains_the_lead(trials, 0, hit.level.rung)

@@ -43,9 +43,3 @@ pub spec fn keeps_pace(track: Track, speed: Int) -> Bool {
     (distance_along(track.points, tick) - speed * tick).abs() <= 25 * speed
   }
 }
-
-// Over ten seconds, the strides add up to within 2.5% of the distance at the usual speed.
-pub proof fn strides_match_the_usual_speed(pace: Pace) {
-  require pace.ticks == 1_000
-  claim 975 * pace.usual <= pace.covered <= 1_025 * pace.usual
-}

@@ -1,11 +1,10 @@
 // The final chart. Delay runs across it and interference up it, so each ladder is a ray from the
 // corner, and the player's three limits outline the region in which a finger still feels like
 // theirs.
-import widgets/floating
-import widgets/tooltips
 import ./pose { Spot }
 import ./rules/findings { Finding, Mark, chart_top, finding_on, green_degrees, marks_of }
 import ./rules/ladder { Ladder, Limit, Rung, Trial }
+import ./tips { FigureWithTips }
 import ./wording
 
 const corner = Spot { x: 80.0, y: 350.0 }
@@ -55,34 +54,12 @@ fn label_spot(trials: [Trial], top: Rung) -> Spot? {
 }
 
 pub view Chart(trials: [Trial], earlier: List<Trial>?) {
-  var lost_tip: Text? = none
-
   live top = chart_top(trials, earlier else [])
   live doubts = Ladder.all
     .map(ladder => finding_on(ladder, trials))
     .filter(found => found.range.low < found.range.high)
 
-  // Tooltips gives up at any scroll, even the one that brings a focused mark into view. So if its
-  // tip hasn't come after its usual delay, this shows one in its place.
-  action stand_in_for_tip() {
-    restart if running
-
-    await sleep(400ms)
-    (tip, _) = Window.find(".mark:focus", "data-tip").first() else return
-    is_showing = Window.find("[role=tooltip]", "").any(((text, _)) => text == tip)
-    if is_showing or Window.find(".mark:focus-visible", "").is_empty() { return }
-
-    @lost_tip = tip
-    _ = await Window.wait_for_input(takes_escape: true)
-    @lost_tip = none
-  }
-
-  fn hide_lost_tip() {
-    stand_in_for_tip.stop()
-    @lost_tip = none
-  }
-
-  <figure class="chart" on.focusin={stand_in_for_tip()} on.focusout={hide_lost_tip()}>
+  <FigureWithTips class="chart">
     <svg viewBox="0 0 510 414" role="group" aria-label="Your answers, by delay and interference">
       <Axes top={@top}/>
       <text class="place-name stranger" x={corner.x + width - 10.0} y="58">"Someone else"</text>
@@ -96,34 +73,11 @@ pub view Chart(trials: [Trial], earlier: List<Trial>?) {
         <text class="place-name self" x={spot.x} y={spot.y + 8.0}>"You"</text>
       }
       <g>
-        for mark in marks_of(trials) { <Answers mark={mark} top={@top}/> }
+        for mark in marks_of(trials) { <LevelMark mark={mark} top={@top}/> }
       </g>
     </svg>
-    <figcaption>
-      <Key label="Found it"><Symbol hits={1} misses={0}/></Key>
-      <Key label="Fooled"><Symbol hits={0} misses={1}/></Key>
-      <Key label="Some of each"><Symbol hits={1} misses={1}/></Key>
-      <Key label="Still feels like you">
-        <rect class="region" x="-11" y="-11" width="22" height="22"/>
-      </Key>
-      if not @doubts.is_empty() {
-        <Key label="Could be"><path class="bands" d="M -4 0 h 8"/></Key>
-      }
-      if earlier is not none {
-        <Key label="The game before"><path class="earlier" d="M -12 0 h 24"/></Key>
-      }
-    </figcaption>
-    <tooltips.Tooltips/>
-    if @lost_tip is some(tip) {
-      <floating.Panel
-        id="lost-tip"
-        anchor={:element(".mark:focus")}
-        placement={floating.Placement { align: :center }}
-      >
-        <div role="tooltip">{tip}</div>
-      </floating.Panel>
-    }
-  </figure>
+    <Key has_bands={not @doubts.is_empty()} has_earlier={earlier is not none}/>
+  </FigureWithTips>
 }
 
 view Axes(top: Rung) {
@@ -157,7 +111,8 @@ table badge_offset(ladder: Ladder) -> Spot {
   :both         => Spot { x: 18.0, y: 3.0 }
 }
 
-view Answers(mark: Mark, top: Rung) {
+// All the answers at one level.
+view LevelMark(mark: Mark, top: Rung) {
   live level = mark.level
   live count = mark.hits + mark.misses
   live tip = "{wording.amount(@level.ladder, @level.rung)}: found {mark.hits} of {@count}"
@@ -209,6 +164,23 @@ fn slice(degrees: Int) -> Text {
   "M 0 0 H -11 A 11 11 0 {if degrees > 180 { 1 } else { 0 }} 1 {end.written()} z"
 }
 
-view Key(label: Str, children: view()) {
+view Key(has_bands: Bool, has_earlier: Bool) {
+  <figcaption>
+    <Entry label="Found it"><Symbol hits={1} misses={0}/></Entry>
+    <Entry label="Fooled"><Symbol hits={0} misses={1}/></Entry>
+    <Entry label="Some of each"><Symbol hits={1} misses={1}/></Entry>
+    <Entry label="Still feels like you">
+      <rect class="region" x="-11" y="-11" width="22" height="22"/>
+    </Entry>
+    if has_bands {
+      <Entry label="Could be"><path class="bands" d="M -4 0 h 8"/></Entry>
+    }
+    if has_earlier {
+      <Entry label="The game before"><path class="earlier" d="M -12 0 h 24"/></Entry>
+    }
+  </figcaption>
+}
+
+view Entry(label: Str, children: view()) {
   <span><svg viewBox="-12 -12 24 24" aria-hidden="true">children()</svg>{label}</span>
 }

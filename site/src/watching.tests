@@ -1,5 +1,5 @@
 // Reads the page as a player would, for page tests.
-import test_tabs { BrowserTab, css }
+import test_tabs { BoundingBox, BrowserTab, css }
 import ./pose { Spot }
 
 // Where a box's fingertip is in its drawing.
@@ -65,4 +65,8 @@ pub fn bands(tab: BrowserTab) -> List<Text> {
 pub fn mark_at(tab: BrowserTab, position: Str) -> (Text, Text) {
   mark = `.mark[transform="translate(` + position + `)"]`
   (tab.name_of(css(mark)), tab.attribute(css("{mark} path"), "class") else "")
+}
+
+pub fn is_in_window(box: BoundingBox, wide: Int, high: Int) -> Bool {
+  0.0 <= box.x <= F64(wide) - box.width and 0.0 <= box.y <= F64(high) - box.height
 }

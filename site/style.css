@@ -12,6 +12,7 @@
   --ink: #1b1720;
   --cream: #fbf2dc;
   --dim: #aab9b8;
+  --dim-on-wall: #c3d2d0;
   --rule: #33444b;
   --gold: #f4b73f;
   --hit: #7fdca4;

@@ -50,7 +50,7 @@
 }
 
 .plot, .dot { overflow: visible }
-.plot text { fill: #c3d2d0; font-size: 0.72rem; text-anchor: end }
+.plot text { fill: var(--dim-on-wall); font-size: 0.72rem; text-anchor: end }
 g line { stroke: currentColor; stroke-width: 1.5 }
 .rule { stroke: rgb(255 255 255 / 0.18) }
 
@@ -60,7 +60,7 @@ g line { stroke: currentColor; stroke-width: 1.5 }
 
 footer { display: flex; flex-wrap: wrap; align-items: center; gap: 0.4rem 1rem; min-height: 2.2rem }
 
-.key { display: flex; flex-wrap: wrap; gap: 0 0.6rem; color: #c3d2d0; font-size: 0.82rem }
+.key { display: flex; flex-wrap: wrap; gap: 0 0.6rem; color: var(--dim-on-wall); font-size: 0.82rem }
 .key span { display: flex; align-items: center; gap: 0.2rem }
 .key svg { width: 0.9rem }
 

@@ -22,11 +22,11 @@
 }
 
 hgroup { display: grid; gap: 0.1rem }
-.showing { color: #c3d2d0; font-size: 0.95rem; font-weight: 700 }
+.showing { color: var(--dim-on-wall); font-size: 0.95rem; font-weight: 700 }
 
 h2 { margin: 0; color: var(--gold); font: 700 clamp(2rem, 3.6vw, 2.9rem) / 1.05 var(--font-heading) }
 p { margin: 0; font-size: 1.05rem }
-small { color: #c3d2d0 }
+small { color: var(--dim-on-wall) }
 
 dl { display: grid; gap: 0; margin: 0 }
 
@@ -40,10 +40,10 @@ dl > div {
   border-bottom: 1px solid rgb(255 255 255 / 0.18);
 }
 
-dt { color: #c3d2d0; font-size: 1rem; white-space: nowrap }
+dt { color: var(--dim-on-wall); font-size: 1rem; white-space: nowrap }
 dd { margin: 0; text-align: end }
 .limit { font-size: 1.3rem; font-weight: 700; line-height: 1.25 }
-.doubt { grid-column: 1 / -1; color: #c3d2d0; font-size: 0.88rem; line-height: 1.2rem }
+.doubt { grid-column: 1 / -1; color: var(--dim-on-wall); font-size: 0.88rem; line-height: 1.2rem }
 button { min-height: 2.8rem; padding-inline: 1rem; font-size: 1.05rem; font-weight: 700 }
 .forget { height: 2.2rem; min-height: 0; margin-left: auto; padding-inline: 0.9rem; font-size: 0.9rem }
 

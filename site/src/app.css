@@ -52,13 +52,3 @@ h1 em { color: var(--gold) }
   font-weight: 700;
   white-space: nowrap;
 }
-
-@media (max-width: 640px), (max-height: 560px) {
-  header { gap: 0.4rem; padding: 0.4rem 0.4rem 0 1rem }
-  h1 { font-size: clamp(1rem, 5vw, 1.3rem) }
-}
-
-/* With a picture in its background, the wall would stay dark under a light theme's forced colors. */
-@media (orientation: landscape) and (min-width: 900px) and (min-height: 700px) and (forced-colors: none) {
-  .at-shelf { --lamp: url(/lamp.svg) }
-}

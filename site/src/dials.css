@@ -12,7 +12,3 @@ svg { display: block; width: 100% }
 /* A name may be a little wider than its dial. */
 figcaption { margin-inline: -0.3rem; color: var(--dim); font-size: min(0.85rem, 3.5vw); line-height: 1.25 }
 b { display: block; margin-top: 0.3rem; color: var(--cream); font-size: 1.5em }
-
-@media (orientation: landscape) and (max-height: 560px) {
-  figcaption { font-size: clamp(0.65rem, 1.65vw, 0.85rem) }
-}

@@ -18,7 +18,3 @@ svg { width: var(--instrument-size); fill: none }
 figcaption { color: var(--dim); font-size: 0.85rem; white-space: nowrap }
 .enough figcaption { color: var(--hit) }
 .at-edge figcaption { color: var(--gold) }
-
-@media (orientation: landscape) and (max-height: 560px) {
-  figcaption { font-size: clamp(0.65rem, 1.65vw, 0.85rem) }
-}

@@ -1,7 +1,17 @@
 /* It takes the height that the header and the bench leave, and its boxes shrink to fit that. Their
-   names keep to the usual size, which a large font never makes smaller. */
+   names keep to the usual size, which a large font never makes smaller. layouts.css changes these
+   sizes for small and tall windows. */
 .shelf {
-  --usual-width: min(19.4vw, max(8rem, (100dvh - min(23rem, 368px)) * 0.72), 21rem);
+  /* About what the header (3.75rem), the bench (16rem), the plank and the overhang take. The 368px
+     is 23rem in a 16-pixel font, so that a larger font doesn't shrink the usual width. */
+  --taken-height: min(23rem, 368px);
+
+  /* A box is 240 wide by 322 high, or 0.745. This is a little less, to leave some wall above it. */
+  --width-per-height: 0.72;
+  --width-by-height: calc((100dvh - var(--taken-height)) * var(--width-per-height));
+
+  /* At 19.4vw, five boxes all but fill the window's width. */
+  --usual-width: min(19.4vw, max(8rem, var(--width-by-height)), 21rem);
   --least-place: min(8rem, 19.4vw);
   --rows: 1;
   --plank: 18px;
@@ -21,6 +31,9 @@
 .place {
   --headroom: calc(100cqh / var(--rows) - var(--plank) - var(--overhang));
   --box-width: min(var(--usual-width), var(--headroom) * 240 / 322);
+
+  /* This needs a browser that can divide one length by another. In any other, a name plate just
+     shrinks with its box. */
   --name-scale: calc(var(--usual-width) / var(--box-width));
 
   position: relative;
@@ -89,32 +102,4 @@
 
 @keyframes pop {
   from { opacity: 0; scale: 0.5 }
-}
-
-@media (max-width: 640px), (max-height: 560px) {
-  .shelf { --plank: 10px; --overhang: 1rem; font-size: min(0.75rem, 2.9vw) }
-}
-
-/* Five abreast on an upright phone, a tag takes two lines. */
-@media (max-width: 640px) and (orientation: portrait) {
-  .shelf { --overhang: 2.4em }
-}
-
-/* A tall window has three boxes above two, since four places can't share a row. */
-@media (max-aspect-ratio: 4 / 5) and (min-height: 660px) {
-  .shelf {
-    --usual-width: min(32.5vw, (100dvh - min(23.5rem, 376px)) * 0.35);
-    --least-place: 26vw;
-    --rows: 2;
-    --overhang: 1.4em;
-
-    flex-wrap: wrap;
-  }
-}
-
-@media (orientation: landscape) and (max-height: 560px) {
-  .shelf {
-    --usual-width: clamp(4rem, (100dvh - min(14rem, 224px)) * 0.72, 19.4vw);
-    --least-place: min(6.5rem, 19.4vw);
-  }
 }

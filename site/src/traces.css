@@ -19,10 +19,6 @@ polyline {
 
 figcaption { color: var(--dim); text-align: end; white-space: nowrap }
 
-@media (max-width: 800px), (max-height: 560px) {
-  .traces { gap: 0.15rem; font-size: 0.72rem }
-}
-
 /* The lines take the color of the text. */
 @media (forced-colors: active) {
   svg { background: none }
